@@ -1,0 +1,52 @@
+const noon = Moment.from_seconds(1_800_000_000)
+
+fn phone(number: Int) -> Sender { Sender("2547{number.zero_pad(8)}") }
+
+fn Evidence.tell(edit self, number: Int, condition: Condition, age: Duration) {
+  @hear(phone(number), Report { condition, seen: noon - age }, noon)
+}
+
+test "a sender's latest report is the one that's kept, in whatever order they arrive" (
+  reports: [(Condition, Bool)],
+) {
+  var evidence = Evidence()
+  for (condition, is_late) in reports {
+    evidence.tell(1, condition, if is_late { 1h } else { 0s })
+  }
+
+  latest = if reports.all(report => report.1) {
+    copy reports
+  } else {
+    reports.filter(it => not it.1)
+  }
+
+  conditions = evidence.reports.values().map(report => report.condition)
+  if reports.is_empty() {
+    expect conditions == []
+  } else {
+    expect conditions == [if latest.any(it => it.0 is :broken) { :broken } else { :working }]
+  }
+}
+
+test "past the quota, the oldest report makes way" {
+  var evidence = Evidence()
+  for number in 0..max_witnesses { evidence.tell(number, :working, 1m * number) }
+  evidence.tell(500, :broken, 0s)
+  expect evidence.reports.size == max_witnesses
+  expect evidence.reports.has(phone(500)) and not evidence.reports.has(phone(max_witnesses - 1))
+}
+
+test "a sender can correct a report that was dated by a clock that ran fast" {
+  var evidence = Evidence()
+  evidence.tell(1, :working, -10h)
+  evidence.tell(1, :broken, 0s)
+  expect evidence.reports.values() == [Report { condition: :broken, seen: noon }]
+}
+
+test "a report is forgotten after 72 hours" {
+  var evidence = Evidence()
+  evidence.tell(1, :broken, 72h)
+  evidence.tell(2, :broken, 72h - 1s)
+  evidence.forget_expired(noon)
+  expect evidence.reports.keys() == [phone(2)]
+}

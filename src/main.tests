@@ -1,0 +1,87 @@
+// These tests run the real main on a simulated network, disk and clock.
+import tasks
+import time
+import server/scenarios { checkpoint, move_clock, power_loss, set_disk_fault, start, write_bytes }
+
+with scenarios
+
+// Runs `scenario` against a new server, starting on 4 January 2027 at 08:00 in Nairobi.
+fn with_server(scenario: fn()) {
+  scenarios.run(main, settings: ["--listen", "127.0.0.1:8090"], () => {
+    morning = time.parse("2027-01-04T08:00:00+03:00") else panic("that's a valid time")
+    move_clock(morning - Moment.from_ms(checkpoint().at))
+    scenario()
+  })
+}
+
+// Sends a request on the named connection, which stays open. Returns the reply, which is empty if
+// there wasn't one.
+fn send(connection: Str, request: Str) -> Text {
+  write_bytes(connection, "{request}\n", 10s).bytes().utf8_lossy().trim_end()
+}
+
+fn report(words: Str, connection: Str = "gateway") -> Text { send(connection, "REPORT {words}") }
+
+// ## Reports
+
+test "a sender is one witness, however they repeat themselves" {
+  with_server(() => {
+    for sender in ["0712000001", "0712000001", "+254712000001", "254712000001"] {
+      expect report("{sender} lift-a broken") == "OK witnesses=1"
+    }
+
+    expect report("0712000001  LIFT-A Blocked") == "OK witnesses=1"
+    expect report("0712000002 lift-a broken") == "OK witnesses=2"
+  })
+}
+
+test "a report that's malformed or badly dated is refused, and isn't kept" {
+  with_server(() => {
+    expect report("0712000001 lift-a") == "ERR bad_arguments"
+    expect report("wanjiku lift-a broken") == "ERR bad_sender"
+    expect report("0712000001 lift-a slow") == "ERR bad_condition"
+    expect report("0712000001 lift-a broken yesterday") == "ERR bad_time"
+    expect report("0712000001 lift-a broken 2027-01-01T08:00:00+03:00") == "ERR too_old"
+    expect report("0712000001 lift-a broken 2027-01-04T08:06:00+03:00") == "ERR in_the_future"
+    expect report("0712000001 lift-a broken 9999-12-31T23:59:59Z") == "ERR in_the_future"
+    expect report("0712000002 lift-a broken 2027-01-04T08:04:00+03:00") == "OK witnesses=1"
+  })
+}
+
+test "reports that arrive at once are all kept, and a repeat among them counts once" {
+  with_server(() => {
+    simulate(only: [], () => {
+      _ = tasks.map_index(4, i => report("071200000{i % 3} lift-a broken", "gateway-{i}"))
+      expect report("0712000009 lift-a broken") == "OK witnesses=4"
+    })
+  })
+}
+
+test "a stranger's line that isn't a command closes the connection" {
+  with_server(() => {
+    reply = write_bytes("stranger", "HELLO\nREPORT 0712000001 lift-a broken\n", 1s)
+    expect reply.bytes() == "ERR unknown_command\n" and reply.is_closed()
+  })
+}
+
+// ## Failures
+
+test "a report that can't be saved isn't acknowledged" {
+  with_server(() => {
+    expect report("0712000001 lift-a broken") == "OK witnesses=1"
+    set_disk_fault(:full)
+    expect report("0712000002 lift-a broken") == "ERR try_later"
+    set_disk_fault(:ok)
+    expect report("0712000003 lift-a broken") == "OK witnesses=2"
+  })
+}
+
+test "whatever fails, an acknowledged report is kept" {
+  with_server(() => {
+    reply = simulate(() => report("0712000001 lift-a broken"))
+    power_loss()
+    start([])
+    later = report("0712000002 lift-a broken", "after")
+    expect later == "OK witnesses=2" or (later == "OK witnesses=1" and not reply.starts_with("OK"))
+  })
+}

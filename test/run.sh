@@ -1,0 +1,34 @@
+#!/bin/bash
+# Checks the built server on a real socket and disk: an acknowledged report survives a kill, and
+# SIGTERM stops it cleanly. The test runner sets PROGRAM and PORT.
+set -e
+trap 'kill "$server" 2> /dev/null || true' EXIT
+
+start_server() {
+  coproc "$PROGRAM" --listen "127.0.0.1:$PORT"
+  server=$COPROC_PID
+  read -r -t 60 _ <&"${COPROC[0]}"
+  exec 3<> "/dev/tcp/127.0.0.1/$PORT"
+}
+
+# Sends the request $1, and expects the other arguments as the lines of its reply.
+ask() {
+  local request=$1 expected line
+  shift
+  printf '%s\n' "$request" >&3
+  for expected in "$@"; do
+    read -r -t 30 line <&3 || line='no reply'
+    [ "$line" = "$expected" ] || { echo "$request: expected '$expected', got '$line'"; exit 1; }
+  done
+}
+
+start_server
+ask 'REPORT 0712000001 ramp working' 'OK witnesses=1'
+
+kill -9 "$server"
+wait "$server" 2> /dev/null || true
+start_server
+ask 'REPORT 0712000002 ramp working' 'OK witnesses=2'
+
+kill "$server"
+wait "$server"

@@ -1,36 +1,45 @@
-// elevators --listen HOST:PORT [--data DIR]
+// elevators --listen HOST:PORT --map FILE [--data DIR]
 //
 // Collects reports on elevators and ramps, and says which offices can be reached without stairs.
 import cli
+import io
 import net
 import system
 import tasks
+import server/config
 import server/listener
 import server/saved_state
+import ./map_file
+import ./site_map { SiteMap }
 import ./state { database }
 import ./talk
 
 data Options is cli.Cli {
   listen: net.Address,  // where the gateway and readers connect
+  map: cli.File,        // the map of entrances, corridors and floors
   data: cli.File?,      // the folder for what's saved (data by default)
 }
 
 fn main() {
   system.private_file_modes()  // What's saved includes members' phone numbers.
   options = cli.read<Options>("elevators")
+  map = map_file.parse(io.read_text(options.map.path())) catch map_file.BadMap(bad) {
+    fail config.exit_error(2, "{bad}")
+  }
+
   data: Path = options.data?.path() else "data"
   with saved_state.Store = database.open_in(data) {
-    database.upkeep().run(() => serve(options.listen))
+    database.upkeep().run(() => serve(options.listen, map))
   }
 }
 
-fn serve(address: net.Address) {
+fn serve(address: net.Address, map: SiteMap) {
   has_listened = listener.serve(
     address.host,
     address.port,
     talk.options,
     port => Console.line("listening on {address.line_with_port(port)}"),
-    connection => talk.handle_connection(edit connection),
+    connection => talk.handle_connection(edit connection, map),
     talk.send_goodbye,
   )
   if not has_listened { tasks.quit(1) }

@@ -5,13 +5,21 @@ import server/scenarios { checkpoint, move_clock, power_loss, set_disk_fault, st
 
 with scenarios
 
+const example_map: [u8] = embed "../example.map"
+const settings: List<Text> = ["--listen", "127.0.0.1:8090", "--map", "site.map"]
+
 // Runs `scenario` against a new server, starting on 4 January 2027 at 08:00 in Nairobi.
 fn with_server(scenario: fn()) {
-  scenarios.run(main, settings: ["--listen", "127.0.0.1:8090"], () => {
-    morning = time.parse("2027-01-04T08:00:00+03:00") else panic("that's a valid time")
-    move_clock(morning - Moment.from_ms(checkpoint().at))
-    scenario()
-  })
+  scenarios.run(
+    main,
+    settings: settings.map(it => it[..]),
+    files: [("site.map", example_map)],
+    () => {
+      morning = time.parse("2027-01-04T08:00:00+03:00") else panic("that's a valid time")
+      move_clock(morning - Moment.from_ms(checkpoint().at))
+      scenario()
+    },
+  )
 }
 
 // Sends a request on the named connection, which stays open. Returns the reply, which is empty if
@@ -39,6 +47,7 @@ test "a report that's malformed or badly dated is refused, and isn't kept" {
   with_server(() => {
     expect report("0712000001 lift-a") == "ERR bad_arguments"
     expect report("wanjiku lift-a broken") == "ERR bad_sender"
+    expect report("0712000001 lift-z broken") == "ERR unknown_obstacle"
     expect report("0712000001 lift-a slow") == "ERR bad_condition"
     expect report("0712000001 lift-a broken yesterday") == "ERR bad_time"
     expect report("0712000001 lift-a broken 2027-01-01T08:00:00+03:00") == "ERR too_old"
@@ -65,6 +74,15 @@ test "a stranger's line that isn't a command closes the connection" {
 }
 
 // ## Failures
+
+test "the server doesn't start on a map with a mistake" {
+  files: List<(Str, [u8])> = [("site.map", "entrance door 0\ncorridor door hall\n".bytes)]
+  scenarios.run(main, autostart: false, settings: settings.map(it => it[..]), files: files, () => {
+    since = checkpoint()
+    start([])
+    expect since.exit_codes() == [2] and since.was_logged("line 2 of the map")
+  })
+}
 
 test "a report that can't be saved isn't acknowledged" {
   with_server(() => {

@@ -2,31 +2,33 @@
 import time
 import ./evidence { Condition, Report }
 import ./senders { Sender }
+import ./site_map { SiteMap }
 
-pub type Request = report(sender: Sender, obstacle: Text, report: Report)
+pub type Request = report(sender: Sender, obstacle: Size, report: Report)
 
 // Why a request was refused. The client gets "ERR" and the case's name.
 pub type Refusal =
   | unknown_command
   | bad_arguments  // There are too many or too few.
   | bad_sender
+  | unknown_obstacle
   | bad_condition
   | bad_time
   | too_old
   | in_the_future
 
 // People type these lines on phones, so case and extra spaces don't matter.
-pub fn parse(line: [u8], now: Moment) -> Request {
+pub fn parse(line: [u8], map: SiteMap, now: Moment) -> Request {
   words = line.utf8_lossy().words().map(word => copy word)
   [command, ..] = words else fail Refusal.unknown_command
   arguments = words[1..]
   match command.lower_ascii() {
-    "report" => parse_report(arguments, now)
+    "report" => parse_report(arguments, map, now)
     else => fail Refusal.unknown_command
   }
 }
 
-fn parse_report(arguments: [Text], now: Moment) -> Request {
+fn parse_report(arguments: [Text], map: SiteMap, now: Moment) -> Request {
   seen = match arguments {
     [_, _, _] => now
     [_, _, _, when] => time.parse(when) else fail Refusal.bad_time
@@ -34,10 +36,15 @@ fn parse_report(arguments: [Text], now: Moment) -> Request {
   }
 
   sender = Sender.read(arguments[0]) else fail Refusal.bad_sender
+  obstacle = parse_obstacle(arguments[1], map)
   report = Report { condition: parse_condition(arguments[2]), seen }
   if report.is_postdated(now) { fail Refusal.in_the_future }
   if not report.stands(now) { fail Refusal.too_old }
-  :report(sender, arguments[1].lower_ascii(), report)
+  :report(sender, obstacle, report)
+}
+
+fn parse_obstacle(word: Str, map: SiteMap) -> Size {
+  map.find_obstacle(word.lower_ascii()) else fail Refusal.unknown_obstacle
 }
 
 fn parse_condition(word: Str) -> Condition {

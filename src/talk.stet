@@ -4,6 +4,7 @@ import net
 import server/listener
 import server/rules
 import ./protocol { Refusal }
+import ./site_map { SiteMap }
 import ./state { database }
 
 const max_line_size = 1_024
@@ -14,11 +15,11 @@ pub const options: listener.Options = listener.Options {
   shutdown_timeout: 4s,
 }
 
-pub fn handle_connection(edit connection: listener.Connection) {
+pub fn handle_connection(edit connection: listener.Connection, map: SiteMap) {
   loop {
     connection.mark_idle()  // A shutdown doesn't wait for a connection that is between requests.
     line = connection.read_line(max_line_size)
-    reply = respond(line) catch e {
+    reply = respond(line, map) catch e {
       match e {
         // The client may be speaking another protocol, so its later lines mustn't run as commands.
         Refusal(:unknown_command) => return connection.send("ERR unknown_command\n")
@@ -34,12 +35,12 @@ pub fn handle_connection(edit connection: listener.Connection) {
   }
 }
 
-fn respond(line: [u8]) -> Text {
-  match protocol.parse(line, Clock.now()) {
+fn respond(line: [u8], map: SiteMap) -> Text {
+  match protocol.parse(line, map, Clock.now()) {
     :report(sender, obstacle, report) => {
       witnesses = database.change(
         rules.no_caller(),
-        (state, tx) => state.hear(obstacle, sender, report, tx.now),
+        (state, tx) => state.hear(map.obstacles[obstacle].name, sender, report, tx.now),
       )
       "OK witnesses={witnesses}"
     }

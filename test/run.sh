@@ -5,7 +5,7 @@ set -e
 trap 'kill "$server" 2> /dev/null || true' EXIT
 
 start_server() {
-  coproc "$PROGRAM" --listen "127.0.0.1:$PORT"
+  coproc "$PROGRAM" --listen "127.0.0.1:$PORT" --map site.map
   server=$COPROC_PID
   read -r -t 60 _ <&"${COPROC[0]}"
   exec 3<> "/dev/tcp/127.0.0.1/$PORT"
@@ -21,6 +21,12 @@ ask() {
     [ "$line" = "$expected" ] || { echo "$request: expected '$expected', got '$line'"; exit 1; }
   done
 }
+
+cat > site.map <<'END'
+entrance street 0
+office registry 0
+ramp ramp street registry
+END
 
 start_server
 ask 'REPORT 0712000001 ramp working' 'OK witnesses=1'

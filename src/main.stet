@@ -10,6 +10,7 @@ import server/config
 import server/listener
 import server/saved_state
 import ./map_file
+import ./sign_in { Credentials }
 import ./site_map { SiteMap }
 import ./state { database }
 import ./talk
@@ -23,23 +24,24 @@ data Options is cli.Cli {
 fn main() {
   system.private_file_modes()  // What's saved includes members' phone numbers.
   options = cli.read<Options>("elevators")
+  credentials = Credentials.from_env()
   map = map_file.parse(io.read_text(options.map.path())) catch map_file.BadMap(bad) {
     fail config.exit_error(2, "{bad}")
   }
 
   data: Path = options.data?.path() else "data"
   with saved_state.Store = database.open_in(data) {
-    database.upkeep().run(() => serve(options.listen, map))
+    database.upkeep().run(() => serve(options.listen, map, credentials))
   }
 }
 
-fn serve(address: net.Address, map: SiteMap) {
+fn serve(address: net.Address, map: SiteMap, credentials: Credentials) {
   has_listened = listener.serve(
     address.host,
     address.port,
     talk.options,
     port => Console.line("listening on {address.line_with_port(port)}"),
-    connection => talk.handle_connection(edit connection, map),
+    connection => talk.handle_connection(edit connection, map, credentials),
     talk.send_goodbye,
   )
   if not has_listened { tasks.quit(1) }

@@ -1,12 +1,24 @@
 // These tests run the real main on a simulated network, disk and clock.
 import tasks
 import time
-import server/scenarios { checkpoint, move_clock, power_loss, set_disk_fault, start, write_bytes }
+import server/scenarios {
+  checkpoint, move_clock, power_loss, set_disk_fault, start, wait, write_bytes,
+}
 
 with scenarios
 
 const example_map: [u8] = embed "../example.map"
-const settings: List<Text> = ["--listen", "127.0.0.1:8090", "--map", "site.map"]
+const gateway_token = "0123456789abcdef-gateway"
+const group_token = "0123456789abcdef-group"
+
+const settings: List<Text> = [
+  "--listen",
+  "127.0.0.1:8090",
+  "--map",
+  "site.map",
+  "GATEWAY_TOKENS=sms:{gateway_token}",
+  "GROUP_TOKENS=office:{group_token}",
+]
 
 // Runs `scenario` against a new server, starting on 4 January 2027 at 08:00 in Nairobi.
 fn with_server(scenario: fn()) {
@@ -17,6 +29,7 @@ fn with_server(scenario: fn()) {
     () => {
       morning = time.parse("2027-01-04T08:00:00+03:00") else panic("that's a valid time")
       move_clock(morning - Moment.from_ms(checkpoint().at))
+      sign_in_gateway("gateway")
       scenario()
     },
   )
@@ -26,6 +39,10 @@ fn with_server(scenario: fn()) {
 // there wasn't one.
 fn send(connection: Str, request: Str) -> Text {
   write_bytes(connection, "{request}\n", 10s).bytes().utf8_lossy().trim_end()
+}
+
+fn sign_in_gateway(connection: Str) {
+  expect send(connection, "AUTH gateway {gateway_token}") == "OK"
 }
 
 fn report(words: Str, connection: Str = "gateway") -> Text { send(connection, "REPORT {words}") }
@@ -59,10 +76,47 @@ test "a report that's malformed or badly dated is refused, and isn't kept" {
 
 test "reports that arrive at once are all kept, and a repeat among them counts once" {
   with_server(() => {
+    for i in 0..4 { sign_in_gateway("gateway-{i}") }
     simulate(only: [], () => {
       _ = tasks.map_index(4, i => report("071200000{i % 3} lift-a broken", "gateway-{i}"))
       expect report("0712000009 lift-a broken") == "OK witnesses=4"
     })
+  })
+}
+
+// ## Who may do what
+
+test "only the gateway can report" {
+  with_server(() => {
+    expect report("0712000001 lift-a broken", "stranger") == "ERR not_allowed"
+    expect send("group", "AUTH group {group_token}") == "OK"
+    expect report("0712000002 lift-a broken", "group") == "ERR not_allowed"
+    expect report("0712000003 lift-a broken") == "OK witnesses=1"
+  })
+}
+
+test "a wrong token, or another role's, closes the connection" {
+  with_server(() => {
+    for token in ["guess", group_token] {
+      reply = write_bytes(token, "AUTH gateway {token}\nREPORT 0712000001 lift-a broken\n", 1s)
+      expect reply.bytes() == "ERR bad_token\n" and reply.is_closed()
+    }
+  })
+}
+
+test "the gateway keeps its connection through junk and a quiet night" {
+  with_server(() => {
+    expect send("gateway", "habari") == "ERR unknown_command"
+    expect send("gateway", "x".repeat(5_000)) == "ERR too_long"
+    wait(12h, jumps: 10)
+    expect report("0712000001 lift-a broken") == "OK witnesses=1"
+  })
+}
+
+test "a stranger's long line closes the connection" {
+  with_server(() => {
+    reply = write_bytes("stranger", "x".repeat(5_000), 1s)
+    expect reply.bytes() == "ERR too_long\n" and reply.is_closed()
   })
 }
 
@@ -99,6 +153,7 @@ test "whatever fails, an acknowledged report is kept" {
     reply = simulate(() => report("0712000001 lift-a broken"))
     power_loss()
     start([])
+    sign_in_gateway("after")
     later = report("0712000002 lift-a broken", "after")
     expect later == "OK witnesses=2" or (later == "OK witnesses=1" and not reply.starts_with("OK"))
   })

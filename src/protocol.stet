@@ -2,14 +2,25 @@
 import time
 import ./evidence { Condition, Report }
 import ./senders { Sender }
+import ./sign_in { Role }
 import ./site_map { SiteMap }
 
-pub type Request = report(sender: Sender, obstacle: Size, report: Report)
+pub type Request =
+  | sign_in(role: Role, token: Text)
+  | report(sender: Sender, obstacle: Size, report: Report)
+
+pub table is_allowed(role: Role, request: Request) -> Bool {
+  _        | :sign_in(_, _)   => true
+  :gateway | :report(_, _, _) => true
+  _        | :report(_, _, _) => false
+}
 
 // Why a request was refused. The client gets "ERR" and the case's name.
 pub type Refusal =
   | unknown_command
   | bad_arguments  // There are too many or too few.
+  | not_allowed    // The connection hasn't signed in with a role that may do this.
+  | bad_token
   | bad_sender
   | unknown_obstacle
   | bad_condition
@@ -23,9 +34,15 @@ pub fn parse(line: [u8], map: SiteMap, now: Moment) -> Request {
   [command, ..] = words else fail Refusal.unknown_command
   arguments = words[1..]
   match command.lower_ascii() {
+    "auth" => parse_sign_in(arguments)
     "report" => parse_report(arguments, map, now)
     else => fail Refusal.unknown_command
   }
+}
+
+fn parse_sign_in(arguments: [Text]) -> Request {
+  [role, token] = arguments else fail Refusal.bad_arguments
+  :sign_in(Role.from_name(role.lower_ascii()) else fail Refusal.bad_arguments, token)
 }
 
 fn parse_report(arguments: [Text], map: SiteMap, now: Moment) -> Request {

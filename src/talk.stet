@@ -3,11 +3,15 @@ import error
 import net
 import server/listener
 import server/rules
+import ./evidence { Report }
 import ./protocol { Refusal }
+import ./senders { Sender }
+import ./sign_in { Credentials, Role }
 import ./site_map { SiteMap }
 import ./state { database }
 
 const max_line_size = 1_024
+const signed_in_idle_timeout = 24h  // The gateway may have nothing to forward all night.
 
 pub const options: listener.Options = listener.Options {
   files_per_connection: 0,
@@ -15,14 +19,25 @@ pub const options: listener.Options = listener.Options {
   shutdown_timeout: 4s,
 }
 
-pub fn handle_connection(edit connection: listener.Connection, map: SiteMap) {
+pub fn handle_connection(
+  edit connection: listener.Connection,
+  map: SiteMap,
+  credentials: Credentials,
+) {
+  var role = Role.reader
   loop {
     connection.mark_idle()  // A shutdown doesn't wait for a connection that is between requests.
-    line = connection.read_line(max_line_size)
-    reply = respond(line, map) catch e {
+    line = connection.read_line(max_line_size) catch :too_long {
+      if role is :reader { fail listener.EndReason.too_long }
+      connection.skip_line()
+      connection.send("ERR too_long\n")
+      continue
+    }
+
+    reply = respond(edit connection, edit role, line, map, credentials) catch e {
       match e {
-        // The client may be speaking another protocol, so its later lines mustn't run as commands.
-        Refusal(:unknown_command) => return connection.send("ERR unknown_command\n")
+        Refusal(reason) if ends_connection(role, reason) =>
+          return connection.send("ERR {reason.name}\n")
         Refusal(reason) => "ERR {reason.name}"
         error.Error(failure) => {
           Log.line("can't answer a request: {failure}")
@@ -35,16 +50,43 @@ pub fn handle_connection(edit connection: listener.Connection, map: SiteMap) {
   }
 }
 
-fn respond(line: [u8], map: SiteMap) -> Text {
-  match protocol.parse(line, map, Clock.now()) {
-    :report(sender, obstacle, report) => {
-      witnesses = database.change(
-        rules.no_caller(),
-        (state, tx) => state.hear(map.obstacles[obstacle].name, sender, report, tx.now),
-      )
-      "OK witnesses={witnesses}"
+// A stranger who sends something else may be speaking another protocol. But the gateway forwards
+// whatever members type, and one member's slip mustn't cost the others their reports.
+table ends_connection(role: Role, reason: Refusal) -> Bool {
+  _       | :bad_token       => true
+  :reader | :unknown_command => true
+  _       | _                => false
+}
+
+fn respond(
+  edit connection: listener.Connection,
+  edit role: Role,
+  line: [u8],
+  map: SiteMap,
+  credentials: Credentials,
+) -> Text {
+  // Only the gateway can report.
+  claim if (old role) is not :gateway { save_report never called }
+
+  request = protocol.parse(line, map, Clock.now())
+  if not protocol.is_allowed(role, request) { fail Refusal.not_allowed }
+  match request {
+    :sign_in(wanted, token) => {
+      if not credentials.accept(connection.socket, wanted, token) { fail Refusal.bad_token }
+      role = wanted
+      connection.idle_timeout = signed_in_idle_timeout
+      "OK"
     }
+    :report(sender, obstacle, report) => save_report(map, obstacle, sender, report)
   }
+}
+
+fn save_report(map: SiteMap, obstacle: Size, sender: Sender, report: Report) -> Text {
+  witnesses = database.change(
+    rules.no_caller(),
+    (state, tx) => state.hear(map.obstacles[obstacle].name, sender, report, tx.now),
+  )
+  "OK witnesses={witnesses}"
 }
 
 pub fn send_goodbye(socket: net.Conn, reason: listener.EndReason) {

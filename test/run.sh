@@ -4,11 +4,14 @@
 set -e
 trap 'kill "$server" 2> /dev/null || true' EXIT
 
+export GATEWAY_TOKENS=sms:0123456789abcdef-gateway
+
 start_server() {
   coproc "$PROGRAM" --listen "127.0.0.1:$PORT" --map site.map
   server=$COPROC_PID
   read -r -t 60 _ <&"${COPROC[0]}"
   exec 3<> "/dev/tcp/127.0.0.1/$PORT"
+  ask 'AUTH gateway 0123456789abcdef-gateway' OK
 }
 
 # Sends the request $1, and expects the other arguments as the lines of its reply.

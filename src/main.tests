@@ -2,7 +2,7 @@
 import tasks
 import time
 import server/scenarios {
-  checkpoint, move_clock, power_loss, set_disk_fault, start, wait, write_bytes,
+  checkpoint, close, move_clock, power_loss, set_disk_fault, start, wait, write_bytes,
 }
 
 with scenarios
@@ -47,16 +47,27 @@ fn sign_in_gateway(connection: Str) {
 
 fn report(words: Str, connection: Str = "gateway") -> Text { send(connection, "REPORT {words}") }
 
+fn lift_a_broken(witnesses: Int) -> Text {
+  "OK elevator lift-a broken working=0 broken={witnesses}"
+}
+
+// Asks as a reader who hasn't signed in, on a new connection.
+fn ask(request: Str) -> Text {
+  reply = send("reader", request)
+  close("reader")
+  reply
+}
+
 // ## Reports
 
 test "a sender is one witness, however they repeat themselves" {
   with_server(() => {
     for sender in ["0712000001", "0712000001", "+254712000001", "254712000001"] {
-      expect report("{sender} lift-a broken") == "OK witnesses=1"
+      expect report("{sender} lift-a broken") == lift_a_broken(1)
     }
 
-    expect report("0712000001  LIFT-A Blocked") == "OK witnesses=1"
-    expect report("0712000002 lift-a broken") == "OK witnesses=2"
+    expect report("0712000001  LIFT-A Blocked") == lift_a_broken(1)
+    expect report("0712000002 lift-a broken") == lift_a_broken(2)
   })
 }
 
@@ -70,7 +81,7 @@ test "a report that's malformed or badly dated is refused, and isn't kept" {
     expect report("0712000001 lift-a broken 2027-01-01T08:00:00+03:00") == "ERR too_old"
     expect report("0712000001 lift-a broken 2027-01-04T08:06:00+03:00") == "ERR in_the_future"
     expect report("0712000001 lift-a broken 9999-12-31T23:59:59Z") == "ERR in_the_future"
-    expect report("0712000002 lift-a broken 2027-01-04T08:04:00+03:00") == "OK witnesses=1"
+    expect report("0712000002 lift-a broken 2027-01-04T08:04:00+03:00") == lift_a_broken(1)
   })
 }
 
@@ -79,8 +90,46 @@ test "reports that arrive at once are all kept, and a repeat among them counts o
     for i in 0..4 { sign_in_gateway("gateway-{i}") }
     simulate(only: [], () => {
       _ = tasks.map_index(4, i => report("071200000{i % 3} lift-a broken", "gateway-{i}"))
-      expect report("0712000009 lift-a broken") == "OK witnesses=4"
+      expect report("0712000009 lift-a broken") == lift_a_broken(4)
     })
+  })
+}
+
+// ## Verdicts
+
+test "one sender can't shout down another" {
+  with_server(() => {
+    _ = report("0712000001 lift-a broken")
+    for _ in 0..10 {
+      expect report("0712000002 lift-a working") == "OK elevator lift-a disputed working=1 broken=1"
+    }
+
+    expect report("0712000003 lift-a working") == "OK elevator lift-a working working=2 broken=1"
+  })
+}
+
+test "a report is as old as the gateway says, and forwarding it again doesn't renew it" {
+  with_server(() => {
+    line = "0712000001 front-ramp clear 2027-01-03T09:00:00+03:00"
+    expect report(line) == "OK ramp front-ramp working working=1 broken=0"
+    move_clock(1h)
+    expect report(line) == "OK ramp front-ramp unknown working=1 broken=0"
+    move_clock(48h)
+    expect ask("STATUS front-ramp") == "OK ramp front-ramp unknown working=0 broken=0"
+  })
+}
+
+test "anyone can list the obstacles" {
+  with_server(() => {
+    _ = report("0712000001 lift-b broken")
+    expect ask("obstacles") == """
+      OK 3
+      ramp front-ramp unknown working=0 broken=0
+      elevator lift-a unknown working=0 broken=0
+      elevator lift-b broken working=0 broken=1
+      """
+    expect ask("STATUS lobby") == "ERR unknown_obstacle"
+    expect ask("STATUS") == "ERR bad_arguments" and ask("OBSTACLES all") == "ERR bad_arguments"
   })
 }
 
@@ -91,7 +140,7 @@ test "only the gateway can report" {
     expect report("0712000001 lift-a broken", "stranger") == "ERR not_allowed"
     expect send("group", "AUTH group {group_token}") == "OK"
     expect report("0712000002 lift-a broken", "group") == "ERR not_allowed"
-    expect report("0712000003 lift-a broken") == "OK witnesses=1"
+    expect report("0712000003 lift-a broken") == lift_a_broken(1)
   })
 }
 
@@ -109,7 +158,7 @@ test "the gateway keeps its connection through junk and a quiet night" {
     expect send("gateway", "habari") == "ERR unknown_command"
     expect send("gateway", "x".repeat(5_000)) == "ERR too_long"
     wait(12h, jumps: 10)
-    expect report("0712000001 lift-a broken") == "OK witnesses=1"
+    expect report("0712000001 lift-a broken") == lift_a_broken(1)
   })
 }
 
@@ -140,11 +189,11 @@ test "the server doesn't start on a map with a mistake" {
 
 test "a report that can't be saved isn't acknowledged" {
   with_server(() => {
-    expect report("0712000001 lift-a broken") == "OK witnesses=1"
+    expect report("0712000001 lift-a broken") == lift_a_broken(1)
     set_disk_fault(:full)
     expect report("0712000002 lift-a broken") == "ERR try_later"
     set_disk_fault(:ok)
-    expect report("0712000003 lift-a broken") == "OK witnesses=2"
+    expect report("0712000003 lift-a broken") == lift_a_broken(2)
   })
 }
 
@@ -155,6 +204,6 @@ test "whatever fails, an acknowledged report is kept" {
     start([])
     sign_in_gateway("after")
     later = report("0712000002 lift-a broken", "after")
-    expect later == "OK witnesses=2" or (later == "OK witnesses=1" and not reply.starts_with("OK"))
+    expect later == lift_a_broken(2) or (later == lift_a_broken(1) and not reply.starts_with("OK"))
   })
 }

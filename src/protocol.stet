@@ -8,9 +8,13 @@ import ./site_map { SiteMap }
 pub type Request =
   | sign_in(role: Role, token: Text)
   | report(sender: Sender, obstacle: Size, report: Report)
+  | query(Query)
+
+pub type Query = obstacles | status(obstacle: Size)
 
 pub table is_allowed(role: Role, request: Request) -> Bool {
   _        | :sign_in(_, _)   => true
+  _        | :query(_)        => true
   :gateway | :report(_, _, _) => true
   _        | :report(_, _, _) => false
 }
@@ -27,6 +31,7 @@ pub type Refusal =
   | bad_time
   | too_old
   | in_the_future
+  | try_later
 
 // People type these lines on phones, so case and extra spaces don't matter.
 pub fn parse(line: [u8], map: SiteMap, now: Moment) -> Request {
@@ -36,8 +41,20 @@ pub fn parse(line: [u8], map: SiteMap, now: Moment) -> Request {
   match command.lower_ascii() {
     "auth" => parse_sign_in(arguments)
     "report" => parse_report(arguments, map, now)
+    "obstacles" => without_arguments(arguments, :obstacles)
+    "status" => :query(:status(parse_obstacle(only_argument(arguments), map)))
     else => fail Refusal.unknown_command
   }
+}
+
+fn without_arguments(arguments: [Text], query: Query) -> Request {
+  if not arguments.is_empty() { fail Refusal.bad_arguments }
+  :query(query)
+}
+
+fn only_argument(arguments: [Text]) -> Str {
+  if arguments.size != 1 { fail Refusal.bad_arguments }
+  arguments[0]
 }
 
 fn parse_sign_in(arguments: [Text]) -> Request {

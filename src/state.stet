@@ -2,7 +2,9 @@
 import server/saved_state
 import server/store
 import ./evidence { Evidence, Report }
+import ./records { newcomer_trust }
 import ./senders { Sender }
+import ./weighing { Witness }
 
 pub type State {
   evidence: store.Table<Text, Evidence> = store.Table(),  // by obstacle
@@ -20,12 +22,13 @@ pub fn State.evidence_on(self, obstacle: Str) -> Evidence {
   @evidence.get(obstacle) else Evidence()
 }
 
-// Returns how many witnesses the obstacle now has.
-pub fn State.hear(edit self, obstacle: Str, sender: Sender, report: Report, now: Moment) -> Int {
+pub fn State.witnesses(self, obstacle: Str) -> List<Witness> {
+  @evidence_on(obstacle).reports.map((_, report) => Witness { report, trust: newcomer_trust })
+}
+
+pub fn State.hear(edit self, obstacle: Str, sender: Sender, report: Report, now: Moment) {
   var heard = @evidence_on(obstacle)
   heard.forget_expired(now)
   heard.hear(sender, report, now)
-  witnesses = heard.reports.size
   @evidence.put(obstacle, heard)
-  witnesses
 }

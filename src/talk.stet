@@ -1,13 +1,15 @@
 // Handles one connection. A report gets its reply only once it's on disk.
+import cores
 import error
 import net
 import server/listener
 import server/rules
 import ./evidence { Report }
-import ./protocol { Refusal }
+import ./protocol { Query, Refusal }
+import ./replies
 import ./senders { Sender }
 import ./sign_in { Credentials, Role }
-import ./site_map { SiteMap }
+import ./site_map { Obstacle, SiteMap }
 import ./state { database }
 
 const max_line_size = 1_024
@@ -77,16 +79,29 @@ fn respond(
       connection.idle_timeout = signed_in_idle_timeout
       "OK"
     }
-    :report(sender, obstacle, report) => save_report(map, obstacle, sender, report)
+    :report(sender, obstacle, report) => save_report(map.obstacles[obstacle], sender, report)
+    :query(query) => answer(map, query)
   }
 }
 
-fn save_report(map: SiteMap, obstacle: Size, sender: Sender, report: Report) -> Text {
-  witnesses = database.change(
-    rules.no_caller(),
-    (state, tx) => state.hear(map.obstacles[obstacle].name, sender, report, tx.now),
-  )
-  "OK witnesses={witnesses}"
+// Replies with the obstacle's status, so that the sender can be told what came of their report.
+fn save_report(obstacle: Obstacle, sender: Sender, report: Report) -> Text {
+  database.change(rules.no_caller(), (state, tx) => {
+    state.hear(obstacle.name, sender, report, tx.now)
+    replies.status(state, obstacle, tx.now)
+  })
+}
+
+// Works from one version of the saved state, and lets other connections go on meanwhile.
+fn answer(map: SiteMap, query: Query) -> Text {
+  state = database.state()
+  now = Clock.now()
+  reply = cores.compute(() => match query {
+    :obstacles => replies.obstacles(state, map, now)
+    :status(obstacle) => replies.status(state, map.obstacles[obstacle], now)
+  })
+
+  reply else fail Refusal.try_later
 }
 
 pub fn send_goodbye(socket: net.Conn, reason: listener.EndReason) {

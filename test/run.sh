@@ -32,12 +32,12 @@ ramp ramp street registry
 END
 
 start_server
-ask 'REPORT 0712000001 ramp working' 'OK witnesses=1'
+ask 'REPORT 0712000001 ramp working' 'OK ramp ramp working working=1 broken=0'
 
 kill -9 "$server"
 wait "$server" 2> /dev/null || true
 start_server
-ask 'REPORT 0712000002 ramp working' 'OK witnesses=2'
+ask 'REPORT 0712000002 ramp working' 'OK ramp ramp working working=2 broken=0'
 
 kill "$server"
 wait "$server"

@@ -1,0 +1,88 @@
+// Weighs the conflicting reports on one obstacle, and reaches a verdict.
+import ./evidence { Condition, Report }
+import ./records { Trust, credible_trust }
+
+// A report that something works confirms it for this long.
+const recent = 24h
+
+const half_life_minutes = 180
+
+// What's left of a weight of 2^24 after each minute of one half-life.
+const decay: List<u32> = List.filled_by(half_life_minutes, minutes => {
+  left = F64(1 << 24) * 0.5.pow(F64(minutes) / F64(half_life_minutes))
+  u32(left.to_int() else panic("it's between 2^23 and 2^24"))
+})
+
+pub type Verdict = working | broken | disputed | unknown
+
+// One sender's latest report, and how far that sender is trusted.
+pub data Witness { report: Report, trust: Trust }
+
+pub fn verdict(witnesses: [Witness], now: Moment) -> Verdict {
+  // Nothing is called working unless someone saw it work in the last 24 hours.
+  claim if result is :working { witnesses.any(witness => shows_working(witness.report, now)) }
+
+  // Nothing is called broken unless someone reported that within 72 hours.
+  claim if result is :broken { witnesses.any(witness => shows_broken(witness.report, now)) }
+
+  standing = witnesses.filter(witness => witness.report.stands(now))
+  newest = standing.max_by(witness => witness.report.seen)?.report.seen else return :unknown
+  for_working = weight_for(:working, standing, newest)
+  for_broken = weight_for(:broken, standing, newest)
+  if outweighs(for_working, for_broken) and is_confirmed(standing, now) { return :working }
+  if outweighs(for_broken, for_working) and is_credibly_broken(standing) { return :broken }
+
+  is_unanimous = standing.all(witness => witness.report.condition == standing[0].report.condition)
+  if is_unanimous { :unknown } else { :disputed }
+}
+
+// These two state the times again, so that a slip in the constants can't pass the claims.
+pub spec fn shows_working(report: Report, now: Moment) -> Bool {
+  report.condition is :working and -5m <= now - report.seen < 24h
+}
+
+pub spec fn shows_broken(report: Report, now: Moment) -> Bool {
+  report.condition is :broken and -72h < now - report.seen < 72h
+}
+
+fn outweighs(weight: Int, other: Int) -> Bool { 2 * weight >= 3 * other }
+
+// Ages are measured from the newest report. All reports fade at the same rate, so that gives the
+// same proportions as measuring from now, and rounding can't make a verdict flicker as time passes.
+fn weight_for(condition: Condition, witnesses: [Witness], newest: Moment) -> Int {
+  witnesses.sum(witness => {
+    is_on_this_side = witness.report.condition == condition
+    if is_on_this_side { witness.trust * freshness(newest - witness.report.seen) } else { 0 }
+  })
+}
+
+fn freshness(age: Duration) -> Int {
+  minutes = age / 1m
+  Int(decay[minutes % half_life_minutes]) >> (minutes / half_life_minutes)
+}
+
+// However many people saw an elevator work, it may have failed since. A wasted trip costs more than
+// a needless doubt, so only those who saw it after the last credible alarm can confirm it.
+fn is_confirmed(witnesses: [Witness], now: Moment) -> Bool {
+  last_alarm = witnesses.filter(is_alarm).max_by(witness => witness.report.seen)
+  confirmations = witnesses.filter(witness => {
+    report = witness.report
+    is_recent = now - report.seen < recent and not report.is_postdated(now)
+    is_superseded = last_alarm is some(alarm) and alarm.report.seen >= report.seen
+    report.condition is :working and is_recent and not is_superseded
+  })
+
+  are_credible(confirmations)
+}
+
+fn is_alarm(witness: Witness) -> Bool {
+  witness.report.condition is :broken and witness.trust >= credible_trust
+}
+
+fn is_credibly_broken(witnesses: [Witness]) -> Bool {
+  are_credible(witnesses.filter(witness => witness.report.condition is :broken))
+}
+
+fn are_credible(witnesses: [Witness]) -> Bool {
+  witnesses.sum(witness => Int(witness.trust)) >= credible_trust
+}

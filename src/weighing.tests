@@ -1,0 +1,73 @@
+const noon = Moment.from_seconds(1_800_000_000)
+
+fn works(age: Duration, trust: Trust = 50) -> Witness {
+  Witness { report: Report { condition: :working, seen: noon - age }, trust }
+}
+
+fn broke(age: Duration, trust: Trust = 50) -> Witness {
+  Witness { report: Report { condition: :broken, seen: noon - age }, trust }
+}
+
+test "a lone report settles the matter until it's too old" {
+  expect verdict([], noon) == :unknown
+  expect verdict([works(24h - 1ms)], noon) == :working
+  expect verdict([works(24h)], noon) == :unknown
+  expect verdict([broke(72h - 1ms)], noon) == :broken
+  expect verdict([broke(72h)], noon) == :unknown
+}
+
+test "a weight halves every three hours" {
+  expect freshness(3h) == freshness(0s) / 2 and freshness(7h) == freshness(1h) / 4  // rounded down
+  minutes = each(0..400)
+  expect freshness(1m * minutes) > freshness(1m * (minutes + 1))
+}
+
+test "the newer of two conflicting reports wins, once it's enough newer" {
+  expect verdict([broke(0s), works(0s)], noon) == :disputed
+  expect verdict([broke(105m), works(0s)], noon) == :disputed
+  expect verdict([broke(106m), works(0s)], noon) == :working
+  expect verdict([broke(0s), works(106m)], noon) == :broken
+}
+
+test "two witnesses outweigh one, and a good record outweighs a newcomer" {
+  expect verdict([broke(10m), broke(5m), works(0s)], noon) == :broken
+  expect verdict([broke(0s, 75), works(0s)], noon) == :broken
+  expect verdict([broke(0s, 74), works(0s)], noon) == :disputed
+  expect verdict([broke(0s, 99), works(0s), works(0s)], noon) == :disputed
+}
+
+test "a sender with a poor record settles nothing alone" {
+  expect verdict([works(0s, 39)], noon) == :unknown
+  expect verdict([broke(0s, 39)], noon) == :unknown
+  expect verdict([works(0s, 20), works(0s, 20)], noon) == :working
+}
+
+test "one credible alarm puts a crowd's reports in doubt, until someone looks again" {
+  crowd = List.filled(20, works(10m))
+  expect verdict(crowd + [broke(10m)], noon) == :disputed
+  expect verdict(crowd + [broke(5m), works(0s, 39)], noon) == :disputed
+  expect verdict(crowd + [broke(5m), works(0s)], noon) == :working
+  expect verdict(crowd + [broke(5m, 39)], noon) == :working
+}
+
+test "an old outage doesn't come back when the report of its repair goes stale" {
+  expect verdict([broke(40h), works(30h)], noon) == :disputed
+}
+
+test "a clock that was set back hides no alarm, and confirms nothing" {
+  expect verdict([works(1h), broke(-10h)], noon) == :broken
+  expect verdict([works(-10h)], noon) == :unknown
+}
+
+type Hours = Int where -80 <= it <= 80
+
+test "the order of the witnesses doesn't matter, and one more alarm never confirms anything" (
+  drawn: [(Bool, Hours, Trust)],
+  age: Hours,
+  trust: Trust,
+) {
+  witnesses = drawn.map(it => if it.0 { works(1h * it.1, it.2) } else { broke(1h * it.1, it.2) })
+  before = verdict(witnesses, noon)
+  expect verdict(witnesses.reversed(), noon) == before
+  expect before is :working or verdict(witnesses + [broke(1h * age, trust)], noon) is not :working
+}

@@ -133,6 +133,42 @@ test "anyone can list the obstacles" {
   })
 }
 
+// ## Routes
+
+test "an office is reachable only while everything on a route to it is confirmed" {
+  with_server(() => {
+    _ = report("0712000001 lift-b working")
+    expect ask("ROUTE registry") == """
+      OK 3 unconfirmed
+      street to lobby by ramp front-ramp unknown
+      lobby to landing-1 by elevator lift-b working
+      landing-1 to registry by corridor
+      """
+
+    _ = report("0712000001 front-ramp clear")
+    expect ask("ROUTE registry") == """
+      OK 3 reachable
+      street to lobby by ramp front-ramp working
+      lobby to landing-1 by elevator lift-b working
+      landing-1 to registry by corridor
+      """
+
+    _ = report("0712000001 lift-a broken")
+    expect ask("OFFICES") == """
+      OK 4
+      enquiries reachable floor=0
+      registry reachable floor=1
+      pensions cut_off floor=2
+      archive stairs_only floor=3
+      """
+
+    move_clock(24h)
+    expect not ask("OFFICES").contains(" reachable")
+    expect ask("ROUTE archive") == "OK 0 stairs_only"
+    expect ask("ROUTE lift-a") == "ERR unknown_place"
+  })
+}
+
 // ## Who may do what
 
 test "only the gateway can report" {

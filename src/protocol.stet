@@ -10,7 +10,7 @@ pub type Request =
   | report(sender: Sender, obstacle: Size, report: Report)
   | query(Query)
 
-pub type Query = obstacles | status(obstacle: Size)
+pub type Query = obstacles | status(obstacle: Size) | offices | route(place: Size)
 
 pub table is_allowed(role: Role, request: Request) -> Bool {
   _        | :sign_in(_, _)   => true
@@ -27,6 +27,7 @@ pub type Refusal =
   | bad_token
   | bad_sender
   | unknown_obstacle
+  | unknown_place
   | bad_condition
   | bad_time
   | too_old
@@ -43,6 +44,8 @@ pub fn parse(line: [u8], map: SiteMap, now: Moment) -> Request {
     "report" => parse_report(arguments, map, now)
     "obstacles" => without_arguments(arguments, :obstacles)
     "status" => :query(:status(parse_obstacle(only_argument(arguments), map)))
+    "offices" => without_arguments(arguments, :offices)
+    "route" => :query(:route(parse_place(only_argument(arguments), map)))
     else => fail Refusal.unknown_command
   }
 }
@@ -79,6 +82,10 @@ fn parse_report(arguments: [Text], map: SiteMap, now: Moment) -> Request {
 
 fn parse_obstacle(word: Str, map: SiteMap) -> Size {
   map.find_obstacle(word.lower_ascii()) else fail Refusal.unknown_obstacle
+}
+
+fn parse_place(word: Str, map: SiteMap) -> Size {
+  map.find_place(word.lower_ascii()) else fail Refusal.unknown_place
 }
 
 fn parse_condition(word: Str) -> Condition {

@@ -1,7 +1,9 @@
 // Words the answers to questions. A listing is "OK n" followed by n lines.
+import ./access { Survey }
+import ./routes { Leg }
 import ./site_map { Obstacle, SiteMap }
 import ./state { State }
-import ./weighing
+import ./weighing { Verdict }
 
 fn listing(heading: Str, lines: [Text]) -> Text {
   var reply = "OK {lines.size}{heading}"
@@ -23,5 +25,38 @@ fn describe(state: State, obstacle: Obstacle, now: Moment) -> Text {
   reports = witnesses.map(witness => witness.report).filter(report => report.stands(now))
   working = reports.count(report => report.condition is :working)
   counts = "working={working} broken={reports.size - working}"
-  "{obstacle.kind.name} {obstacle.name} {verdict.name} {counts}"
+  "{describe_verdict(obstacle, verdict)} {counts}"
+}
+
+pub fn offices(state: State, map: SiteMap, now: Moment) -> Text {
+  survey = Survey(map, state.verdicts(map, now))
+  var lines = List<Text>()
+  for number, place in map.places {
+    if place.kind is :office {
+      lines.push("{place.name} {survey.access(number).name} floor={place.floor}")
+    }
+  }
+
+  listing("", lines)
+}
+
+pub fn route(state: State, map: SiteMap, place: Size, now: Moment) -> Text {
+  verdicts = state.verdicts(map, now)
+  survey = Survey(map, verdicts)
+  lines = survey.route_to(place).map(leg => describe_leg(map, verdicts, leg))
+  listing(" {survey.access(place).name}", lines)
+}
+
+fn describe_leg(map: SiteMap, verdicts: [Verdict], leg: Leg) -> Text {
+  way: Text = match map.links[leg.link].way {
+    :corridor => "corridor"
+    :stairs => panic("no route takes the stairs")
+    :obstacle(number) => describe_verdict(map.obstacles[number], verdicts[number])
+  }
+
+  "{map.places[leg.from].name} to {map.places[leg.to].name} by {way}"
+}
+
+fn describe_verdict(obstacle: Obstacle, verdict: Verdict) -> Text {
+  "{obstacle.kind.name} {obstacle.name} {verdict.name}"
 }

@@ -4,7 +4,8 @@ import server/store
 import ./evidence { Evidence, Report }
 import ./records { newcomer_trust }
 import ./senders { Sender }
-import ./weighing { Witness }
+import ./site_map { SiteMap }
+import ./weighing { Verdict, Witness }
 
 pub type State {
   evidence: store.Table<Text, Evidence> = store.Table(),  // by obstacle
@@ -24,6 +25,11 @@ pub fn State.evidence_on(self, obstacle: Str) -> Evidence {
 
 pub fn State.witnesses(self, obstacle: Str) -> List<Witness> {
   @evidence_on(obstacle).reports.map((_, report) => Witness { report, trust: newcomer_trust })
+}
+
+// Returns the verdict on each of the map's obstacles.
+pub fn State.verdicts(self, map: SiteMap, now: Moment) -> List<Verdict> {
+  map.obstacles.map(obstacle => weighing.verdict(@witnesses(obstacle.name), now))
 }
 
 pub fn State.hear(edit self, obstacle: Str, sender: Sender, report: Report, now: Moment) {

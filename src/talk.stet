@@ -99,6 +99,8 @@ fn answer(map: SiteMap, query: Query) -> Text {
   reply = cores.compute(() => match query {
     :obstacles => replies.obstacles(state, map, now)
     :status(obstacle) => replies.status(state, map.obstacles[obstacle], now)
+    :offices => replies.offices(state, map, now)
+    :route(place) => replies.route(state, map, place, now)
   })
 
   reply else fail Refusal.try_later

@@ -1,5 +1,6 @@
 // What people have reported about one elevator or ramp.
 import server/store
+import ./records { Mark }
 import ./senders { Sender }
 
 // A report is forgotten at this age.
@@ -10,6 +11,9 @@ pub const clock_tolerance = 5m
 
 // A quota for one obstacle. Beyond it, the oldest report makes way.
 pub const max_witnesses = 100
+
+// A report is judged by those that were made within this time of it.
+const judging_window = 1h
 
 pub type Condition = working | broken
 
@@ -28,8 +32,13 @@ fn Report.replaces(self, other: Report, now: Moment) -> Bool {
   @seen == other.seen and @condition is :broken and other.condition is :working
 }
 
-// Each sender has one place here, which holds their latest report.
-pub type Evidence { pub readonly reports: Map<Sender, Report> = Map() }
+pub type Evidence {
+  // Each sender has one place here, which holds their latest report.
+  pub readonly reports: Map<Sender, Report> = Map(),
+
+  // When each new report may be judged. Repeating it neither puts that off nor earns a second mark.
+  judgments_due: Map<Sender, Moment> = Map(),
+}
 
 pub Evidence is store.Row
 
@@ -42,20 +51,42 @@ pub fn Evidence.hear(edit self, sender: Sender, report: Report, now: Moment) {
   // A sender who is already a witness doesn't become a second one, or push anyone out.
   claim if (old @reports).has(sender) { @reports.size == (old @reports).size }
 
-  if @reports.get(sender) is some(earlier) {
-    if report.replaces(earlier, now) { @reports[sender] = report }
-    return
-  }
-
+  earlier = @reports.get(sender)
+  if earlier is some(other) and not report.replaces(other, now) { return }
   @reports[sender] = report
-  if @reports.size > max_witnesses { @forget_oldest() }
+  if not @judgments_due.has(sender) { @judgments_due[sender] = now + judging_window }
+  if earlier is none and @reports.size > max_witnesses { @forget_oldest() }
 }
 
 fn Evidence.forget_oldest(edit self) {
   entries = @reports.entry_list()
-  if entries.min_by(entry => entry.value.seen) is some(oldest) { @reports.swap_remove(oldest.key) }
+  if entries.min_by(entry => entry.value.seen) is some(oldest) {
+    @reports.swap_remove(oldest.key)
+    @judgments_due.swap_remove(oldest.key)
+  }
 }
 
 pub fn Evidence.forget_expired(edit self, now: Moment) {
   @reports.retain((_, report) => report.stands(now))
+  @judgments_due.retain((sender, _) => @reports.has(sender))
+}
+
+// Judges each report that's due against the other credible senders' reports from about that time.
+pub fn Evidence.judge(edit self, credible: Set<Sender>, now: Moment) -> List<(Sender, Mark)> {
+  var marks = List<(Sender, Mark)>()
+  for sender, due in @judgments_due {
+    if due > now { continue }
+    report = @reports[sender]
+    var agreeing = 0, disagreeing = 0
+    for witness, other in @reports {
+      is_near = (other.seen - report.seen).abs() <= judging_window
+      if witness == sender or not is_near or not credible.has(witness) { continue }
+      if other.condition == report.condition { agreeing += 1 } else { disagreeing += 1 }
+    }
+
+    if records.mark_for(agreeing, disagreeing) is some(mark) { marks.push((sender, mark)) }
+  }
+
+  @judgments_due.retain((_, due) => due > now)
+  marks
 }

@@ -50,3 +50,30 @@ test "a report is forgotten after 72 hours" {
   evidence.forget_expired(noon)
   expect evidence.reports.keys() == [phone(2)]
 }
+
+fn phones(numbers: [Int]) -> Set<Sender> { Set.of(numbers.map(number => phone(number))) }
+
+test "a report is judged once, after an hour, by other credible senders who looked at that time" {
+  var evidence = Evidence()
+  evidence.tell(1, :working, 0s)
+  evidence.tell(2, :broken, 30m)
+  evidence.tell(3, :broken, 1h)
+  evidence.tell(4, :working, 3h)
+
+  var with_a_liar = copy evidence
+  expect with_a_liar.judge(phones([1, 2, 4]), noon + 1h) == []
+
+  everyone = phones([1, 2, 3, 4])
+  expect evidence.judge(everyone, noon + 59m) == []
+  expect evidence.judge(everyone, noon + 1h) == [(phone(1), :contradicted)]
+
+  evidence.tell(1, :working, 0s)
+  expect evidence.judge(everyone, noon + 2h) == []
+}
+
+test "a sender who keeps changing their mind is still judged on time" {
+  var evidence = Evidence()
+  for number in 1..=3 { evidence.tell(number, :broken, 0s) }
+  evidence.hear(phone(3), Report { condition: :working, seen: noon + 59m }, noon + 59m)
+  expect evidence.judge(phones([1, 2, 3]), noon + 1h) == [(phone(3), :contradicted)]
+}

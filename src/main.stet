@@ -14,6 +14,7 @@ import ./sign_in { Credentials }
 import ./site_map { SiteMap }
 import ./state { database }
 import ./talk
+import ./timekeeper
 
 data Options is cli.Cli {
   listen: net.Address,  // where the gateway and readers connect
@@ -43,6 +44,7 @@ fn serve(address: net.Address, map: SiteMap, credentials: Credentials) {
     port => Console.line("listening on {address.line_with_port(port)}"),
     connection => talk.handle_connection(edit connection, map, credentials),
     talk.send_goodbye,
+    background: timekeeper.run,
   )
   if not has_listened { tasks.quit(1) }
 }

@@ -58,6 +58,13 @@ fn ask(request: Str) -> Text {
   reply
 }
 
+fn ask_as_group(request: Str) -> Text {
+  expect send("group", "AUTH group {group_token}") == "OK"
+  reply = send("group", request)
+  close("group")
+  reply
+}
+
 // ## Reports
 
 test "a sender is one witness, however they repeat themselves" {
@@ -133,6 +140,43 @@ test "anyone can list the obstacles" {
   })
 }
 
+// ## Records
+
+test "a sender whom others keep contradicting stops being believed" {
+  with_server(() => {
+    for obstacle in ["lift-a", "lift-b"] {
+      for sender in ["0712000001", "0712000002"] { _ = report("{sender} {obstacle} broken") }
+      _ = report("0712000666 {obstacle} working")
+    }
+
+    expect report("0712000666 front-ramp clear") == "OK ramp front-ramp working working=1 broken=0"
+
+    // Nobody asks for anything here, so it's the server's own clock that marks the records.
+    move_clock(2h)
+    wait(1m)
+    expect ask("STATUS front-ramp") == "OK ramp front-ramp unknown working=1 broken=0"
+    expect ask_as_group("RECORD 0712000666") == "OK trust=33 upheld=0 contradicted=2"
+  })
+}
+
+test "repeating a report earns no more marks, and doesn't put off its judgment" {
+  with_server(() => {
+    for sender in ["0712000001", "0712000002", "0712000003"] {
+      for _ in 0..3 { _ = report("{sender} lift-a broken") }
+    }
+
+    for _ in 0..12 {
+      _ = report("0712000666 lift-a working")
+      move_clock(5m)
+    }
+
+    move_clock(1h)
+    expect ask_as_group("RECORD 0712000666") == "OK trust=40 upheld=0 contradicted=1"
+    move_clock(5h)
+    expect ask_as_group("RECORD 0712000001") == "OK trust=60 upheld=1 contradicted=0"
+  })
+}
+
 // ## Routes
 
 test "an office is reachable only while everything on a route to it is confirmed" {
@@ -180,6 +224,14 @@ test "only the gateway can report" {
   })
 }
 
+test "only the group can see a sender's record" {
+  with_server(() => {
+    expect ask("RECORD 0712000001") == "ERR not_allowed"
+    expect send("gateway", "RECORD 0712000001") == "ERR not_allowed"
+    expect ask_as_group("RECORD 0712000001") == "OK trust=50 upheld=0 contradicted=0"
+  })
+}
+
 test "a wrong token, or another role's, closes the connection" {
   with_server(() => {
     for token in ["guess", group_token] {
@@ -192,6 +244,7 @@ test "a wrong token, or another role's, closes the connection" {
 test "the gateway keeps its connection through junk and a quiet night" {
   with_server(() => {
     expect send("gateway", "habari") == "ERR unknown_command"
+    expect send("gateway", "AUTH group guess") == "ERR not_allowed"
     expect send("gateway", "x".repeat(5_000)) == "ERR too_long"
     wait(12h, jumps: 10)
     expect report("0712000001 lift-a broken") == lift_a_broken(1)

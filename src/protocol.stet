@@ -10,13 +10,26 @@ pub type Request =
   | report(sender: Sender, obstacle: Size, report: Report)
   | query(Query)
 
-pub type Query = obstacles | status(obstacle: Size) | offices | route(place: Size)
+pub type Query =
+  | obstacles
+  | status(obstacle: Size)
+  | offices
+  | route(place: Size)
+  | record(sender: Sender)
 
-pub table is_allowed(role: Role, request: Request) -> Bool {
-  _        | :sign_in(_, _)   => true
-  _        | :query(_)        => true
-  :gateway | :report(_, _, _) => true
-  _        | :report(_, _, _) => false
+pub fn is_allowed(role: Role, request: Request) -> Bool {
+  match request {
+    :sign_in(_, _) => role is :reader
+    :report(_, _, _) => role is :gateway
+    :query(query) => query.is_public() or role is :group
+  }
+}
+
+pub fn Query.is_public(self) -> Bool {
+  match self {
+    :obstacles | :status(_) | :offices | :route(_) => true
+    :record(_) => false
+  }
 }
 
 // Why a request was refused. The client gets "ERR" and the case's name.
@@ -46,6 +59,7 @@ pub fn parse(line: [u8], map: SiteMap, now: Moment) -> Request {
     "status" => :query(:status(parse_obstacle(only_argument(arguments), map)))
     "offices" => without_arguments(arguments, :offices)
     "route" => :query(:route(parse_place(only_argument(arguments), map)))
+    "record" => :query(:record(parse_sender(only_argument(arguments))))
     else => fail Refusal.unknown_command
   }
 }
@@ -72,13 +86,15 @@ fn parse_report(arguments: [Text], map: SiteMap, now: Moment) -> Request {
     else => fail Refusal.bad_arguments
   }
 
-  sender = Sender.read(arguments[0]) else fail Refusal.bad_sender
+  sender = parse_sender(arguments[0])
   obstacle = parse_obstacle(arguments[1], map)
   report = Report { condition: parse_condition(arguments[2]), seen }
   if report.is_postdated(now) { fail Refusal.in_the_future }
   if not report.stands(now) { fail Refusal.too_old }
   :report(sender, obstacle, report)
 }
+
+fn parse_sender(word: Str) -> Sender { Sender.read(word) else fail Refusal.bad_sender }
 
 fn parse_obstacle(word: Str, map: SiteMap) -> Size {
   map.find_obstacle(word.lower_ascii()) else fail Refusal.unknown_obstacle

@@ -1,6 +1,7 @@
 // Words the answers to questions. A listing is "OK n" followed by n lines.
 import ./access { Survey }
 import ./routes { Leg }
+import ./senders { Sender }
 import ./site_map { Obstacle, SiteMap }
 import ./state { State }
 import ./weighing { Verdict }
@@ -59,4 +60,9 @@ fn describe_leg(map: SiteMap, verdicts: [Verdict], leg: Leg) -> Text {
 
 fn describe_verdict(obstacle: Obstacle, verdict: Verdict) -> Text {
   "{obstacle.kind.name} {obstacle.name} {verdict.name}"
+}
+
+pub fn record(state: State, sender: Sender) -> Text {
+  marks = state.record_of(sender)
+  "OK trust={marks.trust()} upheld={marks.count(:upheld)} contradicted={marks.count(:contradicted)}"
 }

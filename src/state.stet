@@ -2,13 +2,15 @@
 import server/saved_state
 import server/store
 import ./evidence { Evidence, Report }
-import ./records { newcomer_trust }
+import ./records { Mark, Record, credible_trust }
 import ./senders { Sender }
 import ./site_map { SiteMap }
 import ./weighing { Verdict, Witness }
 
 pub type State {
   evidence: store.Table<Text, Evidence> = store.Table(),  // by obstacle
+  records: store.Table<Sender, Record> = store.Table(),
+  settled_until: Moment = Moment.epoch(),  // always a whole minute
 }
 
 pub State is store.Tables
@@ -23,8 +25,11 @@ pub fn State.evidence_on(self, obstacle: Str) -> Evidence {
   @evidence.get(obstacle) else Evidence()
 }
 
+pub fn State.record_of(self, sender: Sender) -> Record { @records.get(sender) else Record() }
+
 pub fn State.witnesses(self, obstacle: Str) -> List<Witness> {
-  @evidence_on(obstacle).reports.map((_, report) => Witness { report, trust: newcomer_trust })
+  @evidence_on(obstacle).reports
+    .map((sender, report) => Witness { report, trust: @record_of(sender).trust() })
 }
 
 // Returns the verdict on each of the map's obstacles.
@@ -37,4 +42,46 @@ pub fn State.hear(edit self, obstacle: Str, sender: Sender, report: Report, now:
   heard.forget_expired(now)
   heard.hear(sender, report, now)
   @evidence.put(obstacle, heard)
+}
+
+// ## The passing of time
+
+// Settles the whole minutes before `now`, but stops at the end of an hour. Returns whether it has
+// caught up.
+pub fn State.settle_toward(edit self, now: Moment) -> Bool {
+  goal = now.round_down(1m)
+
+  // Nothing happens while there are no reports, and a clock that was set back is just followed.
+  if @evidence.size() == 0 or goal <= @settled_until {
+    @settled_until = goal
+    return true
+  }
+
+  end_of_hour = @settled_until.round_down(1h) + 1h
+  @settled_until = min(goal, end_of_hour)
+  if @settled_until == end_of_hour { @review_reports(end_of_hour) }
+  @settled_until == goal
+}
+
+// Marks the senders' records, and forgets the reports that have expired.
+fn State.review_reports(edit self, now: Moment) {
+  var marks = List<(Sender, Mark)>()
+  for obstacle in @evidence.all().keys() {
+    var heard = @evidence_on(obstacle)
+    credible = heard.reports.keys().filter(sender => @record_of(sender).trust() >= credible_trust)
+    marks.append(heard.judge(Set.of(credible), now))
+    heard.forget_expired(now)
+    if heard.reports.is_empty() {
+      @evidence.remove(obstacle)
+    } else {
+      @evidence.put(obstacle, heard)
+    }
+  }
+
+  // These wait until now, so that the order of the obstacles doesn't decide who is credible.
+  for (sender, mark) in marks {
+    var record = @record_of(sender)
+    record.add(mark)
+    @records.put(sender, record)
+  }
 }

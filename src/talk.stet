@@ -3,7 +3,6 @@ import cores
 import error
 import net
 import server/listener
-import server/rules
 import ./evidence { Report }
 import ./protocol { Query, Refusal }
 import ./replies
@@ -11,6 +10,7 @@ import ./senders { Sender }
 import ./sign_in { Credentials, Role }
 import ./site_map { Obstacle, SiteMap }
 import ./state { database }
+import ./timekeeper
 
 const max_line_size = 1_024
 const signed_in_idle_timeout = 24h  // The gateway may have nothing to forward all night.
@@ -86,14 +86,15 @@ fn respond(
 
 // Replies with the obstacle's status, so that the sender can be told what came of their report.
 fn save_report(obstacle: Obstacle, sender: Sender, report: Report) -> Text {
-  database.change(rules.no_caller(), (state, tx) => {
-    state.hear(obstacle.name, sender, report, tx.now)
-    replies.status(state, obstacle, tx.now)
+  timekeeper.change((state, now) => {
+    state.hear(obstacle.name, sender, report, now)
+    replies.status(state, obstacle, now)
   })
 }
 
 // Works from one version of the saved state, and lets other connections go on meanwhile.
 fn answer(map: SiteMap, query: Query) -> Text {
+  if not query.is_public() { timekeeper.catch_up() }  // The group's figures are up to the minute.
   state = database.state()
   now = Clock.now()
   reply = cores.compute(() => match query {
@@ -101,6 +102,7 @@ fn answer(map: SiteMap, query: Query) -> Text {
     :status(obstacle) => replies.status(state, map.obstacles[obstacle], now)
     :offices => replies.offices(state, map, now)
     :route(place) => replies.route(state, map, place, now)
+    :record(sender) => replies.record(state, sender)
   })
 
   reply else fail Refusal.try_later

@@ -213,6 +213,16 @@ test "an office is reachable only while everything on a route to it is confirmed
   })
 }
 
+test "a reader is told what has cut an office off" {
+  with_server(() => {
+    for obstacle in ["lift-a", "lift-b", "front-ramp"] {
+      _ = report("0712000001 {obstacle} broken")
+    }
+
+    expect ask("ROUTE pensions") == "OK 2 cut_off\nramp front-ramp broken\nelevator lift-a broken"
+  })
+}
+
 // ## Who may do what
 
 test "only the gateway can report" {

@@ -1,5 +1,6 @@
 // Words the answers to questions. A listing is "OK n" followed by n lines.
 import ./access { Survey }
+import ./blame
 import ./routes { Leg }
 import ./senders { Sender }
 import ./site_map { Obstacle, SiteMap }
@@ -44,8 +45,21 @@ pub fn offices(state: State, map: SiteMap, now: Moment) -> Text {
 pub fn route(state: State, map: SiteMap, place: Size, now: Moment) -> Text {
   verdicts = state.verdicts(map, now)
   survey = Survey(map, verdicts)
-  lines = survey.route_to(place).map(leg => describe_leg(map, verdicts, leg))
-  listing(" {survey.access(place).name}", lines)
+  access = survey.access(place)
+  lines = if access is :cut_off {
+    describe_outage(map, verdicts, place)
+  } else {
+    survey.route_to(place).map(leg => describe_leg(map, verdicts, leg))
+  }
+
+  listing(" {access.name}", lines)
+}
+
+fn describe_outage(map: SiteMap, verdicts: [Verdict], place: Size) -> List<Text> {
+  outages = blame.outages(map, verdicts)
+  outage = outages.first_where(each => each.places.has(place)) else panic("the place is cut off")
+  numbers = outage.obstacles.keys().sorted()
+  numbers.map(number => describe_verdict(map.obstacles[number], verdicts[number]))
 }
 
 fn describe_leg(map: SiteMap, verdicts: [Verdict], leg: Leg) -> Text {

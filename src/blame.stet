@@ -1,0 +1,63 @@
+// Finds the obstacles that are responsible for each place that's cut off. An obstacle is
+// responsible if it belongs to a smallest set of repairs that would reopen the place.
+import ./routes { Passage }
+import ./site_map { SiteMap }
+import ./weighing { Verdict }
+
+// Places that are cut off together, since nothing broken lies between them.
+pub data Outage { places: List<Size>, obstacles: Set<Size> }
+
+// No place is in two outages, and every outage has an obstacle.
+pub fn outages(map: SiteMap, verdicts: [Verdict]) -> List<Outage> {
+  passages = routes.passages(map, verdicts, :fewest_repairs)
+  search = routes.search(map, passages)
+  repairs = List.filled_by(map.places.size, place => search.cost(place))
+
+  // Taking the places in this order finds each outage after those that lie on the way to it.
+  cut_off = List
+    .filled_by(map.places.size, place => Size(place))
+    .filter(place => repairs[place] is some(count) and count > 0)
+    .sorted_by(place => repairs[place] else panic("it's cut off"))
+
+  var found = List<Outage>(), outage_of = List<Size?>.filled(map.places.size, none)
+  for first in cut_off {
+    if outage_of[first] is not none { continue }
+    area = area_around(map, passages, first)
+    var obstacles = Set<Size>(), earlier_outages = Set<Size>()
+    for link in area.broken_links {
+      // A link is a way in if it comes from somewhere that takes fewer repairs.
+      nearer = map.links[link].places.filter(place => is_less(repairs[place], repairs[first]))
+      if nearer.is_empty() { continue }
+      :obstacle(obstacle) = map.links[link].way else panic("only an obstacle can be broken")
+      obstacles.add(obstacle)
+      earlier_outages.extend(nearer.filter_map(place => outage_of[place]))
+    }
+
+    for earlier in earlier_outages { obstacles.add_all(found[earlier].obstacles) }
+    for place in area.places { outage_of[place] = found.size }
+    found.push(Outage { places: area.places.keys(), obstacles })
+  }
+
+  found
+}
+
+fn is_less(repairs: Int?, other: Int?) -> Bool { repairs is some(a) and other is some(b) and a < b }
+
+// The places that can be reached from one of them with no repairs, and the broken links at them.
+data Area { places: Set<Size> = Set(), broken_links: Set<Size> = Set() }
+
+fn area_around(map: SiteMap, passages: [Passage], first: Size) -> Area {
+  var area = Area {}, crossed = Set<Size>(), unexplored: List<Size> = [first]
+  while unexplored.pop() is some(place) {
+    if not area.places.add(place) { continue }
+    for link in map.places[place].links {
+      match passages[link] {
+        :free => if crossed.add(link) { unexplored.extend(map.links[link].places) }
+        :counted => _ = area.broken_links.add(link)
+        :closed => {}
+      }
+    }
+  }
+
+  area
+}

@@ -44,7 +44,7 @@ fn serve(address: net.Address, map: SiteMap, credentials: Credentials) {
     port => Console.line("listening on {address.line_with_port(port)}"),
     connection => talk.handle_connection(edit connection, map, credentials),
     talk.send_goodbye,
-    background: timekeeper.run,
+    background: () => timekeeper.run(map),
   )
   if not has_listened { tasks.quit(1) }
 }

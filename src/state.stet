@@ -2,6 +2,7 @@
 import server/saved_state
 import server/store
 import ./evidence { Evidence, Report }
+import ./ledger { Ledger }
 import ./records { Mark, Record, credible_trust }
 import ./senders { Sender }
 import ./site_map { SiteMap }
@@ -10,6 +11,7 @@ import ./weighing { Verdict, Witness }
 pub type State {
   evidence: store.Table<Text, Evidence> = store.Table(),  // by obstacle
   records: store.Table<Sender, Record> = store.Table(),
+  pub readonly ledger: Ledger = Ledger(),
   settled_until: Moment = Moment.epoch(),  // always a whole minute
 }
 
@@ -48,7 +50,7 @@ pub fn State.hear(edit self, obstacle: Str, sender: Sender, report: Report, now:
 
 // Settles the whole minutes before `now`, but stops at the end of an hour. Returns whether it has
 // caught up.
-pub fn State.settle_toward(edit self, now: Moment) -> Bool {
+pub fn State.settle_toward(edit self, map: SiteMap, now: Moment) -> Bool {
   goal = now.round_down(1m)
 
   // Nothing happens while there are no reports, and a clock that was set back is just followed.
@@ -58,9 +60,26 @@ pub fn State.settle_toward(edit self, now: Moment) -> Bool {
   }
 
   end_of_hour = @settled_until.round_down(1h) + 1h
-  @settled_until = min(goal, end_of_hour)
+  @charge_until(map, min(goal, end_of_hour))
   if @settled_until == end_of_hour { @review_reports(end_of_hour) }
   @settled_until == goal
+}
+
+// Each minute is charged on the verdicts at its end, and a run of minutes with the same verdicts is
+// charged at once. Records don't change within an hour, so the witnesses are looked up only once.
+fn State.charge_until(edit self, map: SiteMap, end: Moment) {
+  witnesses = map.obstacles.map(obstacle => @witnesses(obstacle.name))
+  while @settled_until < end {
+    var until = @settled_until + 1m
+    verdicts = verdicts_at(witnesses, until)
+    while until < end and verdicts_at(witnesses, until + 1m) == verdicts { until += 1m }
+    @ledger.charge(map, verdicts, @settled_until, until)
+    @settled_until = until
+  }
+}
+
+fn verdicts_at(witnesses: [List<Witness>], now: Moment) -> List<Verdict> {
+  witnesses.map(of_one_obstacle => weighing.verdict(of_one_obstacle, now))
 }
 
 // Marks the senders' records, and forgets the reports that have expired.

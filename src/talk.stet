@@ -79,14 +79,14 @@ fn respond(
       connection.idle_timeout = signed_in_idle_timeout
       "OK"
     }
-    :report(sender, obstacle, report) => save_report(map.obstacles[obstacle], sender, report)
+    :report(sender, obstacle, report) => save_report(map, map.obstacles[obstacle], sender, report)
     :query(query) => answer(map, query)
   }
 }
 
 // Replies with the obstacle's status, so that the sender can be told what came of their report.
-fn save_report(obstacle: Obstacle, sender: Sender, report: Report) -> Text {
-  timekeeper.change((state, now) => {
+fn save_report(map: SiteMap, obstacle: Obstacle, sender: Sender, report: Report) -> Text {
+  timekeeper.change(map, (state, now) => {
     state.hear(obstacle.name, sender, report, now)
     replies.status(state, obstacle, now)
   })
@@ -94,7 +94,8 @@ fn save_report(obstacle: Obstacle, sender: Sender, report: Report) -> Text {
 
 // Works from one version of the saved state, and lets other connections go on meanwhile.
 fn answer(map: SiteMap, query: Query) -> Text {
-  if not query.is_public() { timekeeper.catch_up() }  // The group's figures are up to the minute.
+  // The group's figures are up to the minute.
+  if not query.is_public() { timekeeper.catch_up(map) }
   state = database.state()
   now = Clock.now()
   reply = cores.compute(() => match query {

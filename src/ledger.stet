@@ -1,0 +1,57 @@
+// The hours of access that each office has lost, day by day. It holds names, and not the map's
+// numbers, so that its history outlasts a change of map.
+import time
+import server/store
+import ./blame
+import ./losses { DayLoss, ms_per_minute }
+import ./site_map { SiteMap }
+import ./weighing { Verdict }
+
+const nairobi_offset = 3h  // Kenya has no daylight saving time.
+
+pub type Ledger { days: store.Table<(time.Date, Text), DayLoss> = store.Table() }
+
+pub Ledger is store.Tables
+
+pub fn Ledger.new() -> Ledger { Ledger {} }
+
+// Records what's lost over some whole minutes of one day, during which these verdicts held.
+pub fn Ledger.charge(edit self, map: SiteMap, verdicts: [Verdict], from: Moment, to: Moment) {
+  day = time.date(from + nairobi_offset)
+  midnight = day.start_of_day() - nairobi_offset
+  for outage in blame.outages(map, verdicts) {
+    obstacles = outage.obstacles.map(number => map.obstacles[number].name).sorted()
+    for place in outage.places {
+      if map.places[place].kind is not :office { continue }
+      key = (day, map.places[place].name)
+      var loss = @days.get(key) else DayLoss()
+      loss.add((from - midnight) / 1m, (to - midnight) / 1m, obstacles)
+      @days.put(key, loss)
+    }
+  }
+}
+
+// Lost time in milliseconds. Each Map adds up to the total.
+pub data Summary {
+  total: Int = 0,
+  by_office: Map<Text, Int> = Map(),
+  by_obstacle: Map<Text, Int> = Map(),
+}
+
+// Both days are included. With no office, it covers them all.
+pub fn Ledger.summary(self, first: time.Date, last: time.Date, office: Str?) -> Summary {
+  var summary = Summary {}
+  for row in @days.all().from(first).through(last) {
+    (_, name) = row.key()
+    if office is none or office == name { summary.add(name, row.value()) }
+  }
+
+  summary
+}
+
+fn Summary.add(edit self, office: Str, loss: DayLoss) {
+  lost = loss.minutes * ms_per_minute
+  @total += lost
+  @by_office.get_or_insert(office, 0) += lost
+  for obstacle, charged in loss.charged_ms { @by_obstacle.get_or_insert(obstacle, 0) += charged }
+}

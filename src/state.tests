@@ -1,0 +1,86 @@
+import time
+import ./access { Survey }
+import ./evidence { Condition }
+import ./ledger { Summary }
+import ./map_file
+
+const two_floors = """
+  entrance street 0
+  place lobby 0
+  office desk 0
+  office upstairs 1
+  ramp ramp street lobby
+  corridor lobby desk
+  elevator east lobby upstairs
+  elevator west lobby upstairs
+  """
+
+const evening = Moment.from_seconds(1_800_043_200)  // 23:00 in Nairobi
+
+type OneOfThree = Int where 0 <= it < 3
+type Pause = none_at_all | seconds | minutes | hours | day
+data Event { pause: Pause, sender: OneOfThree, obstacle: OneOfThree, condition: Condition }
+type Story = List<Event> where it.size <= 10
+
+table length_of(pause: Pause) -> Duration {
+  :none_at_all => 0s
+  :seconds     => 40s
+  :minutes     => 25m
+  :hours       => 3h
+  :day         => 25h
+}
+
+fn State.settle(edit self, map: SiteMap, now: Moment) {
+  while not @settle_toward(map, now) {}
+}
+
+fn State.tell(edit self, map: SiteMap, event: Event, now: Moment) {
+  @settle(map, now)
+  report = Report { condition: event.condition, seen: now }
+  @hear(map.obstacles[event.obstacle].name, Sender("25471200000{event.sender}"), report, now)
+}
+
+fn State.all_losses(self) -> Summary {
+  first = time.Date { year: 2027, month: 1, day: 1 }
+  @ledger.summary(first, time.Date { year: 2027, month: 12, day: 31 }, none)
+}
+
+// One server is awake throughout, and a reader counts the minutes in which it calls each office cut
+// off. The other only wakes for each report.
+test "an office loses just the minutes in which readers were told it was cut off" (story: Story) {
+  set_time_limit(120s)
+  map = map_file.parse(two_floors)
+  var awake = State {}, sleepy = State {}, now = evening, minute = evening
+  var counted = Map<Text, Int>()
+  for event in story {
+    now += length_of(event.pause)
+    while minute + 1m <= now {
+      minute += 1m
+      survey = Survey(map, awake.verdicts(map, minute))
+      for number, place in map.places {
+        if place.kind is :office and survey.access(number) is :cut_off {
+          counted.get_or_insert(place.name, 0) += 60_000
+        }
+      }
+
+      awake.settle(map, minute)
+    }
+
+    awake.tell(map, event, now)
+    sleepy.tell(map, event, now)
+  }
+
+  summary = sleepy.all_losses()
+  expect summary.by_office == counted and summary == awake.all_losses()
+  expect summary.by_obstacle.values().sum() == summary.total
+  expect counted.values().sum() == summary.total
+}
+
+test "an outage that nobody reports again is charged for 72 hours, and then forgotten" {
+  map = map_file.parse(two_floors)
+  var state = State {}
+  state.tell(map, Event { pause: :day, sender: 0, obstacle: 0, condition: :broken }, evening + 1s)
+  state.settle(map, evening + 24h * 300)
+  expect state.all_losses().by_office["desk"] == 72h.ms()
+  expect state.evidence.size() == 0
+}

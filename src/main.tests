@@ -223,6 +223,86 @@ test "a reader is told what has cut an office off" {
   })
 }
 
+// ## Lost hours
+
+const today = "2027-01-04 2027-01-04"
+
+test "overlapping outages cost an office each hour once, and share the charge" {
+  with_server(() => {
+    _ = report("0712000001 lift-a broken")
+    move_clock(1h)
+    _ = report("0712000001 front-ramp blocked")
+    move_clock(2h)
+    _ = report("0712000001 lift-a working")
+    move_clock(30m)
+    _ = report("0712000001 front-ramp clear")
+    move_clock(3h)
+
+    expect ask_as_group("LOST {today} pensions") == """
+      OK 3 hours=3.50
+      office pensions hours=3.50
+      obstacle lift-a hours=2.00
+      obstacle front-ramp hours=1.50
+      """
+
+    // Since lift-b also serves the registry, lift-a isn't charged for that.
+    expect ask_as_group("LOST {today}") == """
+      OK 5 hours=8.50
+      office pensions hours=3.50
+      office enquiries hours=2.50
+      office registry hours=2.50
+      obstacle front-ramp hours=6.50
+      obstacle lift-a hours=2.00
+      """
+  })
+}
+
+test "days are Nairobi's, and an outage goes on counting while the server is down" {
+  with_server(() => {
+    _ = report("0712000001 lift-a broken")
+    power_loss()
+    move_clock(20h)
+    start([])
+    expect ask_as_group("LOST {today}").starts_with("OK 2 hours=16.00\n")
+    expect ask_as_group("LOST 2027-01-05 9999-12-31").starts_with("OK 2 hours=4.00\n")
+    expect ask_as_group("LOST 0000-01-01 2027-01-03") == "OK 0 hours=0.00"
+  })
+}
+
+test "an hour isn't lost twice when the clock is set back" {
+  with_server(() => {
+    _ = report("0712000001 lift-a broken")
+    move_clock(3h)
+    expect ask_as_group("LOST {today}").starts_with("OK 2 hours=3.00\n")
+    move_clock(-2h)
+    expect ask_as_group("LOST {today}").starts_with("OK 2 hours=3.00\n")
+    move_clock(3h)
+    expect ask_as_group("LOST {today}").starts_with("OK 2 hours=4.00\n")
+  })
+}
+
+test "clients that find the same backlog at once settle it once" {
+  with_server(() => {
+    _ = report("0712000001 lift-a broken")
+    for i in 0..3 { sign_in_gateway("gateway-{i}") }
+    simulate(only: [], () => {
+      move_clock(3h)
+      _ = tasks.map_index(3, i => report("0712000001 lift-a working", "gateway-{i}"))
+      expect ask_as_group("LOST {today}").starts_with("OK 2 hours=3.00\n")
+    })
+  })
+}
+
+test "a period or an office that makes no sense is refused" {
+  with_server(() => {
+    expect ask_as_group("LOST 2027-01-04") == "ERR bad_arguments"
+    expect ask_as_group("LOST 2027-02-30 2027-03-01") == "ERR bad_date"
+    expect ask_as_group("LOST 2027-01-05 2027-01-04") == "ERR bad_date"
+    expect ask_as_group("LOST {today} moon") == "ERR unknown_place"
+    expect ask_as_group("LOST {today} lobby") == "ERR not_an_office"
+  })
+}
+
 // ## Who may do what
 
 test "only the gateway can report" {
@@ -234,8 +314,9 @@ test "only the gateway can report" {
   })
 }
 
-test "only the group can see a sender's record" {
+test "only the group can see lost hours or a sender's record" {
   with_server(() => {
+    expect ask("LOST {today}") == "ERR not_allowed"
     expect ask("RECORD 0712000001") == "ERR not_allowed"
     expect send("gateway", "RECORD 0712000001") == "ERR not_allowed"
     expect ask_as_group("RECORD 0712000001") == "OK trust=50 upheld=0 contradicted=0"
@@ -304,5 +385,20 @@ test "whatever fails, an acknowledged report is kept" {
     sign_in_gateway("after")
     later = report("0712000002 lift-a broken", "after")
     expect later == lift_a_broken(2) or (later == lift_a_broken(1) and not reply.starts_with("OK"))
+  })
+}
+
+test "whatever fails while a backlog is settled, no hour is lost twice or left out" {
+  with_server(() => {
+    _ = report("0712000001 lift-a broken")
+    move_clock(2h)
+    _ = simulate(() => report("0712000002 lift-a broken"))
+    power_loss()
+
+    // The faults took some time, so the question is about a day that has ended.
+    move_clock(16h)
+    start([])
+    expect ask_as_group("LOST {today}")
+      == "OK 2 hours=16.00\noffice pensions hours=16.00\nobstacle lift-a hours=16.00"
   })
 }

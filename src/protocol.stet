@@ -16,6 +16,7 @@ pub type Query =
   | offices
   | route(place: Size)
   | record(sender: Sender)
+  | lost(first: time.Date, last: time.Date, office: Size?)
 
 pub fn is_allowed(role: Role, request: Request) -> Bool {
   match request {
@@ -28,7 +29,7 @@ pub fn is_allowed(role: Role, request: Request) -> Bool {
 pub fn Query.is_public(self) -> Bool {
   match self {
     :obstacles | :status(_) | :offices | :route(_) => true
-    :record(_) => false
+    :record(_) | :lost(_, _, _) => false
   }
 }
 
@@ -41,8 +42,10 @@ pub type Refusal =
   | bad_sender
   | unknown_obstacle
   | unknown_place
+  | not_an_office
   | bad_condition
   | bad_time
+  | bad_date  // It isn't a date, or the period ends before it starts.
   | too_old
   | in_the_future
   | try_later
@@ -60,6 +63,7 @@ pub fn parse(line: [u8], map: SiteMap, now: Moment) -> Request {
     "offices" => without_arguments(arguments, :offices)
     "route" => :query(:route(parse_place(only_argument(arguments), map)))
     "record" => :query(:record(parse_sender(only_argument(arguments))))
+    "lost" => :query(parse_lost(arguments, map))
     else => fail Refusal.unknown_command
   }
 }
@@ -92,6 +96,25 @@ fn parse_report(arguments: [Text], map: SiteMap, now: Moment) -> Request {
   if report.is_postdated(now) { fail Refusal.in_the_future }
   if not report.stands(now) { fail Refusal.too_old }
   :report(sender, obstacle, report)
+}
+
+fn parse_lost(arguments: [Text], map: SiteMap) -> Query {
+  office: Size? = match arguments {
+    [_, _] => none
+    [_, _, name] => parse_office(name, map)
+    else => fail Refusal.bad_arguments
+  }
+
+  first = time.Date.parse(arguments[0]) else fail Refusal.bad_date
+  last = time.Date.parse(arguments[1]) else fail Refusal.bad_date
+  if last < first { fail Refusal.bad_date }
+  :lost(first, last, office)
+}
+
+fn parse_office(word: Str, map: SiteMap) -> Size {
+  place = parse_place(word, map)
+  if map.places[place].kind is not :office { fail Refusal.not_an_office }
+  place
 }
 
 fn parse_sender(word: Str) -> Sender { Sender.read(word) else fail Refusal.bad_sender }

@@ -1,6 +1,7 @@
 // Words the answers to questions. A listing is "OK n" followed by n lines.
 import ./access { Survey }
 import ./blame
+import ./ledger { Summary }
 import ./routes { Leg }
 import ./senders { Sender }
 import ./site_map { Obstacle, SiteMap }
@@ -79,4 +80,21 @@ fn describe_verdict(obstacle: Obstacle, verdict: Verdict) -> Text {
 pub fn record(state: State, sender: Sender) -> Text {
   marks = state.record_of(sender)
   "OK trust={marks.trust()} upheld={marks.count(:upheld)} contradicted={marks.count(:contradicted)}"
+}
+
+pub fn lost(summary: Summary) -> Text {
+  lines = ranking("office", summary.by_office) + ranking("obstacle", summary.by_obstacle)
+  listing(" hours={hours(summary.total)}", lines)
+}
+
+// The worst come first.
+fn ranking(label: Str, lost_ms: Map<Text, Int>) -> List<Text> {
+  entries = lost_ms.entry_list().sorted_by(entry => (-entry.value, entry.key[..]))
+  entries.map(entry => "{label} {entry.key} hours={hours(entry.value)}")
+}
+
+type Hours = Decimal(2)
+
+fn hours(ms: Int) -> Hours {
+  Hours.from_ratio(ms, 1h.ms(), :half_even) else panic("there are fewer hundredths than ms")
 }

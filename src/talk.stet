@@ -104,6 +104,8 @@ fn answer(map: SiteMap, query: Query) -> Text {
     :offices => replies.offices(state, map, now)
     :route(place) => replies.route(state, map, place, now)
     :record(sender) => replies.record(state, sender)
+    :lost(first, last, office) =>
+      replies.lost(state.ledger.summary(first, last, office.map(it => map.places[it].name[..])))
   })
 
   reply else fail Refusal.try_later

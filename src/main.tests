@@ -323,6 +323,16 @@ test "only the group can see lost hours or a sender's record" {
   })
 }
 
+test "a stranger's flood of questions is slowed, and the gateway's isn't" {
+  with_server(() => {
+    flood = "STATUS lift-a\n".repeat(59) + "STATUS lift-a"
+    expect send("stranger", flood).count("ERR slow_down") == 10
+    expect send("gateway", flood).count("OK elevator") == 60
+    wait(1s)
+    expect send("stranger", "STATUS lift-a").starts_with("OK elevator")
+  })
+}
+
 test "a wrong token, or another role's, closes the connection" {
   with_server(() => {
     for token in ["guess", group_token] {

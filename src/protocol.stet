@@ -48,6 +48,7 @@ pub type Refusal =
   | bad_date  // It isn't a date, or the period ends before it starts.
   | too_old
   | in_the_future
+  | slow_down
   | try_later
 
 // People type these lines on phones, so case and extra spaces don't matter.

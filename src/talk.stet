@@ -3,6 +3,7 @@ import cores
 import error
 import net
 import server/listener
+import server/rate
 import ./evidence { Report }
 import ./protocol { Query, Refusal }
 import ./replies
@@ -14,6 +15,9 @@ import ./timekeeper
 
 const max_line_size = 1_024
 const signed_in_idle_timeout = 24h  // The gateway may have nothing to forward all night.
+
+// Each address's quota of questions, so that strangers can't keep the server from the gateway.
+const reader_rate = rate.Rate { name: "readers' questions", n: 5, per: 1s, burst: 50 }
 
 pub const options: listener.Options = listener.Options {
   files_per_connection: 0,
@@ -80,7 +84,13 @@ fn respond(
       "OK"
     }
     :report(sender, obstacle, report) => save_report(map, map.obstacles[obstacle], sender, report)
-    :query(query) => answer(map, query)
+    :query(query) => {
+      if role is :reader and not rate.spend(reader_rate, "{connection.source()}", 1) {
+        fail Refusal.slow_down
+      }
+
+      answer(map, query)
+    }
   }
 }
 

@@ -31,12 +31,15 @@ pub fn Ledger.charge(edit self, map: SiteMap, verdicts: [Verdict], from: Moment,
   }
 }
 
-// Lost time in milliseconds. Each Map adds up to the total.
-pub data Summary {
-  total: Int = 0,
-  by_office: Map<Text, Int> = Map(),
-  by_obstacle: Map<Text, Int> = Map(),
+// Lost time in milliseconds.
+pub type Summary {
+  pub readonly total: Int = 0,
+  pub readonly by_office: Map<Text, Int> = Map(),
+  pub readonly by_obstacle: Map<Text, Int> = Map(),
 }
+  // What the offices lost and what the obstacles are charged both add up to the total.
+  claim @by_office.values().sum() == @total
+  claim @by_obstacle.values().sum() == @total
 
 // Both days are included. With no office, it covers them all.
 pub fn Ledger.summary(self, first: time.Date, last: time.Date, office: Str?) -> Summary {
@@ -53,5 +56,16 @@ fn Summary.add(edit self, office: Str, loss: DayLoss) {
   lost = loss.minutes * ms_per_minute
   @total += lost
   @by_office.get_or_insert(office, 0) += lost
-  for obstacle, charged in loss.charged_ms { @by_obstacle.get_or_insert(obstacle, 0) += charged }
+  add_charges(edit @by_obstacle, loss.charged_ms)
+}
+
+fn add_charges(edit totals: Map<Text, Int>, charges: Map<Text, u32>) {
+  claim totals.values().sum() == (old totals).values().sum() + charges.values().sum()
+
+  entries = charges.entry_list()
+  for at, entry in entries {
+    invariant totals.values().sum() == (old totals).values().sum() + charges.values()[..at].sum()
+
+    totals.get_or_insert(entry.key, 0) += entry.value
+  }
 }

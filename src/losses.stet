@@ -37,14 +37,26 @@ pub fn DayLoss.add(edit self, from: MinuteOfDay, to: MinuteOfDay, obstacles: [Te
   if to <= @counted_until { return }
   new_minutes = to - max(from, @counted_until)
 
-  // It's each minute that's split, so the shares don't depend on how the minutes were batched.
+  share_out(edit @charged_ms, new_minutes, obstacles)
+  @minutes += new_minutes
+  @counted_until = to
+}
+
+// It's each minute that's split, so the shares don't depend on how the minutes were batched.
+fn share_out(edit charged_ms: Map<Text, u32>, minutes: MinuteOfDay, obstacles: [Text]) {
+  require obstacles.size > 0
+  claim charged_ms.values().sum() == (old charged_ms).values().sum() + minutes * ms_per_minute
+  claim every other: Text {
+    obstacles.has(other) or charged_ms.get(other) == (old charged_ms).get(other)
+  }
+
   share = ms_per_minute / obstacles.size
   left_over = ms_per_minute % obstacles.size
   for at, obstacle in obstacles {
-    ms_each_minute = if at < left_over { share + 1 } else { share }
-    @charged_ms.get_or_insert(obstacle, 0) += u32(new_minutes * ms_each_minute)
-  }
+    invariant charged_ms.values().sum()
+      == (old charged_ms).values().sum() + minutes * (at * share + min(at, left_over))
 
-  @minutes += new_minutes
-  @counted_until = to
+    ms_each_minute = if at < left_over { share + 1 } else { share }
+    charged_ms.get_or_insert(obstacle, 0) += u32(minutes * ms_each_minute)
+  }
 }

@@ -9,16 +9,31 @@ pub type Access =
   | cut_off      // Every route has something broken on it.
   | stairs_only  // There would be no route even if everything worked.
 
-pub type Survey { doubts: Search, repairs: Search }
+pub type Survey {
+  pub readonly map: read SiteMap,
+  pub readonly verdicts: List<Verdict>,
+  doubts: Search,
+  repairs: Search,
+}
+  claim identical(@doubts.map, @map)
+    and routes.frees_only_confirmed(@map, @verdicts, @doubts.passages)
 
 pub fn Survey.new(map: SiteMap, verdicts: [Verdict]) -> Survey {
+  claim identical(result.map, map) and result.verdicts == verdicts
+
   Survey {
+    map,
+    verdicts,
     doubts: routes.search(map, routes.passages(map, verdicts, :fewest_doubts)),
     repairs: routes.search(map, routes.passages(map, verdicts, :fewest_repairs)),
   }
 }
 
+pub spec fn Survey.is_reachable(self, place: Int) -> Bool { @doubts.is_free(place) }
+
 pub fn Survey.access(self, place: Size) -> Access {
+  claim (result is :reachable) == @is_reachable(place)
+
   if @doubts.cost(place) is some(doubts) {
     return if doubts == 0 { :reachable } else { :unconfirmed }
   }
@@ -27,4 +42,11 @@ pub fn Survey.access(self, place: Size) -> Access {
 }
 
 // Returns the route with the fewest obstacles in doubt, or no legs if there's none to try.
-pub fn Survey.route_to(self, place: Size) -> List<Leg> { @doubts.route_to(place) }
+pub fn Survey.route_to(self, place: Size) -> List<Leg> {
+  claim if @is_reachable(place) {
+    routes.is_route(@map, result, place)
+      and every leg in result { routes.is_confirmed(@map.links[leg.link].way, @verdicts) }
+  }
+
+  @doubts.route_to(place)
+}

@@ -51,6 +51,13 @@ pub fn Evidence.hear(edit self, sender: Sender, report: Report, now: Moment) {
   // A sender who is already a witness doesn't become a second one, or push anyone out.
   claim if (old @reports).has(sender) { @reports.size == (old @reports).size }
 
+  // A sender's newer report is always kept, and so is their first while there's room.
+  claim if (old @reports).get(sender) is some(last) {
+    report.seen <= last.seen or @reports.get(sender) == report
+  } else {
+    (old @reports).size >= max_witnesses or @reports.get(sender) == report
+  }
+
   earlier = @reports.get(sender)
   if earlier is some(other) and not report.replaces(other, now) { return }
   @reports[sender] = report

@@ -1,5 +1,4 @@
 // Words the answers to questions. A listing is "OK n" followed by n lines.
-import ./access { Survey }
 import ./blame
 import ./ledger { Summary }
 import ./routes { Leg }
@@ -32,7 +31,7 @@ fn describe(state: State, obstacle: Obstacle, now: Moment) -> Text {
 }
 
 pub fn offices(state: State, map: SiteMap, now: Moment) -> Text {
-  survey = Survey(map, state.verdicts(map, now))
+  survey = state.survey(map, now)
   var lines = List<Text>()
   for number, place in map.places {
     if place.kind is :office {
@@ -44,13 +43,12 @@ pub fn offices(state: State, map: SiteMap, now: Moment) -> Text {
 }
 
 pub fn route(state: State, map: SiteMap, place: Size, now: Moment) -> Text {
-  verdicts = state.verdicts(map, now)
-  survey = Survey(map, verdicts)
+  survey = state.survey(map, now)
   access = survey.access(place)
   lines = if access is :cut_off {
-    describe_outage(map, verdicts, place)
+    describe_outage(map, survey.verdicts, place)
   } else {
-    survey.route_to(place).map(leg => describe_leg(map, verdicts, leg))
+    survey.route_to(place).map(leg => describe_leg(map, survey.verdicts, leg))
   }
 
   listing(" {access.name}", lines)

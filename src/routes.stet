@@ -1,5 +1,5 @@
 // Finds routes without stairs from the entrances.
-import ./site_map { SiteMap }
+import ./site_map { SiteMap, Way }
 import ./weighing { Verdict }
 
 // What a search keeps as few as it can: the obstacles that are in doubt, on a route that has none
@@ -18,11 +18,23 @@ table passage_through(aim: Aim, verdict: Verdict) -> Passage {
 
 // Takes a verdict for each of the map's obstacles, and returns a passage for each of its links.
 pub fn passages(map: SiteMap, verdicts: [Verdict], aim: Aim) -> List<Passage> {
+  claim if aim is :fewest_doubts { frees_only_confirmed(map, verdicts, result) }
+
   map.links.map(link => match link.way {
     :corridor => :free
     :stairs => :closed
     :obstacle(obstacle) => passage_through(aim, verdicts[obstacle])
   })
+}
+
+pub spec fn frees_only_confirmed(map: SiteMap, verdicts: [Verdict], passages: [Passage]) -> Bool {
+  passages.size == map.links.size and every at in 0..passages.size {
+    passages[at] is not :free or is_confirmed(map.links[at].way, verdicts)
+  }
+}
+
+pub spec fn is_confirmed(way: Way, verdicts: [Verdict]) -> Bool {
+  way is :corridor or (way is :obstacle(number) and verdicts.get(number) == :working)
 }
 
 // One step of a route, from one place to another along a link.
@@ -31,61 +43,186 @@ pub data Leg { from: Size, link: Size, to: Size }
 // `cost` is the number of counted links on the way. An entrance has no `last_leg`.
 data Arrival { cost: Int, last_leg: Leg? }
 
-// Says how each place was reached.
-pub type Search { arrivals: List<Arrival?> }
+// A link that the search has met, and the place where it met it.
+data Crossing { from: Size, link: Size }
 
-// Finds the cheapest route to every place. It goes breadth first over the free links, and only when
-// those run out does it cross the counted ones that it has met.
-pub fn search(map: SiteMap, passages: [Passage]) -> Search {
-  var arrivals = List<Arrival?>.filled(map.places.size, none)
-  var crossings = Deque<(Size, Size)>(), costlier = Deque<(Size, Size)>()
-  var is_met = List.filled(map.links.size, false), unexplored = List<Size>(), cost = 0
-  for number, place in map.places {
-    if place.kind is :entrance {
-      arrivals[number] = Arrival { cost, last_leg: none }
-      unexplored.push(number)
-    }
+// Whether the legs lead from an entrance to the place, each along a link of the map.
+pub spec fn is_route(map: SiteMap, legs: [Leg], place: Int) -> Bool {
+  start = if legs.is_empty() { place } else { legs[0].from }
+  is_entrance(map, start) and is_walk(map, legs, place)
+}
+
+spec fn is_walk(map: SiteMap, legs: [Leg], place: Int) -> Bool {
+  every at in 0..legs.size {
+    is_on_map(map, legs[at])
+      and legs[at].to == if at + 1 < legs.size { legs[at + 1].from } else { place }
   }
+}
 
-  loop {
-    for from in unexplored {
-      for link in map.places[from].links {
-        if is_met[link] { continue }
-        is_met[link] = true
-        match passages[link] {
-          :free => crossings.push_back((from, link))
-          :counted => costlier.push_back((from, link))
-          :closed => {}
-        }
-      }
-    }
+spec fn is_entrance(map: SiteMap, place: Int) -> Bool {
+  0 <= place < map.places.size and map.places[place].kind is :entrance
+}
 
-    unexplored.clear()
-    if crossings.is_empty() {
-      swap(edit crossings, edit costlier)
-      cost += 1
-    }
+spec fn is_on_map(map: SiteMap, leg: Leg) -> Bool {
+  leg.link < map.links.size
+    and map.links[leg.link].places.has(leg.from)
+    and map.links[leg.link].places.has(leg.to)
+}
 
-    (from, link) = crossings.pop_front() else return Search { arrivals }
-    for to in map.links[link].places {
-      if arrivals[to] is none {
-        arrivals[to] = Arrival { cost, last_leg: Leg { from, link, to } }
-        unexplored.push(to)
+spec fn costs_nothing(arrivals: [Arrival?], place: Int) -> Bool {
+  0 <= place < arrivals.size and arrivals[place] is some(arrival) and arrival.cost == 0
+}
+
+// Each place that costs nothing is an entrance, or is one free link from another such place.
+spec fn is_sound(map: SiteMap, passages: [Passage], arrivals: [Arrival?]) -> Bool {
+  every place in 0..arrivals.size {
+    if arrivals[place] is some(arrival) and arrival.cost == 0 {
+      match arrival.last_leg {
+        none => is_entrance(map, place)
+        some(leg) => leg.to == place
+          and is_on_map(map, leg)
+          and passages.get(leg.link) == :free
+          and costs_nothing(arrivals, leg.from)
       }
     }
   }
 }
 
+// Says how each place was reached.
+pub type Search {
+  pub readonly map: read SiteMap,
+  pub readonly passages: List<Passage>,
+  arrivals: List<Arrival?>,
+}
+  claim is_sound(@map, @passages, @arrivals)
+
+// Finds the cheapest route to every place. It goes breadth first over the free links, and only when
+// those run out does it cross the counted ones that it has met.
+pub fn search(map: SiteMap, passages: [Passage]) -> Search {
+  claim identical(result.map, map) and result.passages == passages
+
+  var arrivals = map.places.map(place => {
+    if place.kind is :entrance { some(Arrival { cost: 0, last_leg: none }) } else { none }
+  })
+
+  var unexplored = List
+    .filled_by(map.places.size, place => Size(place))
+    .filter(place => map.places[place].kind is :entrance)
+  var crossings = Deque<Crossing>(), costlier = Deque<Crossing>()
+  var is_met = List.filled(map.links.size, false), cost = 0
+  loop {
+    invariant cost >= 0 and is_sound(map, passages, arrivals)
+    invariant cost > 0 or every place in unexplored { costs_nothing(arrivals, place) }
+    invariant cost > 0 or are_free(map, passages, arrivals, crossings)
+
+    for from in unexplored {
+      invariant cost > 0 or are_free(map, passages, arrivals, crossings)
+
+      for link in map.places[from].links {
+        invariant cost > 0 or are_free(map, passages, arrivals, crossings)
+
+        if is_met[link] { continue }
+        is_met[link] = true
+        match passages[link] {
+          :free => crossings.push_back(Crossing { from, link })
+          :counted => costlier.push_back(Crossing { from, link })
+          :closed => {}
+        }
+      }
+    }
+
+    if crossings.is_empty() {
+      swap(edit crossings, edit costlier)
+      cost += 1
+    }
+
+    crossing = crossings.pop_front() else return Search { map, passages, arrivals }
+    unexplored = cross(map, passages, edit arrivals, crossing, cost)
+  }
+}
+
+// Returns the places that this reaches for the first time.
+fn cross(
+  map: SiteMap,
+  passages: [Passage],
+  edit arrivals: List<Arrival?>,
+  crossing: Crossing,
+  cost: Int,
+) -> List<Size> {
+  proved require is_sound(map, passages, arrivals)
+  proved require cost != 0 or is_free(map, passages, arrivals, crossing)
+  claim is_sound(map, passages, arrivals) and keeps_free_places(old arrivals, arrivals)
+  claim cost != 0 or every place in result { costs_nothing(arrivals, place) }
+
+  Crossing { from, link } = crossing
+  var reached = List<Size>()
+  for to in map.links[link].places {
+    invariant is_sound(map, passages, arrivals) and keeps_free_places(old arrivals, arrivals)
+    invariant cost != 0 or every place in reached { costs_nothing(arrivals, place) }
+
+    if arrivals[to] is none {
+      arrivals[to] = Arrival { cost, last_leg: Leg { from, link, to } }
+      reached.push(to)
+    }
+  }
+
+  reached
+}
+
+spec fn keeps_free_places(before: [Arrival?], after: [Arrival?]) -> Bool {
+  after.size == before.size
+    and every place in 0..before.size { before[place] is none or after[place] == before[place] }
+}
+
+spec fn are_free(
+  map: SiteMap,
+  passages: [Passage],
+  arrivals: [Arrival?],
+  crossings: Deque<Crossing>,
+) -> Bool {
+  every crossing in crossings { is_free(map, passages, arrivals, crossing) }
+}
+
+spec fn is_free(
+  map: SiteMap,
+  passages: [Passage],
+  arrivals: [Arrival?],
+  crossing: Crossing,
+) -> Bool {
+  Crossing { from, link } = crossing
+  costs_nothing(arrivals, from)
+    and passages.get(link) == :free
+    and link < map.links.size
+    and map.links[link].places.has(from)
+}
+
 // Returns none if no route leads to the place.
-pub fn Search.cost(self, place: Size) -> Int? { @arrivals[place]?.cost }
+pub fn Search.cost(self, place: Size) -> Int? {
+  claim (result == 0) == @is_free(place)
+
+  @arrivals[place]?.cost
+}
+
+pub spec fn Search.is_free(self, place: Int) -> Bool { costs_nothing(@arrivals, place) }
 
 // Returns the legs from an entrance to the place, or no legs if it wasn't reached.
 pub fn Search.route_to(self, place: Size) -> List<Leg> {
+  claim if @is_free(place) {
+    is_route(@map, result, place) and every leg in result { @passages.get(leg.link) == :free }
+  }
+
   var legs = List<Leg>(), at = place
   while @arrivals[at]?.last_leg is some(leg) {
-    legs.push(leg)
+    invariant if costs_nothing(@arrivals, place) {
+      costs_nothing(@arrivals, at)
+        and is_walk(@map, legs, place)
+        and at == (if legs.is_empty() { place } else { legs[0].from })
+        and every each in legs { @passages.get(each.link) == :free }
+    }
+
+    legs.insert(0, leg)
     at = leg.from
   }
 
-  legs.reversed()
+  legs
 }

@@ -19,6 +19,10 @@ pub type SiteMap {
   place_numbers: Map<Text, Size> = Map(),
   obstacle_numbers: Map<Text, Size> = Map(),
 }
+  // A place lists only links that lead to it.
+  claim every number, place in @places {
+    every link in place.links { link < @links.size and @links[link].places.has(number) }
+  }
 
 pub fn SiteMap.new() -> SiteMap { SiteMap {} }
 

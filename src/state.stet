@@ -1,11 +1,13 @@
 // The stored data, and the changes that can be made to it. Nothing here waits or reads the clock.
 import server/saved_state
 import server/store
+import ./access { Survey }
 import ./evidence { Evidence, Report }
 import ./ledger { Ledger }
 import ./records { Mark, Record, credible_trust }
+import ./routes
 import ./senders { Sender }
-import ./site_map { SiteMap }
+import ./site_map { SiteMap, Way }
 import ./weighing { Verdict, Witness }
 
 pub type State {
@@ -30,13 +32,62 @@ pub fn State.evidence_on(self, obstacle: Str) -> Evidence {
 pub fn State.record_of(self, sender: Sender) -> Record { @records.get(sender) else Record() }
 
 pub fn State.witnesses(self, obstacle: Str) -> List<Witness> {
+  // Each sender is one witness.
+  claim result.map(witness => witness.report)
+    == if @evidence.get(obstacle) is some(heard) { heard.reports.values() } else { [] }
+
   @evidence_on(obstacle).reports
     .map((sender, report) => Witness { report, trust: @record_of(sender).trust() })
 }
 
-// Returns the verdict on each of the map's obstacles.
-pub fn State.verdicts(self, map: SiteMap, now: Moment) -> List<Verdict> {
-  map.obstacles.map(obstacle => weighing.verdict(@witnesses(obstacle.name), now))
+fn State.verdict_on(self, obstacle: Str, now: Moment) -> Verdict {
+  claim if result is :working { @has_recent_evidence(obstacle, now) }
+
+  weighing.verdict(@witnesses(obstacle), now)
+}
+
+pub fn State.survey(self, map: SiteMap, now: Moment) -> Survey {
+  claim identical(result.map, map) and result.verdicts.size == map.obstacles.size
+  claim every at, verdict in result.verdicts {
+    verdict is not :working or @has_recent_evidence(map.obstacles[at].name, now)
+  }
+
+  Survey(map, map.obstacles.map(obstacle => @verdict_on(obstacle.name, now)))
+}
+
+// An office is called reachable only along a route from an entrance that has no stairs, and a
+// report of working, under 24 hours old, for each elevator and ramp on it.
+pub fn reachable_needs_evidence(
+  state: State,
+  map: SiteMap,
+  place: Size,
+  now: Moment,
+) -> ProofOnly<Bool> {
+  claim result
+
+  survey = state.survey(map, now)
+  is_reachable = survey.access(place) is :reachable
+  legs = survey.route_to(place)
+  proof_only(
+    if is_reachable {
+      routes.is_route(map, legs, place)
+        and every leg in legs { state.is_known_step_free(map, map.links[leg.link].way, now) }
+    }
+  )
+}
+
+spec fn State.is_known_step_free(self, map: SiteMap, way: Way, now: Moment) -> Bool {
+  match way {
+    :corridor => true
+    :stairs => false
+    :obstacle(number) =>
+      number < map.obstacles.size and @has_recent_evidence(map.obstacles[number].name, now)
+  }
+}
+
+spec fn State.has_recent_evidence(self, obstacle: Str, now: Moment) -> Bool {
+  @evidence.get(obstacle) is some(heard)
+    and heard.reports.values().any(report => weighing.shows_working(report, now))
 }
 
 pub fn State.hear(edit self, obstacle: Str, sender: Sender, report: Report, now: Moment) {

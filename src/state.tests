@@ -1,5 +1,4 @@
 import time
-import ./access { Survey }
 import ./evidence { Condition }
 import ./ledger { Summary }
 import ./map_file
@@ -56,7 +55,7 @@ test "an office loses just the minutes in which readers were told it was cut off
     now += length_of(event.pause)
     while minute + 1m <= now {
       minute += 1m
-      survey = Survey(map, awake.verdicts(map, minute))
+      survey = awake.survey(map, minute)
       for number, place in map.places {
         if place.kind is :office and survey.access(number) is :cut_off {
           counted.get_or_insert(place.name, 0) += 60_000

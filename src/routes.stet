@@ -27,6 +27,124 @@ pub fn passages(map: SiteMap, verdicts: [Verdict], aim: Aim) -> List<Passage> {
   })
 }
 
+// One step of a route, from one place to another along a link.
+pub data Leg { from: Size, link: Size, to: Size }
+
+// `cost` is the number of counted links on the way. An entrance has no `last_leg`.
+data Arrival { cost: Int, last_leg: Leg? }
+
+// A link that the search has met, and the place where it met it.
+data Crossing { from: Size, link: Size }
+
+// Says how each place was reached.
+pub type Search {
+  pub readonly map: read SiteMap,
+  pub readonly passages: List<Passage>,
+  arrivals: List<Arrival?>,
+}
+  claim is_sound(@map, @passages, @arrivals)
+
+// Finds the cheapest route to every place. It goes breadth first over the free links, and only when
+// those run out does it cross the counted ones that it has met.
+pub fn search(map: SiteMap, passages: [Passage]) -> Search {
+  claim identical(result.map, map) and result.passages == passages
+
+  var arrivals = map.places.map(place => {
+    if place.kind is :entrance { some(Arrival { cost: 0, last_leg: none }) } else { none }
+  })
+
+  var unexplored = List
+    .filled_by(map.places.size, place => Size(place))
+    .filter(place => map.places[place].kind is :entrance)
+  var crossings = Deque<Crossing>(), costlier = Deque<Crossing>()
+  var is_met = List.filled(map.links.size, false), cost = 0
+  loop {
+    // Until the first counted link is crossed, everything that's reached has a free route.
+    invariant cost >= 0 and is_sound(map, passages, arrivals)
+    invariant cost > 0 or every place in unexplored { costs_nothing(arrivals, place) }
+
+    for from in unexplored {
+      invariant cost > 0 or are_free(map, passages, arrivals, crossings)
+
+      for link in map.places[from].links {
+        if is_met[link] { continue }
+        is_met[link] = true
+        match passages[link] {
+          :free => crossings.push_back(Crossing { from, link })
+          :counted => costlier.push_back(Crossing { from, link })
+          :closed => {}
+        }
+      }
+    }
+
+    if crossings.is_empty() {
+      swap(edit crossings, edit costlier)
+      cost += 1
+    }
+
+    crossing = crossings.pop_front() else return Search { map, passages, arrivals }
+    unexplored = cross(map, passages, edit arrivals, crossing, cost)
+  }
+}
+
+// Returns the places that this reaches for the first time.
+fn cross(
+  map: SiteMap,
+  passages: [Passage],
+  edit arrivals: List<Arrival?>,
+  crossing: Crossing,
+  cost: Int,
+) -> List<Size> {
+  proved require is_sound(map, passages, arrivals)
+  proved require cost != 0 or is_free(map, passages, arrivals, crossing)
+  claim is_sound(map, passages, arrivals) and keeps_free_places(old arrivals, arrivals)
+  claim cost != 0 or every place in result { costs_nothing(arrivals, place) }
+
+  Crossing { from, link } = crossing
+  var reached = List<Size>()
+  for to in map.links[link].places {
+    invariant is_sound(map, passages, arrivals) and keeps_free_places(old arrivals, arrivals)
+
+    if arrivals[to] is none {
+      arrivals[to] = Arrival { cost, last_leg: Leg { from, link, to } }
+      reached.push(to)
+    }
+  }
+
+  reached
+}
+
+// Returns none if no route leads to the place.
+pub fn Search.cost(self, place: Size) -> Int? {
+  claim (result == 0) == @is_free(place)
+
+  @arrivals[place]?.cost
+}
+
+// Returns the legs from an entrance to the place, or no legs if it wasn't reached.
+pub fn Search.route_to(self, place: Size) -> List<Leg> {
+  claim if @is_free(place) {
+    is_route(@map, result, place) and every leg in result { @passages.get(leg.link) == :free }
+  }
+
+  var legs = List<Leg>(), at = place
+  while @arrivals[at]?.last_leg is some(leg) {
+    invariant if costs_nothing(@arrivals, place) {
+      costs_nothing(@arrivals, at)
+        and is_walk(@map, legs, place)
+        and at == (if legs.is_empty() { place } else { legs[0].from })
+        and every each in legs { @passages.get(each.link) == :free }
+    }
+
+    legs.insert(0, leg)
+    at = leg.from
+  }
+
+  legs
+}
+
+// ## Terms for the claims
+
 pub spec fn frees_only_confirmed(map: SiteMap, verdicts: [Verdict], passages: [Passage]) -> Bool {
   passages.size == map.links.size and every at in 0..passages.size {
     passages[at] is not :free or is_confirmed(map.links[at].way, verdicts)
@@ -36,15 +154,6 @@ pub spec fn frees_only_confirmed(map: SiteMap, verdicts: [Verdict], passages: [P
 pub spec fn is_confirmed(way: Way, verdicts: [Verdict]) -> Bool {
   way is :corridor or (way is :obstacle(number) and verdicts.get(number) == :working)
 }
-
-// One step of a route, from one place to another along a link.
-pub data Leg { from: Size, link: Size, to: Size }
-
-// `cost` is the number of counted links on the way. An entrance has no `last_leg`.
-data Arrival { cost: Int, last_leg: Leg? }
-
-// A link that the search has met, and the place where it met it.
-data Crossing { from: Size, link: Size }
 
 // Whether the legs lead from an entrance to the place, each along a link of the map.
 pub spec fn is_route(map: SiteMap, legs: [Leg], place: Int) -> Bool {
@@ -88,87 +197,6 @@ spec fn is_sound(map: SiteMap, passages: [Passage], arrivals: [Arrival?]) -> Boo
   }
 }
 
-// Says how each place was reached.
-pub type Search {
-  pub readonly map: read SiteMap,
-  pub readonly passages: List<Passage>,
-  arrivals: List<Arrival?>,
-}
-  claim is_sound(@map, @passages, @arrivals)
-
-// Finds the cheapest route to every place. It goes breadth first over the free links, and only when
-// those run out does it cross the counted ones that it has met.
-pub fn search(map: SiteMap, passages: [Passage]) -> Search {
-  claim identical(result.map, map) and result.passages == passages
-
-  var arrivals = map.places.map(place => {
-    if place.kind is :entrance { some(Arrival { cost: 0, last_leg: none }) } else { none }
-  })
-
-  var unexplored = List
-    .filled_by(map.places.size, place => Size(place))
-    .filter(place => map.places[place].kind is :entrance)
-  var crossings = Deque<Crossing>(), costlier = Deque<Crossing>()
-  var is_met = List.filled(map.links.size, false), cost = 0
-  loop {
-    invariant cost >= 0 and is_sound(map, passages, arrivals)
-    invariant cost > 0 or every place in unexplored { costs_nothing(arrivals, place) }
-    invariant cost > 0 or are_free(map, passages, arrivals, crossings)
-
-    for from in unexplored {
-      invariant cost > 0 or are_free(map, passages, arrivals, crossings)
-
-      for link in map.places[from].links {
-        invariant cost > 0 or are_free(map, passages, arrivals, crossings)
-
-        if is_met[link] { continue }
-        is_met[link] = true
-        match passages[link] {
-          :free => crossings.push_back(Crossing { from, link })
-          :counted => costlier.push_back(Crossing { from, link })
-          :closed => {}
-        }
-      }
-    }
-
-    if crossings.is_empty() {
-      swap(edit crossings, edit costlier)
-      cost += 1
-    }
-
-    crossing = crossings.pop_front() else return Search { map, passages, arrivals }
-    unexplored = cross(map, passages, edit arrivals, crossing, cost)
-  }
-}
-
-// Returns the places that this reaches for the first time.
-fn cross(
-  map: SiteMap,
-  passages: [Passage],
-  edit arrivals: List<Arrival?>,
-  crossing: Crossing,
-  cost: Int,
-) -> List<Size> {
-  proved require is_sound(map, passages, arrivals)
-  proved require cost != 0 or is_free(map, passages, arrivals, crossing)
-  claim is_sound(map, passages, arrivals) and keeps_free_places(old arrivals, arrivals)
-  claim cost != 0 or every place in result { costs_nothing(arrivals, place) }
-
-  Crossing { from, link } = crossing
-  var reached = List<Size>()
-  for to in map.links[link].places {
-    invariant is_sound(map, passages, arrivals) and keeps_free_places(old arrivals, arrivals)
-    invariant cost != 0 or every place in reached { costs_nothing(arrivals, place) }
-
-    if arrivals[to] is none {
-      arrivals[to] = Arrival { cost, last_leg: Leg { from, link, to } }
-      reached.push(to)
-    }
-  }
-
-  reached
-}
-
 spec fn keeps_free_places(before: [Arrival?], after: [Arrival?]) -> Bool {
   after.size == before.size
     and every place in 0..before.size { before[place] is none or after[place] == before[place] }
@@ -196,33 +224,4 @@ spec fn is_free(
     and map.links[link].places.has(from)
 }
 
-// Returns none if no route leads to the place.
-pub fn Search.cost(self, place: Size) -> Int? {
-  claim (result == 0) == @is_free(place)
-
-  @arrivals[place]?.cost
-}
-
 pub spec fn Search.is_free(self, place: Int) -> Bool { costs_nothing(@arrivals, place) }
-
-// Returns the legs from an entrance to the place, or no legs if it wasn't reached.
-pub fn Search.route_to(self, place: Size) -> List<Leg> {
-  claim if @is_free(place) {
-    is_route(@map, result, place) and every leg in result { @passages.get(leg.link) == :free }
-  }
-
-  var legs = List<Leg>(), at = place
-  while @arrivals[at]?.last_leg is some(leg) {
-    invariant if costs_nothing(@arrivals, place) {
-      costs_nothing(@arrivals, at)
-        and is_walk(@map, legs, place)
-        and at == (if legs.is_empty() { place } else { legs[0].from })
-        and every each in legs { @passages.get(each.link) == :free }
-    }
-
-    legs.insert(0, leg)
-    at = leg.from
-  }
-
-  legs
-}

@@ -83,3 +83,19 @@ test "an outage that nobody reports again is charged for 72 hours, and then forg
   expect state.all_losses().by_office["desk"] == 72h.ms()
   expect state.evidence.size() == 0
 }
+
+test "a new map changes nothing that was lost under the old one" {
+  old_map = map_file.parse(two_floors)
+  var state = State {}
+  state.tell(old_map, Event { pause: :day, sender: 0, obstacle: 0, condition: :broken }, evening)
+  state.settle(old_map, evening + 2h)
+  before = state.all_losses()
+  expect before.by_obstacle["ramp"] == 4h.ms()
+
+  state.settle(
+    map_file.parse("entrance street 0\noffice desk 0\ncorridor street desk"),
+    evening + 80h,
+  )
+  expect state.all_losses() == before
+  expect state.evidence.size() == 0
+}

@@ -20,3 +20,26 @@
 4. An obstacle is charged only for time when it was broken and in the way.
 5. A report that was acknowledged survives a crash.
 6. Only the gateway can report, and readers never learn who reported.
+
+## Other rules
+- A sender is a phone number. 0712345678, 254712345678 and +254712345678 are one sender, and a number
+  from abroad needs its plus sign. One person with two phones is two witnesses.
+- A report is refused if it's 72 hours old, or dated over five minutes ahead. One that's older than
+  the same sender's last is acknowledged and changes nothing. In a tie, "broken" wins.
+- An obstacle keeps its 100 newest witnesses.
+- A sender is judged at the first whole hour that's at least an hour after their report arrived, once
+  for all that they've said of that obstacle meanwhile. Their latest report is compared with those
+  seen within an hour of it by others whose trust is 40 or more. It's upheld if more of them agree
+  than disagree, and contradicted if those who disagree lead by two or more.
+- Trust is 100 × (upheld + 2) / (marks + 4), over the last 20 marks. A change in it applies to the
+  sender's standing reports too.
+- A route has as few obstacles in doubt as it can, and may pass through an office.
+- Time is lost in whole minutes, each judged by the verdicts at its end. A report that arrives late
+  counts from its arrival, and never rewrites the past.
+- Time goes on being lost while the server is down, and is worked out from the map that it restarts
+  with. What was already counted stays as it was, under the names it had.
+- A total is in office-hours, so an hour that cuts off three offices is three. Each printed figure is
+  rounded to a hundredth of an hour, so the printed lines may not add up exactly.
+- A reader's address may ask 50 questions at once, and five a second after that.
+- A wrong token closes the connection. So does a reader's unknown command or overlong line, or a
+  minute of silence. A connection that has signed in survives those, and a day of silence.

@@ -10,6 +10,10 @@
 - **Who is charged when several obstacles are broken?** Those in a smallest set of repairs that
   would reopen the office, in equal shares. A broken one on a way round that needs more repairs
   isn't charged.
+- **Which clock is right, when it goes back?** The server can't tell a clock that's now slow from one
+  that was fast. It counts nothing for up to a week, so that the figures stay a lower bound. A clock
+  that's wrongly ahead looks like time spent down, and is charged for up to 72 hours. So is one
+  that's wrongly over a week behind, if a report with no TIME arrives then.
 
 ## Rules that must always hold
 1. I'm told that an office is reachable only if there's a route to it with no stairs, on which
@@ -38,6 +42,11 @@
   counts from its arrival, and never rewrites the past.
 - Time goes on being lost while the server is down, and is worked out from the map that it restarts
   with. What was already counted stays as it was, under the names it had.
+- If the clock is set back, no time is lost and nobody is judged until it's back where it was. If a
+  report arrives while it's over a week behind, it's taken to have run fast, and counting starts
+  again from then. No time is charged to a report before its date, less five minutes.
+- A report that's 72 hours or more ahead of the clock doesn't count. It's forgotten when its obstacle
+  is next reported, or when an hour is next settled.
 - A total is in office-hours, so an hour that cuts off three offices is three. Each printed figure is
   rounded to a hundredth of an hour, so the printed lines may not add up exactly.
 - A reader's address may ask 50 questions at once, and five a second after that.

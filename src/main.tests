@@ -27,12 +27,16 @@ fn with_server(scenario: fn()) {
     settings: settings.map(it => it[..]),
     files: [("site.map", example_map)],
     () => {
-      morning = time.parse("2027-01-04T08:00:00+03:00") else panic("that's a valid time")
-      move_clock(morning - Moment.from_ms(checkpoint().at))
+      set_clock("2027-01-04T08:00")
       sign_in_gateway("gateway")
       scenario()
     },
   )
+}
+
+fn set_clock(nairobi_time: Str) {
+  moment = time.parse("{nairobi_time}:00+03:00") else panic("that's a valid time")
+  move_clock(moment - Moment.from_ms(checkpoint().at))
 }
 
 // Sends a request on the named connection, which stays open. Returns the reply, which is empty if
@@ -278,6 +282,48 @@ test "an hour isn't lost twice when the clock is set back" {
     expect ask_as_group("LOST {today}").starts_with("OK 2 hours=3.00\n")
     move_clock(3h)
     expect ask_as_group("LOST {today}").starts_with("OK 2 hours=4.00\n")
+  })
+}
+
+const this_year = "2027-01-01 2027-12-31"
+
+test "nothing is charged for the days before a report, when the clock goes back and is put right" {
+  wrong_time = each("2027-03-03T08:00", "2027-03-02T09:30", "2027-02-01T08:00", "2000-01-01T00:00")
+  with_server(() => {
+    set_clock("2027-03-05T08:00")
+    _ = report("0712000001 lift-a broken")
+    set_clock("2027-03-05T10:00")
+    expect ask_as_group("LOST {this_year}").starts_with("OK 2 hours=2.00\n")
+    set_clock(wrong_time)
+    expect ask_as_group("LOST {this_year}").starts_with("OK 2 hours=2.00\n")
+    set_clock("2027-03-05T10:00")
+    expect ask_as_group("LOST {this_year}").starts_with("OK 2 hours=2.00\n")
+
+    // The report is still there, and its outage goes on counting.
+    set_clock("2027-03-05T11:00")
+    expect ask_as_group("LOST 0000-01-01 9999-12-31").starts_with("OK 2 hours=3.00\n")
+  })
+}
+
+test "a report that arrives while the clock is set back isn't charged for the time between" {
+  with_server(() => {
+    _ = report("0712000001 lift-b working")
+    set_clock("2027-01-02T08:00")
+    expect report("0712000001 lift-a broken") == lift_a_broken(1)
+    set_clock("2027-01-04T09:00")
+    expect ask_as_group("LOST {this_year}").starts_with("OK 2 hours=1.00\n")
+  })
+}
+
+test "a clock that ran a year fast doesn't stop the count once it's put right" {
+  with_server(() => {
+    set_clock("2028-01-04T08:00")
+    _ = report("0712000001 front-ramp blocked")
+    set_clock("2027-01-04T09:00")
+    _ = report("0712000002 lift-a broken")
+    set_clock("2027-01-04T11:00")
+    expect ask_as_group("LOST {this_year}")
+      == "OK 2 hours=2.00\noffice pensions hours=2.00\nobstacle lift-a hours=2.00"
   })
 }
 

@@ -91,6 +91,7 @@ spec fn State.has_recent_evidence(self, obstacle: Str, now: Moment) -> Bool {
 }
 
 pub fn State.hear(edit self, obstacle: Str, sender: Sender, report: Report, now: Moment) {
+  if @settled_until - now > longest_wait_for_clock { @settled_until = now.round_down(1m) }
   var heard = @evidence_on(obstacle)
   heard.forget_expired(now)
   heard.hear(sender, report, now)
@@ -99,13 +100,20 @@ pub fn State.hear(edit self, obstacle: Str, sender: Sender, report: Report, now:
 
 // ## The passing of time
 
+// If the clock is set back, nothing is settled until it has caught up. But it may have run fast and
+// been put right, so when a report arrives while it's further behind than this, it's believed.
+const longest_wait_for_clock = 24h * 7
+
 // Settles the whole minutes before `now`, but stops at the end of an hour. Returns whether it has
 // caught up.
 pub fn State.settle_toward(edit self, map: SiteMap, now: Moment) -> Bool {
   goal = now.round_down(1m)
 
-  // Nothing happens while there are no reports, and a clock that was set back is just followed.
-  if @evidence.size() == 0 or goal <= @settled_until {
+  // A minute can't be judged again, since the reports and records that it had are gone.
+  if goal <= @settled_until { return true }
+
+  // Nothing happens while there are no reports.
+  if @evidence.size() == 0 {
     @settled_until = goal
     return true
   }
@@ -130,7 +138,7 @@ fn State.charge_until(edit self, map: SiteMap, end: Moment) {
 }
 
 fn verdicts_at(witnesses: [List<Witness>], now: Moment) -> List<Verdict> {
-  witnesses.map(of_one_obstacle => weighing.verdict(of_one_obstacle, now))
+  witnesses.map(of_one_obstacle => weighing.verdict_to_charge(of_one_obstacle, now))
 }
 
 // Marks the senders' records, and forgets the reports that have expired.

@@ -75,6 +75,37 @@ test "an office loses just the minutes in which readers were told it was cut off
   expect counted.values().sum() == summary.total
 }
 
+// In a replay of the past, a report that has been replaced since would be missing, and a sender's
+// trust might have changed.
+test "setting the clock back and putting it right changes nothing" (story: Story, back: [Pause]) {
+  map = map_file.parse(two_floors)
+  var steady = State {}, upset = State {}, now = evening
+  for at, event in story {
+    now += length_of(event.pause)
+    steady.tell(map, event, now)
+    upset.tell(map, event, now)
+    if back.get(at) is some(pause) { upset.settle(map, now - length_of(pause) * 2) }
+  }
+
+  steady.settle(map, now + 2h)
+  upset.settle(map, now + 2h)
+  expect upset.all_losses() == steady.all_losses()
+  expect upset.records.all().to_list() == steady.records.all().to_list()
+}
+
+test "a report isn't charged for time before it was made, even if that time is still unsettled" {
+  map = map_file.parse(two_floors)
+  var state = State {}
+  state.tell(map, Event { pause: :day, sender: 0, obstacle: 0, condition: :broken }, evening)
+
+  // An earlier version followed the clock back, and saved this.
+  state.settled_until = evening - 48h
+  state.settle(map, evening + 2h)
+
+  // A report may be dated five minutes ahead, and a minute is judged at its end.
+  expect state.all_losses().by_office["desk"] == (2h + 6m).ms()
+}
+
 test "an outage that nobody reports again is charged for 72 hours, and then forgotten" {
   map = map_file.parse(two_floors)
   var state = State {}

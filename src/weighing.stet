@@ -36,6 +36,18 @@ pub fn verdict(witnesses: [Witness], now: Moment) -> Verdict {
   if is_unanimous { :unknown } else { :disputed }
 }
 
+// Readers are warned by a report of "broken" that's dated after now, but no time is lost to it.
+pub fn verdict_to_charge(witnesses: [Witness], now: Moment) -> Verdict {
+  found = verdict(witnesses, now)
+  if found is not :broken { return found }
+  is_reported = witnesses.any(witness => {
+    report = witness.report
+    report.condition is :broken and report.stands(now) and not report.is_postdated(now)
+  })
+
+  if is_reported { :broken } else { :unknown }
+}
+
 // These two state the times again, so that a slip in the constants can't pass the claims.
 pub spec fn shows_working(report: Report, now: Moment) -> Bool {
   report.condition is :working and -5m <= now - report.seen < 24h

@@ -32,9 +32,12 @@
   the same sender's last is acknowledged and changes nothing. In a tie, "broken" wins.
 - An obstacle keeps its 100 newest witnesses.
 - A sender is judged at the first whole hour that's at least an hour after their report arrived, once
-  for all that they've said of that obstacle meanwhile. Their latest report is compared with those
-  seen within an hour of it by others whose trust is 40 or more. It's upheld if more of them agree
-  than disagree, and contradicted if those who disagree lead by two or more.
+  for all that they've said of that obstacle meanwhile. They answer for their latest report, and for
+  each of those meanwhile that said the same (the first in each minute). The worst outcome is their
+  mark.
+- A report is compared with the latest reports of others whose trust is 40 or more, where those were
+  seen within an hour of it. It's upheld if more of them agree than disagree, and contradicted if
+  those who disagree lead by two or more.
 - Trust is 100 × (upheld + 2) / (marks + 4), over the last 20 marks. A change in it applies to the
   sender's standing reports too.
 - A route has as few obstacles in doubt as it can, and may pass through an office.

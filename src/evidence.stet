@@ -38,6 +38,9 @@ pub type Evidence {
 
   // When each new report may be judged. Repeating it neither puts that off nor earns a second mark.
   judgments_due: Map<Sender, Moment> = Map(),
+
+  // The reports that a sender has replaced while waiting to be judged, so that none escapes.
+  replaced: Map<Sender, List<Report>> = Map(),
 }
 
 pub Evidence is store.Row
@@ -61,8 +64,22 @@ pub fn Evidence.hear(edit self, sender: Sender, report: Report, now: Moment) {
   earlier = @reports.get(sender)
   if earlier is some(other) and not report.replaces(other, now) { return }
   @reports[sender] = report
-  if not @judgments_due.has(sender) { @judgments_due[sender] = now + judging_window }
+  if not @judgments_due.has(sender) {
+    @judgments_due[sender] = now + judging_window
+  } else if earlier is some(other) {
+    keep_for_judgment(edit @replaced.get_or_insert(sender, []), other)
+  }
+
   if earlier is none and @reports.size > max_witnesses { @forget_oldest() }
+}
+
+// One report stands for all that say the same in its minute, so a flood takes little room.
+fn keep_for_judgment(edit replaced: List<Report>, report: Report) {
+  is_covered = replaced.any(kept => {
+    kept.condition == report.condition and kept.seen.round_down(1m) == report.seen.round_down(1m)
+  })
+
+  if not is_covered { replaced.push(report) }
 }
 
 fn Evidence.forget_oldest(edit self) {
@@ -70,30 +87,45 @@ fn Evidence.forget_oldest(edit self) {
   if entries.min_by(entry => entry.value.seen) is some(oldest) {
     @reports.swap_remove(oldest.key)
     @judgments_due.swap_remove(oldest.key)
+    @replaced.swap_remove(oldest.key)
   }
 }
 
 pub fn Evidence.forget_expired(edit self, now: Moment) {
   @reports.retain((_, report) => report.stands(now))
   @judgments_due.retain((sender, _) => @reports.has(sender))
+  @replaced.retain((sender, _) => @reports.has(sender))
 }
 
-// Judges each report that's due against the other credible senders' reports from about that time.
+// Gives at most one mark to each sender who is due, by what the other credible senders have said.
 pub fn Evidence.judge(edit self, credible: Set<Sender>, now: Moment) -> List<(Sender, Mark)> {
+  witnesses = @reports.entry_list().filter(entry => credible.has(entry.key))
   var marks = List<(Sender, Mark)>()
   for sender, due in @judgments_due {
     if due > now { continue }
-    report = @reports[sender]
-    var agreeing = 0, disagreeing = 0
-    for witness, other in @reports {
-      is_near = (other.seen - report.seen).abs() <= judging_window
-      if witness == sender or not is_near or not credible.has(witness) { continue }
-      if other.condition == report.condition { agreeing += 1 } else { disagreeing += 1 }
-    }
-
-    if records.mark_for(agreeing, disagreeing) is some(mark) { marks.push((sender, mark)) }
+    others = witnesses.filter(entry => entry.key != sender).map(entry => entry.value)
+    if worst_mark(@to_judge(sender), others) is some(mark) { marks.push((sender, mark)) }
   }
 
   @judgments_due.retain((_, due) => due > now)
+  @replaced.retain((sender, _) => @judgments_due.has(sender))
   marks
+}
+
+// A sender answers for each time that they said what they say now, but may correct themselves.
+fn Evidence.to_judge(self, sender: Sender) -> List<Report> {
+  latest = @reports[sender]
+  replaced = @replaced.get(sender) else return [latest]
+  replaced.filter(report => report.condition == latest.condition) + [latest]
+}
+
+fn worst_mark(reports: [Report], others: [Report]) -> Mark? {
+  marks = reports.filter_map(report => mark_among(report, others))
+  if marks.has(:contradicted) { :contradicted } else { marks.first() }
+}
+
+fn mark_among(report: Report, others: [Report]) -> Mark? {
+  near = others.filter(other => (other.seen - report.seen).abs() <= judging_window)
+  agreeing = near.count(other => other.condition == report.condition)
+  records.mark_for(agreeing, near.size - agreeing)
 }

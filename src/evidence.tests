@@ -77,3 +77,39 @@ test "a sender who keeps changing their mind is still judged on time" {
   evidence.hear(phone(3), Report { condition: :working, seen: noon + 59m }, noon + 59m)
   expect evidence.judge(phones([1, 2, 3]), noon + 1h) == [(phone(3), :contradicted)]
 }
+
+fn Evidence.say(edit self, number: Int, condition: Condition, after_noon: Duration) {
+  @hear(phone(number), Report { condition, seen: noon + after_noon }, noon + after_noon)
+}
+
+type Minutes = Int where 0 <= it < 110
+
+test "no repeats before or after a report let it escape being contradicted" (
+  hours_before: [u8],
+  minutes_after: [Minutes],
+  changes_mind: Bool,
+) {
+  var evidence = Evidence()
+  for number in 1..=3 { evidence.say(number, :broken, 0s) }
+  for hours in hours_before { evidence.tell(4, :working, 1h * Int(hours % 70)) }
+  evidence.say(4, :working, 10m)
+  if changes_mind { evidence.say(4, :broken, 10m + 1s) }
+  for minutes in minutes_after { evidence.say(4, :working, 10m + 1m * minutes) }
+  evidence.say(4, :working, 119m)
+  expect evidence.judge(phones([1, 2, 3, 4]), noon + 2h).has((phone(4), :contradicted))
+  expect evidence.replaced.is_empty()
+}
+
+test "a sender who corrects a slip is judged on the correction" {
+  var evidence = Evidence()
+  for number in 1..=3 { evidence.say(number, :broken, 0s) }
+  evidence.say(4, :working, 10m)
+  evidence.say(4, :broken, 11m)
+  expect evidence.judge(phones([1, 2, 3, 4]), noon + 2h).has((phone(4), :upheld))
+}
+
+test "a flood of repeats takes room for each minute, and not for each report" {
+  var evidence = Evidence()
+  for second in 0..600 { evidence.say(1, :working, 1s * second) }
+  expect evidence.replaced[phone(1)].size == 10
+}

@@ -181,6 +181,24 @@ test "repeating a report earns no more marks, and doesn't put off its judgment" 
   })
 }
 
+test "a repeat doesn't save a sender from being contradicted" {
+  repeats = each(false, true)
+  with_server(() => {
+    for sender in ["0712000001", "0712000002", "0712000003"] {
+      _ = report("{sender} lift-a broken")
+    }
+
+    set_clock("2027-01-04T08:10")
+    _ = report("0712000666 lift-a working")
+    set_clock("2027-01-04T09:30")
+    if repeats { _ = report("0712000666 lift-a working") }
+    power_loss()
+    start([])
+    set_clock("2027-01-04T13:00")
+    expect ask_as_group("RECORD 0712000666") == "OK trust=40 upheld=0 contradicted=1"
+  })
+}
+
 // ## Routes
 
 test "an office is reachable only while everything on a route to it is confirmed" {

@@ -14,6 +14,9 @@
   that was fast. It counts nothing for up to a week, so that the figures stay a lower bound. A clock
   that's wrongly ahead looks like time spent down, and is charged for up to 72 hours. So is one
   that's wrongly over a week behind, if a report with no TIME arrives then.
+- **May two people keep upholding each other?** Yes, if both send new reports, since that's also what
+  two regular visitors do. Two who agree every hour reach trust 91 in a day, which is still less
+  than two newcomers each.
 
 ## Rules that must always hold
 1. I'm told that an office is reachable only if there's a route to it with no stairs, on which
@@ -38,6 +41,8 @@
 - A report is compared with the latest reports of others whose trust is 40 or more, where those were
   seen within an hour of it. It's upheld if more of them agree than disagree, and contradicted if
   those who disagree lead by two or more.
+- A sender gets the same mark again on an obstacle only if the side that calls for it has a report
+  that's newer than any it had the last time.
 - Trust is 100 × (upheld + 2) / (marks + 4), over the last 20 marks. A change in it applies to the
   sender's standing reports too.
 - A route has as few obstacles in doubt as it can, and may pass through an office.

@@ -41,6 +41,10 @@ pub type Evidence {
 
   // The reports that a sender has replaced while waiting to be judged, so that none escapes.
   replaced: Map<Sender, List<Report>> = Map(),
+
+  // The time of the newest report that has earned each sender each kind of mark. Another such mark
+  // takes a newer one. This outlasts the sender's own report, which could be pushed out and resent.
+  marked_until: Map<(Sender, Mark), Moment> = Map(),
 }
 
 pub Evidence is store.Row
@@ -95,6 +99,7 @@ pub fn Evidence.forget_expired(edit self, now: Moment) {
   @reports.retain((_, report) => report.stands(now))
   @judgments_due.retain((sender, _) => @reports.has(sender))
   @replaced.retain((sender, _) => @reports.has(sender))
+  @marked_until.retain((_, seen) => (now - seen).abs() < lifetime)
 }
 
 // Gives at most one mark to each sender who is due, by what the other credible senders have said.
@@ -104,7 +109,10 @@ pub fn Evidence.judge(edit self, credible: Set<Sender>, now: Moment) -> List<(Se
   for sender, due in @judgments_due {
     if due > now { continue }
     others = witnesses.filter(entry => entry.key != sender).map(entry => entry.value)
-    if worst_mark(@to_judge(sender), others) is some(mark) { marks.push((sender, mark)) }
+    Finding { mark, newest } = worst_finding(@to_judge(sender), others) else continue
+    if @marked_until.get((sender, mark)) is some(used) and newest <= used { continue }
+    @marked_until[(sender, mark)] = newest
+    marks.push((sender, mark))
   }
 
   @judgments_due.retain((_, due) => due > now)
@@ -119,13 +127,20 @@ fn Evidence.to_judge(self, sender: Sender) -> List<Report> {
   replaced.filter(report => report.condition == latest.condition) + [latest]
 }
 
-fn worst_mark(reports: [Report], others: [Report]) -> Mark? {
-  marks = reports.filter_map(report => mark_among(report, others))
-  if marks.has(:contradicted) { :contradicted } else { marks.first() }
+// A mark, and the time of the newest report on the side that calls for it.
+data Finding { mark: Mark, newest: Moment }
+
+fn worst_finding(reports: [Report], others: [Report]) -> Finding? {
+  findings = reports.filter_map(report => finding_on(report, others))
+  findings.max_by(finding => (finding.mark is :contradicted, finding.newest))
 }
 
-fn mark_among(report: Report, others: [Report]) -> Mark? {
+fn finding_on(report: Report, others: [Report]) -> Finding? {
   near = others.filter(other => (other.seen - report.seen).abs() <= judging_window)
-  agreeing = near.count(other => other.condition == report.condition)
-  records.mark_for(agreeing, near.size - agreeing)
+  agreeing = near.filter(other => other.condition == report.condition)
+  disagreeing = near.filter(other => other.condition != report.condition)
+  mark = try records.mark_for(agreeing.size, disagreeing.size)
+  side = if mark is :upheld { agreeing } else { disagreeing }
+  newest = side.max_by(other => other.seen) else panic("a mark takes a witness")
+  Finding { mark, newest: newest.seen }
 }

@@ -113,3 +113,17 @@ test "a flood of repeats takes room for each minute, and not for each report" {
   for second in 0..600 { evidence.say(1, :working, 1s * second) }
   expect evidence.replaced[phone(1)].size == 10
 }
+
+test "a sender who is pushed out and comes back isn't upheld again by the same report" {
+  var evidence = Evidence()
+  evidence.say(1, :working, 0s)
+  evidence.say(2, :working, 30m)
+  expect evidence.judge(phones([1, 2]), noon + 1h) == [(phone(1), :upheld)]
+  for number in 100..199 { evidence.say(number, :broken, 20m) }
+  evidence.forget_expired(noon + 1h)
+  expect not evidence.reports.has(phone(1))
+
+  evidence.say(1, :working, 65m)
+  expect evidence.reports.has(phone(1)) and evidence.reports.has(phone(2))
+  expect evidence.judge(phones([1, 2]), noon + 3h).all(mark => mark.0 != phone(1))
+}

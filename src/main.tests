@@ -199,6 +199,21 @@ test "a repeat doesn't save a sender from being contradicted" {
   })
 }
 
+test "one report upholds a sender once, even across a restart" {
+  with_server(() => {
+    _ = report("0712000002 lift-a working")
+    for hours in 1..=4 {
+      _ = report("0712000001 lift-a working 2027-01-04T08:00:0{hours}+03:00")
+      move_clock(2h)
+      expect ask_as_group("RECORD 0712000001") == "OK trust=60 upheld=1 contradicted=0"
+      power_loss()
+      start([])
+      close("gateway")
+      sign_in_gateway("gateway")
+    }
+  })
+}
+
 // ## Routes
 
 test "an office is reachable only while everything on a route to it is confirmed" {

@@ -130,3 +130,68 @@ test "a new map changes nothing that was lost under the old one" {
   expect state.all_losses() == before
   expect state.evidence.size() == 0
 }
+
+// ## Repeats
+
+const ann = Sender("254712000001")
+const bo = Sender("254712000002")
+const cy = Sender("254712000003")
+
+// Reports on the east elevator. Both times are counted from `evening`.
+fn State.say(edit self, sender: Sender, condition: Condition, seen: Duration, arrives: Duration) {
+  @settle(map_file.parse(two_floors), evening + arrives)
+  @hear("east", sender, Report { condition, seen: evening + seen }, evening + arrives)
+}
+
+fn State.marks_of(edit self, sender: Sender, after: Duration) -> (Size, Size) {
+  @settle(map_file.parse(two_floors), evening + after)
+  (@record_of(sender).count(:upheld), @record_of(sender).count(:contradicted))
+}
+
+test "a repeat isn't upheld by a report that has upheld the sender already, but is by a new one" {
+  var state = State {}
+  state.say(ann, :working, 0s, 0s)
+  state.say(bo, :working, 30m, 30m)
+  state.say(ann, :working, 65m, 65m)
+  expect state.marks_of(ann, 4h) == (1, 0)
+
+  state.say(ann, :working, 24h, 24h)
+  state.say(bo, :working, 24h, 24h)
+  expect state.marks_of(ann, 26h) == (2, 0)
+}
+
+test "hourly repeats that are dated just after the first earn no more trust" {
+  var state = State {}
+  state.say(ann, :working, 0s, 0s)
+  state.say(bo, :working, 30m, 30m)
+  for hours in 1..72 { state.say(ann, :working, 1s * hours, 1h * hours) }
+  expect state.marks_of(ann, 80h) == (1, 0) and state.record_of(ann).trust() == 60
+}
+
+test "two reports contradict a sender once, and an earlier good mark is no shield" {
+  var state = State {}
+  state.say(ann, :broken, 0s, 0s)
+  for sender in [bo, cy] { state.say(sender, :broken, 30m, 30m) }
+  expect state.marks_of(ann, 1h) == (1, 0)
+  for hours in 1..5 { state.say(ann, :working, 1h + 1s * hours, 1h * hours + 1m) }
+  expect state.marks_of(ann, 8h) == (1, 1)
+}
+
+type NearTheFirst = Int where -90 <= it <= 90
+data Repeat { pause: Pause, minutes: NearTheFirst, condition: Condition }
+type Repeats = List<Repeat> where it.size <= 12
+
+test "whatever a sender says, and whenever, one other report upholds them once at most" (
+  repeats: Repeats,
+) {
+  var state = State {}, arrives = 90m
+  state.say(bo, :working, 0s, arrives)
+  for repeat in repeats {
+    arrives += length_of(repeat.pause)
+    if arrives - 1m * repeat.minutes >= 72h { continue }  // The server refuses it as too old.
+    state.say(ann, repeat.condition, 1m * repeat.minutes, arrives)
+  }
+
+  (upheld, contradicted) = state.marks_of(ann, arrives + 2h)
+  expect upheld <= 1 and contradicted == 0
+}

@@ -32,6 +32,8 @@ fn Report.replaces(self, other: Report, now: Moment) -> Bool {
   @seen == other.seen and @condition is :broken and other.condition is :working
 }
 
+type MarkedUntil = Map<(Sender, Mark), Moment>
+
 pub type Evidence {
   // Each sender has one place here, which holds their latest report.
   pub readonly reports: Map<Sender, Report> = Map(),
@@ -44,7 +46,7 @@ pub type Evidence {
 
   // The time of the newest report that has earned each sender each kind of mark. Another such mark
   // takes a newer one. This outlasts the sender's own report, which could be pushed out and resent.
-  marked_until: Map<(Sender, Mark), Moment> = Map(),
+  marked_until: MarkedUntil = Map(),
 }
 
 pub Evidence is store.Row
@@ -65,6 +67,18 @@ pub fn Evidence.hear(edit self, sender: Sender, report: Report, now: Moment) {
     (old @reports).size >= max_witnesses or @reports.get(sender) == report
   }
 
+  // No report puts off a judgment, or takes an earlier report out of it.
+  claim every waiting, due in old @judgments_due {
+    not (old @reports).has(sender) or @judgments_due.get(waiting) == due
+  }
+
+  claim every said: Report {
+    if (old self).awaits_judgment(sender, said) { @awaits_judgment(sender, said) }
+  }
+
+  // Nor does it let anyone's report earn a mark again.
+  claim identical(@marked_until, old @marked_until)
+
   earlier = @reports.get(sender)
   if earlier is some(other) and not report.replaces(other, now) { return }
   @reports[sender] = report
@@ -79,6 +93,9 @@ pub fn Evidence.hear(edit self, sender: Sender, report: Report, now: Moment) {
 
 // One report stands for all that say the same in its minute, so a flood takes little room.
 fn keep_for_judgment(edit replaced: List<Report>, report: Report) {
+  claim replaced.any(kept => stands_for(kept, report))
+  claim every kept in old replaced { replaced.has(kept) }
+
   is_covered = replaced.any(kept => {
     kept.condition == report.condition and kept.seen.round_down(1m) == report.seen.round_down(1m)
   })
@@ -96,6 +113,18 @@ fn Evidence.forget_oldest(edit self) {
 }
 
 pub fn Evidence.forget_expired(edit self, now: Moment) {
+  // Only a report that's 72 hours from now is forgotten, and none is made up.
+  claim every sender, report in old @reports {
+    @reports.get(sender) == if -72h < now - report.seen < 72h { some(report) } else { none }
+  }
+
+  claim every sender, _ in @reports { (old @reports).has(sender) }
+
+  // A report that has earned a mark stays spent for as long as it could count.
+  claim every key, seen in old @marked_until {
+    if -72h < now - seen < 72h { @marked_until.get(key) == seen }
+  }
+
   @reports.retain((_, report) => report.stands(now))
   @judgments_due.retain((sender, _) => @reports.has(sender))
   @replaced.retain((sender, _) => @reports.has(sender))
@@ -103,16 +132,60 @@ pub fn Evidence.forget_expired(edit self, now: Moment) {
 }
 
 // Gives at most one mark to each sender who is due, by what the other credible senders have said.
-pub fn Evidence.judge(edit self, credible: Set<Sender>, now: Moment) -> List<(Sender, Mark)> {
-  witnesses = @reports.entry_list().filter(entry => credible.has(entry.key))
-  var marks = List<(Sender, Mark)>()
+pub fn Evidence.judge(edit self, credible: Set<Sender>, now: Moment) -> Map<Sender, Mark> {
+  // Each mark spends a report of someone else's, which has never earned the sender that mark
+  // before.
+  claim every sender, mark in result {
+    spends_a_report(@reports, old @marked_until, @marked_until, sender, mark)
+  }
+
+  claim keeps_spent(old @marked_until, @marked_until) and identical(@reports, old @reports)
+
+  // A sender who is due and was outvoted is contradicted, unless they already were on this
+  // obstacle.
+  claim every sender, due in old @judgments_due {
+    if due <= now and was_outvoted(@reports, old @replaced, sender, credible) {
+      result.get(sender) == :contradicted or (old @marked_until).has((sender, :contradicted))
+    }
+  }
+
+  var marks = Map<Sender, Mark>()
   for sender, due in @judgments_due {
+    invariant keeps_spent(old @marked_until, @marked_until)
+    invariant every marked, mark in marks {
+      spends_a_report(@reports, old @marked_until, @marked_until, marked, mark)
+    }
+
+    invariant every waiting, _ in @judgments_due {
+      if _rest.has(waiting) {
+        @marked_until.get((waiting, :contradicted))
+          == (old @marked_until).get((waiting, :contradicted))
+      }
+    }
+
+    invariant every judged, when in @judgments_due {
+      if not _rest.has(judged)
+          and when <= now
+          and was_outvoted(@reports, @replaced, judged, credible) {
+        marks.get(judged) == :contradicted or (old @marked_until).has((judged, :contradicted))
+      }
+    }
+
     if due > now { continue }
-    others = witnesses.filter(entry => entry.key != sender).map(entry => entry.value)
-    Finding { mark, newest } = worst_finding(@to_judge(sender), others) else continue
+    Finding { mark, newest } = @finding_for(sender, credible) else continue
     if @marked_until.get((sender, mark)) is some(used) and newest <= used { continue }
+    spec before = @marked_until
     @marked_until[(sender, mark)] = newest
-    marks.push((sender, mark))
+    prove keeps_spent(before, @marked_until)
+    prove any witness, report in @reports { witness != sender and report.seen == newest }
+    prove spends_a_report(@reports, old @marked_until, @marked_until, sender, mark)
+    prove every marked, given in marks {
+      spends_a_report(@reports, old @marked_until, @marked_until, marked, given)
+    } by {
+      stays_spent(@reports, old @marked_until, before, @marked_until, marked, given)
+    }
+
+    marks[sender] = mark
   }
 
   @judgments_due.retain((_, due) => due > now)
@@ -121,26 +194,122 @@ pub fn Evidence.judge(edit self, credible: Set<Sender>, now: Moment) -> List<(Se
 }
 
 // A sender answers for each time that they said what they say now, but may correct themselves.
-fn Evidence.to_judge(self, sender: Sender) -> List<Report> {
+fn Evidence.finding_for(self, sender: Sender, credible: Set<Sender>) -> Finding? {
+  claim if result is some(found) {
+    any witness, report in @reports { witness != sender and report.seen == found.newest }
+  }
+
+  claim if was_outvoted(@reports, @replaced, sender, credible) {
+    result?.mark == :contradicted
+  } by {
+    unfold was_outvoted(@reports, @replaced, sender, credible)
+  }
+
+  others = @reports.filter_map((witness, report) => {
+    if witness != sender and credible.has(witness) { some(report) } else { none }
+  })
+
   latest = @reports[sender]
-  replaced = @replaced.get(sender) else return [latest]
-  replaced.filter(report => report.condition == latest.condition) + [latest]
+  replaced = @replaced.get(sender) else return finding_on(latest, others)
+  worst_finding(replaced.filter(report => report.condition == latest.condition) + [latest], others)
 }
 
 // A mark, and the time of the newest report on the side that calls for it.
 data Finding { mark: Mark, newest: Moment }
 
 fn worst_finding(reports: [Report], others: [Report]) -> Finding? {
+  claim if result is some(found) { others.any(other => other.seen == found.newest) }
+
+  // If any of the reports is outvoted, the others don't save the sender.
+  claim if reports.any(report => is_outvoted(report, others)) { result?.mark == :contradicted }
+
   findings = reports.filter_map(report => finding_on(report, others))
   findings.max_by(finding => (finding.mark is :contradicted, finding.newest))
 }
 
 fn finding_on(report: Report, others: [Report]) -> Finding? {
+  claim if result is some(found) { others.any(other => other.seen == found.newest) }
+  claim (result?.mark == :contradicted) == is_outvoted(report, others)
+
   near = others.filter(other => (other.seen - report.seen).abs() <= judging_window)
+  prove near == others.filter(other => -1h <= other.seen - report.seen <= 1h)
   agreeing = near.filter(other => other.condition == report.condition)
   disagreeing = near.filter(other => other.condition != report.condition)
   mark = try records.mark_for(agreeing.size, disagreeing.size)
   side = if mark is :upheld { agreeing } else { disagreeing }
   newest = side.max_by(other => other.seen) else panic("a mark takes a witness")
   Finding { mark, newest: newest.seen }
+}
+
+// ## Terms for the claims
+
+spec fn stands_for(kept: Report, said: Report) -> Bool {
+  kept.condition == said.condition and kept.seen.round_down(1m) == said.seen.round_down(1m)
+}
+
+spec fn Evidence.awaits_judgment(self, sender: Sender, said: Report) -> Bool {
+  @judgments_due.has(sender)
+    and @reports.get(sender) is some(latest)
+    and (stands_for(latest, said)
+      or (@replaced.get(sender) is some(replaced) and replaced.any(kept => stands_for(kept, said))))
+}
+
+// Of those who looked within an hour of the report, the ones who disagree lead by two or more.
+spec fn is_outvoted(report: Report, others: [Report]) -> Bool {
+  near = others.filter(other => -1h <= other.seen - report.seen <= 1h)
+  near.count(other => other.condition != report.condition)
+    >= near.count(other => other.condition == report.condition) + 2
+}
+
+// Whether the sender still says something that was outvoted at any of the times that they said it.
+spec fn was_outvoted(
+  reports: Map<Sender, Report>,
+  replaced: Map<Sender, List<Report>>,
+  sender: Sender,
+  credible: Set<Sender>,
+) -> Bool {
+  opaque
+  others = reports.filter_map((witness, report) => {
+    if witness != sender and credible.has(witness) { some(report) } else { none }
+  })
+
+  latest = reports.get(sender) else return false
+  if is_outvoted(latest, others) { return true }
+  earlier = replaced.get(sender) else return false
+  earlier.any(said => said.condition == latest.condition and is_outvoted(said, others))
+}
+
+// Whether a report from that time can no longer earn the sender this mark.
+spec fn is_spent(marked_until: MarkedUntil, sender: Sender, mark: Mark, seen: Moment) -> Bool {
+  marked_until.get((sender, mark)) is some(until) and seen <= until
+}
+
+spec fn spends_a_report(
+  reports: Map<Sender, Report>,
+  before: MarkedUntil,
+  after: MarkedUntil,
+  sender: Sender,
+  mark: Mark,
+) -> Bool {
+  any witness, report in reports {
+    witness != sender
+      and not is_spent(before, sender, mark, report.seen)
+      and is_spent(after, sender, mark, report.seen)
+  }
+}
+
+spec fn keeps_spent(before: MarkedUntil, after: MarkedUntil) -> Bool {
+  every key, until in before { after.get(key) is some(later) and until <= later }
+}
+
+proof fn stays_spent(
+  reports: Map<Sender, Report>,
+  first: MarkedUntil,
+  before: MarkedUntil,
+  after: MarkedUntil,
+  sender: Sender,
+  mark: Mark,
+) {
+  require spends_a_report(reports, first, before, sender, mark), keeps_spent(before, after)
+  claim spends_a_report(reports, first, after, sender, mark)
 }

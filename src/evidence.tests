@@ -61,21 +61,21 @@ test "a report is judged once, after an hour, by other credible senders who look
   evidence.tell(4, :working, 3h)
 
   var with_a_liar = copy evidence
-  expect with_a_liar.judge(phones([1, 2, 4]), noon + 1h) == []
+  expect with_a_liar.judge(phones([1, 2, 4]), noon + 1h).is_empty()
 
   everyone = phones([1, 2, 3, 4])
-  expect evidence.judge(everyone, noon + 59m) == []
-  expect evidence.judge(everyone, noon + 1h) == [(phone(1), :contradicted)]
+  expect evidence.judge(everyone, noon + 59m).is_empty()
+  expect evidence.judge(everyone, noon + 1h) == Map.of_pairs([(phone(1), :contradicted)])
 
   evidence.tell(1, :working, 0s)
-  expect evidence.judge(everyone, noon + 2h) == []
+  expect evidence.judge(everyone, noon + 2h).is_empty()
 }
 
 test "a sender who keeps changing their mind is still judged on time" {
   var evidence = Evidence()
   for number in 1..=3 { evidence.tell(number, :broken, 0s) }
   evidence.hear(phone(3), Report { condition: :working, seen: noon + 59m }, noon + 59m)
-  expect evidence.judge(phones([1, 2, 3]), noon + 1h) == [(phone(3), :contradicted)]
+  expect evidence.judge(phones([1, 2, 3]), noon + 1h) == Map.of_pairs([(phone(3), :contradicted)])
 }
 
 fn Evidence.say(edit self, number: Int, condition: Condition, after_noon: Duration) {
@@ -96,7 +96,7 @@ test "no repeats before or after a report let it escape being contradicted" (
   if changes_mind { evidence.say(4, :broken, 10m + 1s) }
   for minutes in minutes_after { evidence.say(4, :working, 10m + 1m * minutes) }
   evidence.say(4, :working, 119m)
-  expect evidence.judge(phones([1, 2, 3, 4]), noon + 2h).has((phone(4), :contradicted))
+  expect evidence.judge(phones([1, 2, 3, 4]), noon + 2h).get(phone(4)) == :contradicted
   expect evidence.replaced.is_empty()
 }
 
@@ -105,7 +105,7 @@ test "a sender who corrects a slip is judged on the correction" {
   for number in 1..=3 { evidence.say(number, :broken, 0s) }
   evidence.say(4, :working, 10m)
   evidence.say(4, :broken, 11m)
-  expect evidence.judge(phones([1, 2, 3, 4]), noon + 2h).has((phone(4), :upheld))
+  expect evidence.judge(phones([1, 2, 3, 4]), noon + 2h).get(phone(4)) == :upheld
 }
 
 test "a flood of repeats takes room for each minute, and not for each report" {
@@ -118,12 +118,12 @@ test "a sender who is pushed out and comes back isn't upheld again by the same r
   var evidence = Evidence()
   evidence.say(1, :working, 0s)
   evidence.say(2, :working, 30m)
-  expect evidence.judge(phones([1, 2]), noon + 1h) == [(phone(1), :upheld)]
+  expect evidence.judge(phones([1, 2]), noon + 1h) == Map.of_pairs([(phone(1), :upheld)])
   for number in 100..199 { evidence.say(number, :broken, 20m) }
   evidence.forget_expired(noon + 1h)
   expect not evidence.reports.has(phone(1))
 
   evidence.say(1, :working, 65m)
   expect evidence.reports.has(phone(1)) and evidence.reports.has(phone(2))
-  expect evidence.judge(phones([1, 2]), noon + 3h).all(mark => mark.0 != phone(1))
+  expect not evidence.judge(phones([1, 2]), noon + 3h).has(phone(1))
 }

@@ -91,6 +91,9 @@ spec fn State.has_recent_evidence(self, obstacle: Str, now: Moment) -> Bool {
 }
 
 pub fn State.hear(edit self, obstacle: Str, sender: Sender, report: Report, now: Moment) {
+  // A report by itself changes nobody's trust, and nothing that was lost.
+  claim identical(@records, old @records) and identical(@ledger, old @ledger)
+
   if @settled_until - now > longest_wait_for_clock { @settled_until = now.round_down(1m) }
   var heard = @evidence_on(obstacle)
   heard.forget_expired(now)
@@ -147,7 +150,7 @@ fn State.review_reports(edit self, now: Moment) {
   for obstacle in @evidence.all().keys() {
     var heard = @evidence_on(obstacle)
     credible = heard.reports.keys().filter(sender => @record_of(sender).trust() >= credible_trust)
-    marks.append(heard.judge(Set.of(credible), now))
+    for sender, mark in heard.judge(Set.of(credible), now) { marks.push((sender, mark)) }
     heard.forget_expired(now)
     if heard.reports.is_empty() {
       @evidence.remove(obstacle)

@@ -9,6 +9,9 @@ pub data Outage { places: List<Size>, obstacles: Set<Size> }
 
 // No place is in two outages, and every outage has an obstacle.
 pub fn outages(map: SiteMap, verdicts: [Verdict]) -> List<Outage> {
+  // Only what's broken is blamed.
+  claim every outage in result { are_broken(outage.obstacles, verdicts) }
+
   passages = routes.passages(map, verdicts, :fewest_repairs)
   search = routes.search(map, passages)
   repairs = List.filled_by(map.places.size, place => search.cost(place))
@@ -21,10 +24,14 @@ pub fn outages(map: SiteMap, verdicts: [Verdict]) -> List<Outage> {
 
   var found = List<Outage>(), outage_of = List<Size?>.filled(map.places.size, none)
   for first in cut_off {
+    invariant every outage in found { are_broken(outage.obstacles, verdicts) }
+
     if outage_of[first] is not none { continue }
     area = area_around(map, passages, first)
     var obstacles = Set<Size>(), earlier_outages = Set<Size>()
     for link in area.broken_links {
+      invariant are_broken(obstacles, verdicts)
+
       // A link is a way in if it comes from somewhere that takes fewer repairs.
       nearer = map.links[link].places.filter(place => is_less(repairs[place], repairs[first]))
       if nearer.is_empty() { continue }
@@ -33,12 +40,21 @@ pub fn outages(map: SiteMap, verdicts: [Verdict]) -> List<Outage> {
       earlier_outages.extend(nearer.filter_map(place => outage_of[place]))
     }
 
-    for earlier in earlier_outages { obstacles.add_all(found[earlier].obstacles) }
+    for earlier in earlier_outages {
+      invariant are_broken(obstacles, verdicts)
+
+      obstacles.add_all(found[earlier].obstacles)
+    }
+
     for place in area.places { outage_of[place] = found.size }
     found.push(Outage { places: area.places.keys(), obstacles })
   }
 
   found
+}
+
+pub spec fn are_broken(obstacles: Set<Size>, verdicts: [Verdict]) -> Bool {
+  every number in obstacles { verdicts.get(number) == :broken }
 }
 
 fn is_less(repairs: Int?, other: Int?) -> Bool { repairs is some(a) and other is some(b) and a < b }
@@ -47,6 +63,8 @@ fn is_less(repairs: Int?, other: Int?) -> Bool { repairs is some(a) and other is
 data Area { places: Set<Size> = Set(), broken_links: Set<Size> = Set() }
 
 fn area_around(map: SiteMap, passages: [Passage], first: Size) -> Area {
+  claim every link in result.broken_links { passages.get(link) == :counted }
+
   var area = Area {}, crossed = Set<Size>(), unexplored: List<Size> = [first]
   while unexplored.pop() is some(place) {
     if not area.places.add(place) { continue }

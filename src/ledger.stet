@@ -17,11 +17,19 @@ pub fn Ledger.new() -> Ledger { Ledger {} }
 
 // Records what's lost over some whole minutes of one day, during which these verdicts held.
 pub fn Ledger.charge(edit self, map: SiteMap, verdicts: [Verdict], from: Moment, to: Moment) {
+  // Nothing is charged to an obstacle that isn't broken.
+  claim charges_only_broken(old self, self, map, verdicts)
+
   day = time.date(from + nairobi_offset)
   midnight = day.start_of_day() - nairobi_offset
   for outage in blame.outages(map, verdicts) {
+    invariant charges_only_broken(old self, self, map, verdicts)
+
     obstacles = outage.obstacles.map(number => map.obstacles[number].name).sorted()
+    prove every name in obstacles { is_broken(map, verdicts, name) }
     for place in outage.places {
+      invariant charges_only_broken(old self, self, map, verdicts)
+
       if map.places[place].kind is not :office { continue }
       key = (day, map.places[place].name)
       var loss = @days.get(key) else DayLoss()
@@ -67,5 +75,31 @@ fn add_charges(edit totals: Map<Text, Int>, charges: Map<Text, u32>) {
     invariant totals.values().sum() == (old totals).values().sum() + charges.values()[..at].sum()
 
     totals.get_or_insert(entry.key, 0) += entry.value
+  }
+}
+
+// ## Terms for the claims
+
+spec fn is_broken(map: SiteMap, verdicts: [Verdict], name: Str) -> Bool {
+  any number, obstacle in map.obstacles {
+    obstacle.name == name and verdicts.get(number) == :broken
+  }
+}
+
+spec fn Ledger.charged_ms(self, key: (time.Date, Text), obstacle: Str) -> Int {
+  loss = @days.row(key) else return 0
+  loss.charged_ms.get(obstacle) else 0
+}
+
+spec fn charges_only_broken(
+  before: Ledger,
+  after: Ledger,
+  map: SiteMap,
+  verdicts: [Verdict],
+) -> Bool {
+  every key: (time.Date, Text) {
+    every name: Text {
+      after.charged_ms(key, name) == before.charged_ms(key, name) or is_broken(map, verdicts, name)
+    }
   }
 }

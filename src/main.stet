@@ -9,12 +9,16 @@ import tasks
 import server/config
 import server/listener
 import server/saved_state
+import ./ledger
 import ./map_file
 import ./sign_in { Credentials }
 import ./site_map { SiteMap }
 import ./state { database }
 import ./talk
 import ./timekeeper
+
+// Time is only charged by the function that proves what it's charged on.
+claim never uses ledger.Ledger.charge except [state.State.charge_until]
 
 data Options is cli.Cli {
   listen: net.Address,  // where the gateway and readers connect

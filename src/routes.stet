@@ -19,6 +19,7 @@ table passage_through(aim: Aim, verdict: Verdict) -> Passage {
 // Takes a verdict for each of the map's obstacles, and returns a passage for each of its links.
 pub fn passages(map: SiteMap, verdicts: [Verdict], aim: Aim) -> List<Passage> {
   claim if aim is :fewest_doubts { frees_only_confirmed(map, verdicts, result) }
+  claim if aim is :fewest_repairs { counts_only_broken(map, verdicts, result) }
 
   map.links.map(link => match link.way {
     :corridor => :free
@@ -148,6 +149,13 @@ pub fn Search.route_to(self, place: Size) -> List<Leg> {
 pub spec fn frees_only_confirmed(map: SiteMap, verdicts: [Verdict], passages: [Passage]) -> Bool {
   passages.size == map.links.size and every at in 0..passages.size {
     passages[at] is not :free or is_confirmed(map.links[at].way, verdicts)
+  }
+}
+
+pub spec fn counts_only_broken(map: SiteMap, verdicts: [Verdict], passages: [Passage]) -> Bool {
+  passages.size == map.links.size and every at in 0..passages.size {
+    passages[at] is not :counted
+      or (map.links[at].way is :obstacle(number) and verdicts.get(number) == :broken)
   }
 }
 

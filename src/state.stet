@@ -33,8 +33,7 @@ pub fn State.record_of(self, sender: Sender) -> Record { @records.get(sender) el
 
 pub fn State.witnesses(self, obstacle: Str) -> List<Witness> {
   // Each sender is one witness.
-  claim result.map(witness => witness.report)
-    == if @evidence.get(obstacle) is some(heard) { heard.reports.values() } else { [] }
+  claim result.map(witness => witness.report) == @reports_on(obstacle)
 
   @evidence_on(obstacle).reports
     .map((sender, report) => Witness { report, trust: @record_of(sender).trust() })
@@ -110,6 +109,10 @@ const longest_wait_for_clock = 24h * 7
 // Settles the whole minutes before `now`, but stops at the end of an hour. Returns whether it has
 // caught up.
 pub fn State.settle_toward(edit self, map: SiteMap, now: Moment) -> Bool {
+  // Whatever the clock says, settling never goes back, and only charges time that has passed.
+  claim @settled_until >= old @settled_until
+  claim before Ledger.charge(_, _, _, from, to) { old @settled_until <= from and to <= now }
+
   goal = now.round_down(1m)
 
   // A minute can't be judged again, since the reports and records that it had are gone.
@@ -130,19 +133,53 @@ pub fn State.settle_toward(edit self, map: SiteMap, now: Moment) -> Bool {
 // Each minute is charged on the verdicts at its end, and a run of minutes with the same verdicts is
 // charged at once. Records don't change within an hour, so the witnesses are looked up only once.
 fn State.charge_until(edit self, map: SiteMap, end: Moment) {
+  require is_whole_minute(@settled_until) and is_whole_minute(end) and @settled_until <= end
+  claim @settled_until == end
+  claim before Ledger.charge(_, _, _, from, to) { old @settled_until <= from and to <= end }
+
+  // Each minute that's charged has a report of "broken" for each obstacle that's taken as broken.
+  claim before Ledger.charge(_, charged_map, verdicts, from, to) {
+    every minute: Moment {
+      if from < minute <= to and is_whole_minute(minute) {
+        (old self).has_alarms(charged_map, verdicts, minute)
+      }
+    }
+  }
+
   witnesses = map.obstacles.map(obstacle => @witnesses(obstacle.name))
+  prove are_saved(witnesses, old self, map)
   while @settled_until < end {
+    invariant is_whole_minute(@settled_until) and old @settled_until <= @settled_until <= end
+
     var until = @settled_until + 1m
     verdicts = verdicts_at(witnesses, until)
-    while until < end and verdicts_at(witnesses, until + 1m) == verdicts { until += 1m }
+    while until < end and verdicts_at(witnesses, until + 1m) == verdicts {
+      invariant is_whole_minute(until) and @settled_until < until <= end
+      invariant every minute: Moment {
+        if @settled_until < minute <= until and is_whole_minute(minute) {
+          have_alarms(witnesses, verdicts, minute)
+        }
+      }
+
+      until += 1m
+    }
+
+    prove every minute: Moment {
+      if have_alarms(witnesses, verdicts, minute) { (old self).has_alarms(map, verdicts, minute) }
+    }
+
     @ledger.charge(map, verdicts, @settled_until, until)
     @settled_until = until
   }
 }
 
 fn verdicts_at(witnesses: [List<Witness>], now: Moment) -> List<Verdict> {
+  claim have_alarms(witnesses, result, now)
+
   witnesses.map(of_one_obstacle => weighing.verdict_to_charge(of_one_obstacle, now))
 }
+
+fn is_whole_minute(moment: Moment) -> Bool { moment.micros() % 1m.micros() == 0 }
 
 // Marks the senders' records, and forgets the reports that have expired.
 fn State.review_reports(edit self, now: Moment) {
@@ -164,5 +201,34 @@ fn State.review_reports(edit self, now: Moment) {
     var record = @record_of(sender)
     record.add(mark)
     @records.put(sender, record)
+  }
+}
+
+// ## Terms for the claims about lost time
+
+// Whether each obstacle that's taken as broken has a saved report that says so, made by `now`.
+spec fn State.has_alarms(self, map: SiteMap, verdicts: [Verdict], now: Moment) -> Bool {
+  every number, obstacle in map.obstacles {
+    if verdicts.get(number) == :broken {
+      @reports_on(obstacle.name).any(report => weighing.shows_broken_by(report, now))
+    }
+  }
+}
+
+spec fn State.reports_on(self, obstacle: Str) -> [Report] {
+  if @evidence.get(obstacle) is some(heard) { heard.reports.values() } else { [] }
+}
+
+spec fn are_saved(witnesses: [List<Witness>], state: State, map: SiteMap) -> Bool {
+  witnesses.size == map.obstacles.size and every number, obstacle in map.obstacles {
+    witnesses[number].map(witness => witness.report) == state.reports_on(obstacle.name)
+  }
+}
+
+spec fn have_alarms(witnesses: [List<Witness>], verdicts: [Verdict], now: Moment) -> Bool {
+  every number, of_one_obstacle in witnesses {
+    if verdicts.get(number) == :broken {
+      of_one_obstacle.any(witness => weighing.shows_broken_by(witness.report, now))
+    }
   }
 }

@@ -38,6 +38,10 @@ pub fn verdict(witnesses: [Witness], now: Moment) -> Verdict {
 
 // Readers are warned by a report of "broken" that's dated after now, but no time is lost to it.
 pub fn verdict_to_charge(witnesses: [Witness], now: Moment) -> Verdict {
+  claim if result is :broken {
+    witnesses.any(witness => shows_broken_by(witness.report, now))
+  }
+
   found = verdict(witnesses, now)
   if found is not :broken { return found }
   is_reported = witnesses.any(witness => {
@@ -48,13 +52,17 @@ pub fn verdict_to_charge(witnesses: [Witness], now: Moment) -> Verdict {
   if is_reported { :broken } else { :unknown }
 }
 
-// These two state the times again, so that a slip in the constants can't pass the claims.
+// These state the times again, so that a slip in the constants can't pass the claims.
 pub spec fn shows_working(report: Report, now: Moment) -> Bool {
   report.condition is :working and -5m <= now - report.seen < 24h
 }
 
 pub spec fn shows_broken(report: Report, now: Moment) -> Bool {
   report.condition is :broken and -72h < now - report.seen < 72h
+}
+
+pub spec fn shows_broken_by(report: Report, now: Moment) -> Bool {
+  report.condition is :broken and -5m <= now - report.seen < 72h
 }
 
 fn outweighs(weight: Int, other: Int) -> Bool { 2 * weight >= 3 * other }

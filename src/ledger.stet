@@ -17,17 +17,24 @@ pub fn Ledger.new() -> Ledger { Ledger {} }
 
 // Records what's lost over some whole minutes of one day, during which these verdicts held.
 pub fn Ledger.charge(edit self, map: SiteMap, verdicts: [Verdict], from: Moment, to: Moment) {
+  require is_whole_minute(from) and is_whole_minute(to) and from < to
+
+  // Only the records of the day that holds these minutes change, and each takes them just once.
+  claim counts_once(old self, self, from, to)
+
   // Nothing is charged to an obstacle that isn't broken.
   claim charges_only_broken(old self, self, map, verdicts)
 
   day = time.date(from + nairobi_offset)
   midnight = day.start_of_day() - nairobi_offset
   for outage in blame.outages(map, verdicts) {
+    invariant counts_once(old self, self, from, to)
     invariant charges_only_broken(old self, self, map, verdicts)
 
     obstacles = outage.obstacles.map(number => map.obstacles[number].name).sorted()
     prove every name in obstacles { is_broken(map, verdicts, name) }
     for place in outage.places {
+      invariant counts_once(old self, self, from, to)
       invariant charges_only_broken(old self, self, map, verdicts)
 
       if map.places[place].kind is not :office { continue }
@@ -38,6 +45,8 @@ pub fn Ledger.charge(edit self, map: SiteMap, verdicts: [Verdict], from: Moment,
     }
   }
 }
+
+pub fn is_whole_minute(moment: Moment) -> Bool { moment.micros() % 1m.micros() == 0 }
 
 // Lost time in milliseconds.
 pub type Summary {
@@ -79,6 +88,32 @@ fn add_charges(edit totals: Map<Text, Int>, charges: Map<Text, u32>) {
 }
 
 // ## Terms for the claims
+
+// Negative before that day begins in Nairobi, and 1,440 when it ends.
+spec fn minutes_into(day: time.Date, moment: Moment) -> Int {
+  moment.micros() / 60_000_000 + 180 - time.epoch_day(day) * 1_440
+}
+
+spec fn counts_once(before: Ledger, after: Ledger, from: Moment, to: Moment) -> Bool {
+  every key: (time.Date, Text) {
+    identical(after.days.row(key), before.days.row(key))
+      or takes_once(
+        before.days.row(key),
+        after.days.row(key),
+        minutes_into(key.0, from),
+        minutes_into(key.0, to),
+      )
+  }
+}
+
+spec fn takes_once(before: DayLoss?, after: DayLoss?, from: Int, to: Int) -> Bool {
+  counted_until = before?.counted_until else 0
+  minutes = before?.minutes else 0
+  0 <= from < to <= 1_440
+    and after is some(loss)
+    and loss.minutes == minutes + max(0, to - max(from, counted_until))
+    and loss.counted_until == max(to, counted_until)
+}
 
 spec fn is_broken(map: SiteMap, verdicts: [Verdict], name: Str) -> Bool {
   any number, obstacle in map.obstacles {

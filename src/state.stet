@@ -3,7 +3,7 @@ import server/saved_state
 import server/store
 import ./access { Survey }
 import ./evidence { Evidence, Report }
-import ./ledger { Ledger }
+import ./ledger { Ledger, is_whole_minute }
 import ./records { Mark, Record, credible_trust }
 import ./routes
 import ./senders { Sender }
@@ -178,8 +178,6 @@ fn verdicts_at(witnesses: [List<Witness>], now: Moment) -> List<Verdict> {
 
   witnesses.map(of_one_obstacle => weighing.verdict_to_charge(of_one_obstacle, now))
 }
-
-fn is_whole_minute(moment: Moment) -> Bool { moment.micros() % 1m.micros() == 0 }
 
 // Marks the senders' records, and forgets the reports that have expired.
 fn State.review_reports(edit self, now: Moment) {

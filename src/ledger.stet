@@ -1,5 +1,7 @@
 // The hours of access that each office has lost, day by day. It holds names, and not the map's
 // numbers, so that its history outlasts a change of map.
+part ledger_terms
+
 import time
 import server/store
 import ./blame
@@ -8,6 +10,8 @@ import ./site_map { SiteMap }
 import ./weighing { Verdict }
 
 const nairobi_offset = 3h  // Kenya has no daylight saving time.
+
+type DayKey = (time.Date, Text)  // a day in Nairobi, and an office
 
 pub type Ledger { days: store.Table<(time.Date, Text), DayLoss> = store.Table() }
 
@@ -60,16 +64,48 @@ pub type Summary {
 
 // Both days are included. With no office, it covers them all.
 pub fn Ledger.summary(self, first: time.Date, last: time.Date, office: Str?) -> Summary {
-  var summary = Summary {}
-  for row in @days.all().from(first).through(last) {
-    (_, name) = row.key()
-    if office is none or office == name { summary.add(name, row.value()) }
+  // Every figure takes each record of the period once, and no other record.
+  claim every figure: Figure {
+    result.amount(figure)
+      == sum_for(@days.entries(), @period(first, last).plan.rows, office, figure)
   }
+
+  var summary = Summary {}
+  rows = @period(first, last)
+  spec period = rows.plan.rows
+  spec var taken = SpecMap<DayKey, DayLoss>()
+  for row in rows {
+    invariant every key: DayKey {
+      taken.has(key) == (period.has(key) and not _rest.rows_left().has(key))
+    }
+
+    invariant every figure: Figure {
+      summary.amount(figure) == sum_for(@days.entries(), taken, office, figure)
+    }
+
+    key = row.key()
+    loss = row.value()
+    prove not taken.has(key) and identical(@days.row(key), some(loss))
+    proof one_more_record(@days, taken, key, loss, office)
+    spec taken = taken.with_entry(key, loss)
+    if office is none or office == key.1 { summary.add(key.1, loss) }
+  }
+
+  proof same_records(@days.entries(), taken, period, office)
 
   summary
 }
 
+// Which days this gives is only tested, since the prover doesn't know how the store orders dates.
+fn Ledger.period(self, first: time.Date, last: time.Date) -> store.Iter<DayKey, DayLoss> {
+  @days.all().from(first).through(last)
+}
+
 fn Summary.add(edit self, office: Str, loss: DayLoss) {
+  claim every figure: Figure {
+    @amount(figure) == (old self).amount(figure) + amount_in(office, loss, figure)
+  }
+
   lost = loss.minutes * ms_per_minute
   @total += lost
   @by_office.get_or_insert(office, 0) += lost
@@ -78,63 +114,19 @@ fn Summary.add(edit self, office: Str, loss: DayLoss) {
 
 fn add_charges(edit totals: Map<Text, Int>, charges: Map<Text, u32>) {
   claim totals.values().sum() == (old totals).values().sum() + charges.values().sum()
+  claim every name: Text {
+    (totals.get(name) else 0) == ((old totals).get(name) else 0) + (charges.get(name) else 0)
+  }
 
   entries = charges.entry_list()
   for at, entry in entries {
     invariant totals.values().sum() == (old totals).values().sum() + charges.values()[..at].sum()
+    invariant every name: Text {
+      (totals.get(name) else 0)
+        == ((old totals).get(name) else 0)
+          + if entries[..at].any(done => done.key == name) { charges.get(name) else 0 } else { 0 }
+    }
 
     totals.get_or_insert(entry.key, 0) += entry.value
-  }
-}
-
-// ## Terms for the claims
-
-// Negative before that day begins in Nairobi, and 1,440 when it ends.
-spec fn minutes_into(day: time.Date, moment: Moment) -> Int {
-  moment.micros() / 60_000_000 + 180 - time.epoch_day(day) * 1_440
-}
-
-spec fn counts_once(before: Ledger, after: Ledger, from: Moment, to: Moment) -> Bool {
-  every key: (time.Date, Text) {
-    identical(after.days.row(key), before.days.row(key))
-      or takes_once(
-        before.days.row(key),
-        after.days.row(key),
-        minutes_into(key.0, from),
-        minutes_into(key.0, to),
-      )
-  }
-}
-
-spec fn takes_once(before: DayLoss?, after: DayLoss?, from: Int, to: Int) -> Bool {
-  counted_until = before?.counted_until else 0
-  minutes = before?.minutes else 0
-  0 <= from < to <= 1_440
-    and after is some(loss)
-    and loss.minutes == minutes + max(0, to - max(from, counted_until))
-    and loss.counted_until == max(to, counted_until)
-}
-
-spec fn is_broken(map: SiteMap, verdicts: [Verdict], name: Str) -> Bool {
-  any number, obstacle in map.obstacles {
-    obstacle.name == name and verdicts.get(number) == :broken
-  }
-}
-
-spec fn Ledger.charged_ms(self, key: (time.Date, Text), obstacle: Str) -> Int {
-  loss = @days.row(key) else return 0
-  loss.charged_ms.get(obstacle) else 0
-}
-
-spec fn charges_only_broken(
-  before: Ledger,
-  after: Ledger,
-  map: SiteMap,
-  verdicts: [Verdict],
-) -> Bool {
-  every key: (time.Date, Text) {
-    every name: Text {
-      after.charged_ms(key, name) == before.charged_ms(key, name) or is_broken(map, verdicts, name)
-    }
   }
 }

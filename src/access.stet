@@ -31,6 +31,15 @@ pub fn Survey.new(map: SiteMap, verdicts: [Verdict]) -> Survey {
 
 pub spec fn Survey.is_reachable(self, place: Int) -> Bool { @doubts.is_free(place) }
 
+pub spec fn Survey.confirmed_route(self, place: Int) -> [Leg] {
+  claim if @is_reachable(place) {
+    routes.is_route(@map, result, place)
+      and every leg in result { routes.is_confirmed(@map.links[leg.link].way, @verdicts) }
+  }
+
+  @doubts.free_route(place)
+}
+
 pub fn Survey.access(self, place: Size) -> Access {
   claim (result is :reachable) == @is_reachable(place)
 

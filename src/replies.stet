@@ -8,6 +8,8 @@ import ./state { State }
 import ./weighing { Verdict }
 
 fn listing(heading: Str, lines: [Text]) -> Text {
+  claim result.bytes == "OK {lines.size}{heading}".bytes + lines.flat_map(line => "\n{line}".bytes)
+
   var reply = "OK {lines.size}{heading}"
   for line in lines { reply.add("\n{line}") }
   reply
@@ -31,11 +33,25 @@ fn describe(state: State, obstacle: Obstacle, now: Moment) -> Text {
 }
 
 pub fn offices(state: State, map: SiteMap, now: Moment) -> Text {
+  // The reply has a line for each office, which says "reachable" only if it has a confirmed route.
+  claim any listing(heading, lines) returned reply {
+    reply == result
+      and heading == ""
+      and lines.size == map.places.count(place => place.kind is :office)
+      and every line in lines { is_true_of_an_office(line, state, map, now) }
+  }
+
   survey = state.survey(map, now)
   var lines = List<Text>()
   for number, place in map.places {
+    invariant lines.size == map.places[..number].count(earlier => earlier.kind is :office)
+    invariant every line in lines { is_true_of_an_office(line, state, map, now) }
+
     if place.kind is :office {
       lines.push("{place.name} {survey.access(number).name} floor={place.floor}")
+      spec route = Route { legs: survey.confirmed_route(number) }
+      prove if survey.is_reachable(number) { state.confirms_route(map, route.legs, number, now) }
+      prove is_true_of(lines[lines.size - 1], state, map, number, now)
     }
   }
 
@@ -43,12 +59,28 @@ pub fn offices(state: State, map: SiteMap, now: Moment) -> Text {
 }
 
 pub fn route(state: State, map: SiteMap, place: Size, now: Moment) -> Text {
+  // The heading says "reachable" only if the lines below it give a confirmed route, leg by leg.
+  claim any listing(heading, lines) returned reply {
+    reply == result
+      and if heading == " reachable" {
+        any legs: List<Leg> {
+          state.confirms_route(map, legs, place, now) and spell(lines, map, legs)
+        }
+      } else {
+        heading == " unconfirmed" or heading == " cut_off" or heading == " stairs_only"
+      }
+  }
+
   survey = state.survey(map, now)
   access = survey.access(place)
   lines = if access is :cut_off {
     describe_outage(map, survey.verdicts, place)
   } else {
-    survey.route_to(place).map(leg => describe_leg(map, survey.verdicts, leg))
+    legs = survey.route_to(place)
+    described = legs.map(leg => describe_leg(map, survey.verdicts, leg))
+    prove if access is :reachable { state.confirms_route(map, legs, place, now) }
+    prove if access is :reachable { spell(described, map, legs) }
+    described
   }
 
   listing(" {access.name}", lines)
@@ -62,6 +94,8 @@ fn describe_outage(map: SiteMap, verdicts: [Verdict], place: Size) -> List<Text>
 }
 
 fn describe_leg(map: SiteMap, verdicts: [Verdict], leg: Leg) -> Text {
+  claim if routes.is_confirmed(map.links[leg.link].way, verdicts) { spells(result, map, leg) }
+
   way: Text = match map.links[leg.link].way {
     :corridor => "corridor"
     :stairs => panic("no route takes the stairs")
@@ -95,4 +129,40 @@ type Hours = Decimal(2)
 
 fn hours(ms: Int) -> Hours {
   Hours.from_ratio(ms, 1h.ms(), :half_even) else panic("there are fewer hundredths than ms")
+}
+
+// ## Terms for the claims
+
+spec data Route { legs: List<Leg> }
+
+spec fn is_true_of_an_office(line: Str, state: State, map: SiteMap, now: Moment) -> Bool {
+  any number in 0..map.places.size { is_true_of(line, state, map, number, now) }
+}
+
+spec fn is_true_of(line: Str, state: State, map: SiteMap, number: Int, now: Moment) -> Bool {
+  place = map.places.get(number) else return false
+  if place.kind is not :office { return false }
+  if line == "{place.name} reachable floor={place.floor}" {
+    return any route: Route { state.confirms_route(map, route.legs, number, now) }
+  }
+
+  line == "{place.name} unconfirmed floor={place.floor}"
+    or line == "{place.name} cut_off floor={place.floor}"
+    or line == "{place.name} stairs_only floor={place.floor}"
+}
+
+spec fn spell(lines: [Text], map: SiteMap, legs: [Leg]) -> Bool {
+  lines.size == legs.size and every at, leg in legs { spells(lines[at], map, leg) }
+}
+
+spec fn spells(line: Str, map: SiteMap, leg: Leg) -> Bool {
+  from = map.places.get(leg.from) else return false
+  to = map.places.get(leg.to) else return false
+  link = map.links.get(leg.link) else return false
+  match link.way {
+    :corridor => line == "{from.name} to {to.name} by corridor"
+    :stairs => false
+    :obstacle(number) => map.obstacles.get(number) is some(obstacle)
+      and line == "{from.name} to {to.name} by {obstacle.kind.name} {obstacle.name} working"
+  }
 }

@@ -32,7 +32,7 @@ pub fn passages(map: SiteMap, verdicts: [Verdict], aim: Aim) -> List<Passage> {
 pub data Leg { from: Size, link: Size, to: Size }
 
 // `cost` is the number of counted links on the way. An entrance has no `last_leg`.
-data Arrival { cost: Int, last_leg: Leg? }
+data Arrival { cost: Int, last_leg: Leg? = none, legs: ProofOnly<List<Leg>> = proof_only([]) }
 
 // A link that the search has met, and the place where it met it.
 data Crossing { from: Size, link: Size }
@@ -43,7 +43,7 @@ pub type Search {
   pub readonly passages: List<Passage>,
   arrivals: List<Arrival?>,
 }
-  claim is_sound(@map, @passages, @arrivals)
+  claim is_sound(@map, @passages, @arrivals) and have_routes(@map, @passages, @arrivals)
 
 // Finds the cheapest route to every place. It goes breadth first over the free links, and only when
 // those run out does it cross the counted ones that it has met.
@@ -51,7 +51,7 @@ pub fn search(map: SiteMap, passages: [Passage]) -> Search {
   claim identical(result.map, map) and result.passages == passages
 
   var arrivals = map.places.map(place => {
-    if place.kind is :entrance { some(Arrival { cost: 0, last_leg: none }) } else { none }
+    if place.kind is :entrance { some(Arrival { cost: 0 }) } else { none }
   })
 
   var unexplored = List
@@ -62,6 +62,7 @@ pub fn search(map: SiteMap, passages: [Passage]) -> Search {
   loop {
     // Until the first counted link is crossed, everything that's reached has a free route.
     invariant cost >= 0 and is_sound(map, passages, arrivals)
+    invariant have_routes(map, passages, arrivals)
     invariant cost > 0 or every place in unexplored { costs_nothing(arrivals, place) }
 
     for from in unexplored {
@@ -96,18 +97,27 @@ fn cross(
   crossing: Crossing,
   cost: Int,
 ) -> List<Size> {
-  proved require is_sound(map, passages, arrivals)
+  proved require is_sound(map, passages, arrivals) and have_routes(map, passages, arrivals)
   proved require cost != 0 or is_free(map, passages, arrivals, crossing)
   claim is_sound(map, passages, arrivals) and keeps_free_places(old arrivals, arrivals)
+  claim have_routes(map, passages, arrivals)
   claim cost != 0 or every place in result { costs_nothing(arrivals, place) }
 
   Crossing { from, link } = crossing
   var reached = List<Size>()
   for to in map.links[link].places {
     invariant is_sound(map, passages, arrivals) and keeps_free_places(old arrivals, arrivals)
+    invariant have_routes(map, passages, arrivals)
 
     if arrivals[to] is none {
-      arrivals[to] = Arrival { cost, last_leg: Leg { from, link, to } }
+      leg = Leg { from, link, to }
+      proof if cost == 0 { one_leg_further(map, passages, legs_to(arrivals, from), leg) }
+      arrivals[to] = Arrival {
+        cost,
+        last_leg: leg,
+        legs: proof_only(legs_to(arrivals, from) + [leg]),
+      }
+
       reached.push(to)
     }
   }
@@ -205,6 +215,30 @@ spec fn is_sound(map: SiteMap, passages: [Passage], arrivals: [Arrival?]) -> Boo
   }
 }
 
+// That alone would allow a circle of places that each lead back to the next.
+spec fn have_routes(map: SiteMap, passages: [Passage], arrivals: [Arrival?]) -> Bool {
+  every place in 0..arrivals.size {
+    if costs_nothing(arrivals, place) {
+      is_free_route(map, passages, legs_to(arrivals, place), place)
+    }
+  }
+}
+
+spec fn legs_to(arrivals: [Arrival?], place: Int) -> [Leg] {
+  if 0 <= place < arrivals.size and arrivals[place] is some(arrival) { arrival.legs } else { [] }
+}
+
+spec fn is_free_route(map: SiteMap, passages: [Passage], legs: [Leg], place: Int) -> Bool {
+  opaque
+  is_route(map, legs, place) and every leg in legs { passages.get(leg.link) == :free }
+}
+
+proof fn one_leg_further(map: SiteMap, passages: [Passage], legs: [Leg], leg: Leg) {
+  require is_free_route(map, passages, legs, leg.from)
+  require is_on_map(map, leg), passages.get(leg.link) == :free
+  claim is_free_route(map, passages, legs + [leg], leg.to)
+}
+
 spec fn keeps_free_places(before: [Arrival?], after: [Arrival?]) -> Bool {
   after.size == before.size
     and every place in 0..before.size { before[place] is none or after[place] == before[place] }
@@ -233,3 +267,12 @@ spec fn is_free(
 }
 
 pub spec fn Search.is_free(self, place: Int) -> Bool { costs_nothing(@arrivals, place) }
+
+// A route that shows the place to be free, whether or not anyone asks for one.
+pub spec fn Search.free_route(self, place: Int) -> [Leg] {
+  claim if @is_free(place) {
+    is_route(@map, result, place) and every leg in result { @passages.get(leg.link) == :free }
+  }
+
+  legs_to(@arrivals, place)
+}

@@ -5,7 +5,7 @@ import ./access { Survey }
 import ./evidence { Evidence, Report }
 import ./ledger { Ledger, is_whole_minute }
 import ./records { Mark, Record, credible_trust }
-import ./routes
+import ./routes { Leg }
 import ./senders { Sender }
 import ./site_map { SiteMap, Way }
 import ./weighing { Verdict, Witness }
@@ -51,11 +51,23 @@ pub fn State.survey(self, map: SiteMap, now: Moment) -> Survey {
     verdict is not :working or @has_recent_evidence(map.obstacles[at].name, now)
   }
 
+  claim every place: Size {
+    if result.is_reachable(place) {
+      @confirms_route(map, result.confirmed_route(place), place, now)
+    }
+  }
+
   Survey(map, map.obstacles.map(obstacle => @verdict_on(obstacle.name, now)))
 }
 
-// An office is called reachable only along a route from an entrance that has no stairs, and a
-// report of working, under 24 hours old, for each elevator and ramp on it.
+// A route from an entrance that has no stairs, and a report of working, under 24 hours old, for
+// each elevator and ramp on it.
+pub spec fn State.confirms_route(self, map: SiteMap, legs: [Leg], place: Int, now: Moment) -> Bool {
+  routes.is_route(map, legs, place)
+    and every leg in legs { @is_known_step_free(map, map.links[leg.link].way, now) }
+}
+
+// An office is found reachable only along such a route.
 pub fn reachable_needs_evidence(
   state: State,
   map: SiteMap,
@@ -67,12 +79,7 @@ pub fn reachable_needs_evidence(
   survey = state.survey(map, now)
   is_reachable = survey.access(place) is :reachable
   legs = survey.route_to(place)
-  proof_only(
-    if is_reachable {
-      routes.is_route(map, legs, place)
-        and every leg in legs { state.is_known_step_free(map, map.links[leg.link].way, now) }
-    }
-  )
+  proof_only(if is_reachable { state.confirms_route(map, legs, place, now) })
 }
 
 spec fn State.is_known_step_free(self, map: SiteMap, way: Way, now: Moment) -> Bool {

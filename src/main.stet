@@ -20,6 +20,11 @@ import ./timekeeper
 // Time is only charged by the function that proves what it's charged on.
 claim never uses ledger.Ledger.charge except [state.State.charge_until]
 
+// A report is only saved, and a question only answered, by the function that checks who sent it.
+claim never uses state.State.hear except [talk.save_report]
+claim never uses talk.save_report except [talk.respond]
+claim never uses talk.answer except [talk.respond]
+
 data Options is cli.Cli {
   listen: net.Address,  // where the gateway and readers connect
   map: cli.File,        // the map of entrances, corridors and floors

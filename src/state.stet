@@ -100,6 +100,14 @@ pub fn State.hear(edit self, obstacle: Str, sender: Sender, report: Report, now:
   // A report by itself changes nobody's trust, and nothing that was lost.
   claim identical(@records, old @records) and identical(@ledger, old @ledger)
 
+  // It's kept, unless the sender has one that's as new, or the obstacle has its 100 witnesses.
+  claim @evidence.row(obstacle) is some(after)
+    and (after.reports.size >= 100
+      or (after.reports.get(sender) is some(kept) and (kept == report or kept.seen >= report.seen)))
+
+  // No other obstacle's reports change.
+  claim @evidence.differs_only_at(old @evidence, obstacle)
+
   if @settled_until - now > longest_wait_for_clock { @settled_until = now.round_down(1m) }
   var heard = @evidence_on(obstacle)
   heard.forget_expired(now)

@@ -4,13 +4,14 @@ import error
 import net
 import server/listener
 import server/rate
+import server/saved_state
 import ./evidence { Report }
 import ./protocol { Query, Refusal }
 import ./replies
 import ./senders { Sender }
 import ./sign_in { Credentials, Role }
 import ./site_map { Obstacle, SiteMap }
-import ./state { database }
+import ./state { State, database }
 import ./timekeeper
 
 const max_line_size = 1_024
@@ -30,6 +31,15 @@ pub fn handle_connection(
   map: SiteMap,
   credentials: Credentials,
 ) {
+  // All that it sends is an error, or the reply that `respond` has just made.
+  claim before listener.Connection.send(_, bytes) {
+    bytes.starts_with("ERR ")
+      or (last respond(_, _, _, _, _) returned reply and bytes == "{reply}\n".bytes)
+  }
+
+  // A connection is a reader's until a token has been accepted on it.
+  claim before respond(_, role, _, _, _) { role is :reader or Credentials.accept returned true }
+
   var role = Role.reader
   loop {
     connection.mark_idle()  // A shutdown doesn't wait for a connection that is between requests.
@@ -74,6 +84,24 @@ fn respond(
   // Only the gateway can report.
   claim if (old role) is not :gateway { save_report never called }
 
+  // Only the group is given a sender's record or the hours lost.
+  claim before answer(_, query) {
+    (old role) is :group or query is :obstacles | :status(_) | :offices | :route(_)
+  }
+
+  // A connection takes a role only when a token for that role is accepted.
+  claim role == old role
+    or any Credentials.accept(_, _, granted, _) returned true { granted == role }
+
+  // A question that isn't refused gets its own answer, as it is.
+  claim before answer(used_map, query) {
+    identical(used_map, map)
+      and last protocol.parse(_, _, _) returned request
+      and request == :query(query)
+  }
+
+  claim if succeeds and answer called { last answer(_, _) returned reply and reply == result }
+
   request = protocol.parse(line, map, Clock.now())
   if not protocol.is_allowed(role, request) { fail Refusal.not_allowed }
   match request {
@@ -96,6 +124,14 @@ fn respond(
 
 // Replies with the obstacle's status, so that the sender can be told what came of their report.
 fn save_report(map: SiteMap, obstacle: Obstacle, sender: Sender, report: Report) -> Text {
+  // A report is only acknowledged once a change in which it was heard has been saved.
+  claim if succeeds {
+    saved_state.Database.change returned _
+      and any State.hear(_, name, from, heard, _) returned _ {
+        name == obstacle.name and from == sender and heard == report
+      }
+  }
+
   timekeeper.change(map, (state, now) => {
     state.hear(obstacle.name, sender, report, now)
     replies.status(state, obstacle, now)
@@ -104,6 +140,19 @@ fn save_report(map: SiteMap, obstacle: Obstacle, sender: Sender, report: Report)
 
 // Works from one version of the saved state, and lets other connections go on meanwhile.
 fn answer(map: SiteMap, query: Query) -> Text {
+  // OFFICES and ROUTE get the replies that are proved, on the saved state and the present time.
+  claim if succeeds and query is :offices {
+    any replies.offices(state, used_map, now) returned reply {
+      reply == result and identical(used_map, map) and is_current(state, now)
+    }
+  }
+
+  claim if succeeds and query is :route(asked) {
+    any replies.route(state, used_map, place, now) returned reply {
+      reply == result and place == asked and identical(used_map, map) and is_current(state, now)
+    }
+  }
+
   // The group's figures are up to the minute.
   if not query.is_public() { timekeeper.catch_up(map) }
   state = database.state()
@@ -119,6 +168,11 @@ fn answer(map: SiteMap, query: Query) -> Text {
   })
 
   reply else fail Refusal.try_later
+}
+
+spec fn is_current(state: State, now: Moment) -> Bool {
+  Clock.now returned now
+    and any saved_state.Database<State>.state(_) returned saved { identical(saved.value, state) }
 }
 
 pub fn send_goodbye(socket: net.Conn, reason: listener.EndReason) {

@@ -11,6 +11,7 @@ import server/listener
 import server/saved_state
 import ./ledger
 import ./map_file
+import ./privacy
 import ./sign_in { Credentials }
 import ./site_map { SiteMap }
 import ./state { database }

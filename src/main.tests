@@ -445,6 +445,54 @@ test "a stranger's line that isn't a command closes the connection" {
   })
 }
 
+// ## Privacy
+
+// Runs a scene twice, with numbers that differ in their country, their length and their order.
+fn expect_same_with_other_phones(scene: fn(fn(Int) -> Text) -> List<Text>) {
+  var ours = List<Text>(), theirs = List<Text>()
+  with_server(() => ours = scene(number => "0712{number.zero_pad(6)}"))
+  with_server(() => theirs = scene(number => "+4477009{999 - number}"))
+  expect ours == theirs and ours.all(reply => reply.starts_with("OK"))
+}
+
+type Member = Int where 0 <= it < 4
+data Sighting { member: Member, is_ramp: Bool, is_broken: Bool, is_later: Bool }
+type Sightings = List<Sighting> where it.size <= 8
+
+test "a reader is told the same, whichever numbers reported" (sightings: Sightings) {
+  set_time_limit(120s)
+  expect_same_with_other_phones(phone => {
+    var replies = List<Text>()
+    for sighting in sightings {
+      if sighting.is_later { move_clock(2h) }
+      obstacle = if sighting.is_ramp { "front-ramp" } else { "lift-a" }
+      condition = if sighting.is_broken { "broken" } else { "working" }
+      replies.push(report("{phone(sighting.member)} {obstacle} {condition}"))
+      replies.push(ask("OBSTACLES\nOFFICES\nROUTE pensions\nSTATUS {obstacle}"))
+    }
+
+    replies
+  })
+}
+
+test "a number doesn't decide who makes way when an obstacle has too many witnesses" {
+  expect_same_with_other_phones(phone => {
+    List.filled_by(110, number => {
+      condition = if number < 30 { "broken" } else { "working" }
+      report("{phone(number)} lift-a {condition} 2027-01-04T07:00:00+03:00")
+    })
+  })
+}
+
+test "a reader's refusal is the same for a number that has reported as for one that hasn't" {
+  request = each("RECORD PHONE", "REPORT PHONE lift-a broken", "STATUS PHONE", "ROUTE PHONE")
+  with_server(() => {
+    _ = report("0712000001 lift-a broken")
+    refusal = ask(request.replace("PHONE", "0712000001"))
+    expect refusal.starts_with("ERR") and refusal == ask(request.replace("PHONE", "0712000002"))
+  })
+}
+
 // ## Failures
 
 test "the server doesn't start on a map with a mistake" {

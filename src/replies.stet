@@ -1,11 +1,25 @@
 // Words the answers to questions. A listing is "OK n" followed by n lines.
+import ./access { Survey }
 import ./blame
 import ./ledger { Summary }
+import ./protocol { Query }
 import ./routes { Leg }
 import ./senders { Sender }
-import ./site_map { Obstacle, SiteMap }
+import ./site_map { Obstacle, Place, SiteMap }
 import ./state { State }
 import ./weighing { Verdict }
+
+pub fn to_query(state: State, map: SiteMap, query: Query, now: Moment) -> Text {
+  match query {
+    :obstacles => obstacles(state, map, now)
+    :status(obstacle) => status(state, map.obstacles[obstacle], now)
+    :offices => offices(state, map, now)
+    :route(place) => route(state, map, place, now)
+    :record(sender) => record(state, sender)
+    :lost(first, last, office) =>
+      lost(state.ledger.summary(first, last, office.map(it => map.places[it].name[..])))
+  }
+}
 
 fn listing(heading: Str, lines: [Text]) -> Text {
   claim result.bytes == "OK {lines.size}{heading}".bytes + lines.flat_map(line => "\n{line}".bytes)
@@ -42,20 +56,33 @@ pub fn offices(state: State, map: SiteMap, now: Moment) -> Text {
   }
 
   survey = state.survey(map, now)
-  var lines = List<Text>()
-  for number, place in map.places {
-    invariant lines.size == map.places[..number].count(earlier => earlier.kind is :office)
-    invariant every line in lines { is_true_of_an_office(line, state, map, now) }
-
-    if place.kind is :office {
-      lines.push("{place.name} {survey.access(number).name} floor={place.floor}")
-      spec route = Route { legs: survey.confirmed_route(number) }
-      prove if survey.is_reachable(number) { state.confirms_route(map, route.legs, number, now) }
-      prove is_true_of(lines[lines.size - 1], state, map, number, now)
-    }
+  lines = describe_offices(survey)
+  prove every number in 0..map.places.size {
+    if survey.is_reachable(number) { has_confirmed_route(state, map, number, now) }
+  } by {
+    spec found = Route { legs: survey.confirmed_route(number) }
+    prove state.confirms_route(map, found.legs, number, now)
   }
 
   listing("", lines)
+}
+
+fn describe_offices(survey: Survey) -> List<Text> {
+  claim result.size == survey.map.places.count(place => place.kind is :office)
+  claim every line in result { follows_survey(line, survey) }
+
+  var lines = List<Text>()
+  for number, place in survey.map.places {
+    invariant lines.size == survey.map.places[..number].count(earlier => earlier.kind is :office)
+    invariant every line in lines { follows_survey(line, survey) }
+
+    if place.kind is :office {
+      lines.push("{place.name} {survey.access(number).name} floor={place.floor}")
+      prove describes(lines[lines.size - 1], place, survey.is_reachable(number))
+    }
+  }
+
+  lines
 }
 
 pub fn route(state: State, map: SiteMap, place: Size, now: Moment) -> Text {
@@ -135,20 +162,26 @@ fn hours(ms: Int) -> Hours {
 
 spec data Route { legs: List<Leg> }
 
-spec fn is_true_of_an_office(line: Str, state: State, map: SiteMap, now: Moment) -> Bool {
-  any number in 0..map.places.size { is_true_of(line, state, map, number, now) }
+spec fn has_confirmed_route(state: State, map: SiteMap, place: Int, now: Moment) -> Bool {
+  any found: Route { state.confirms_route(map, found.legs, place, now) }
 }
 
-spec fn is_true_of(line: Str, state: State, map: SiteMap, number: Int, now: Moment) -> Bool {
-  place = map.places.get(number) else return false
-  if place.kind is not :office { return false }
-  if line == "{place.name} reachable floor={place.floor}" {
-    return any route: Route { state.confirms_route(map, route.legs, number, now) }
+spec fn is_true_of_an_office(line: Str, state: State, map: SiteMap, now: Moment) -> Bool {
+  any number, place in map.places {
+    describes(line, place, has_confirmed_route(state, map, number, now))
   }
+}
 
-  line == "{place.name} unconfirmed floor={place.floor}"
-    or line == "{place.name} cut_off floor={place.floor}"
-    or line == "{place.name} stairs_only floor={place.floor}"
+spec fn follows_survey(line: Str, survey: Survey) -> Bool {
+  any number, place in survey.map.places { describes(line, place, survey.is_reachable(number)) }
+}
+
+spec fn describes(line: Str, place: Place, may_be_reachable: Bool) -> Bool {
+  place.kind is :office
+    and ((may_be_reachable and line == "{place.name} reachable floor={place.floor}")
+      or line == "{place.name} unconfirmed floor={place.floor}"
+      or line == "{place.name} cut_off floor={place.floor}"
+      or line == "{place.name} stairs_only floor={place.floor}")
 }
 
 spec fn spell(lines: [Text], map: SiteMap, legs: [Leg]) -> Bool {

@@ -39,6 +39,18 @@ pub fn State.witnesses(self, obstacle: Str) -> List<Witness> {
     .map((sender, report) => Witness { report, trust: @record_of(sender).trust() })
 }
 
+// Whether the same reports came in the same order, from senders with the same records. The numbers
+// may be any others, and needn't repeat from one obstacle to the next as they do here.
+pub spec fn State.differs_only_in_senders(self, other: State) -> Bool {
+  every obstacle: Text {
+    ours = @evidence_on(obstacle).reports.entry_list()
+    theirs = other.evidence_on(obstacle).reports.entry_list()
+    ours.size == theirs.size and every at, entry in ours {
+      entry.value == theirs[at].value and @record_of(entry.key) == other.record_of(theirs[at].key)
+    }
+  }
+}
+
 fn State.verdict_on(self, obstacle: Str, now: Moment) -> Verdict {
   claim if result is :working { @has_recent_evidence(obstacle, now) }
 

@@ -157,17 +157,7 @@ fn answer(map: SiteMap, query: Query) -> Text {
   if not query.is_public() { timekeeper.catch_up(map) }
   state = database.state()
   now = Clock.now()
-  reply = cores.compute(() => match query {
-    :obstacles => replies.obstacles(state, map, now)
-    :status(obstacle) => replies.status(state, map.obstacles[obstacle], now)
-    :offices => replies.offices(state, map, now)
-    :route(place) => replies.route(state, map, place, now)
-    :record(sender) => replies.record(state, sender)
-    :lost(first, last, office) =>
-      replies.lost(state.ledger.summary(first, last, office.map(it => map.places[it].name[..])))
-  })
-
-  reply else fail Refusal.try_later
+  cores.compute(() => replies.to_query(state, map, query, now)) else fail Refusal.try_later
 }
 
 spec fn is_current(state: State, now: Moment) -> Bool {

@@ -1,0 +1,26 @@
+// Proves that no public reply depends on which phone numbers reported. Nothing calls this.
+import ./protocol { Query }
+import ./replies
+import ./site_map { SiteMap }
+import ./state { State }
+
+// The reply to a REPORT, which the gateway may pass on, is the reply to STATUS.
+pub fn public_replies_hide_senders(
+  state: State,
+  other: State,
+  map: SiteMap,
+  query: Query,
+  now: Moment,
+) -> ProofOnly<Bool> fails nothing {
+  claim result
+
+  if not query.is_public() { return proof_only(true) }
+  spec are_alike = state.differs_only_in_senders(other)
+  prove if are_alike {
+    every name: Text { state.witnesses(name) == other.witnesses(name) }
+  }
+
+  ours = replies.to_query(state, map, query, now)
+  theirs = replies.to_query(other, map, query, now)
+  proof_only(if state.differs_only_in_senders(other) { ours == theirs })
+}

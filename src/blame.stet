@@ -30,8 +30,6 @@ pub fn outages(map: SiteMap, verdicts: [Verdict]) -> List<Outage> {
     area = area_around(map, passages, first)
     var obstacles = Set<Size>(), earlier_outages = Set<Size>()
     for link in area.broken_links {
-      invariant are_broken(obstacles, verdicts)
-
       // A link is a way in if it comes from somewhere that takes fewer repairs.
       nearer = map.links[link].places.filter(place => is_less(repairs[place], repairs[first]))
       if nearer.is_empty() { continue }

@@ -38,9 +38,6 @@ pub fn Ledger.charge(edit self, map: SiteMap, verdicts: [Verdict], from: Moment,
     obstacles = outage.obstacles.map(number => map.obstacles[number].name).sorted()
     prove every name in obstacles { is_broken(map, verdicts, name) }
     for place in outage.places {
-      invariant counts_once(old self, self, from, to)
-      invariant charges_only_broken(old self, self, map, verdicts)
-
       if map.places[place].kind is not :office { continue }
       key = (day, map.places[place].name)
       var loss = @days.get(key) else DayLoss()

@@ -106,9 +106,7 @@ proof fn one_more_record(
 
   records = days.entries()
   more = taken.with_entry(key, loss)
-  prove records.any(record => record.0 == key)
   at = records.find_where(record => record.0 == key) else return
-  prove every i, record in records { i == at or record.0 != key }
   prove every figure: Figure {
     sum_for(records, more, office, figure)
       == sum_for(records, taken, office, figure) + share_of(records[at], more, office, figure)

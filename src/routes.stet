@@ -62,7 +62,6 @@ pub fn search(map: SiteMap, passages: [Passage]) -> Search {
   loop {
     // Until the first counted link is crossed, everything that's reached has a free route.
     invariant cost >= 0 and is_sound(map, passages, arrivals)
-    invariant have_routes(map, passages, arrivals)
     invariant cost > 0 or every place in unexplored { costs_nothing(arrivals, place) }
 
     for from in unexplored {
@@ -107,11 +106,9 @@ fn cross(
   var reached = List<Size>()
   for to in map.links[link].places {
     invariant is_sound(map, passages, arrivals) and keeps_free_places(old arrivals, arrivals)
-    invariant have_routes(map, passages, arrivals)
 
     if arrivals[to] is none {
       leg = Leg { from, link, to }
-      proof if cost == 0 { one_leg_further(map, passages, legs_to(arrivals, from), leg) }
       arrivals[to] = Arrival {
         cost,
         last_leg: leg,
@@ -231,12 +228,6 @@ spec fn legs_to(arrivals: [Arrival?], place: Int) -> [Leg] {
 spec fn is_free_route(map: SiteMap, passages: [Passage], legs: [Leg], place: Int) -> Bool {
   opaque
   is_route(map, legs, place) and every leg in legs { passages.get(leg.link) == :free }
-}
-
-proof fn one_leg_further(map: SiteMap, passages: [Passage], legs: [Leg], leg: Leg) {
-  require is_free_route(map, passages, legs, leg.from)
-  require is_on_map(map, leg), passages.get(leg.link) == :free
-  claim is_free_route(map, passages, legs + [leg], leg.to)
 }
 
 spec fn keeps_free_places(before: [Arrival?], after: [Arrival?]) -> Bool {

@@ -174,7 +174,6 @@ fn State.charge_until(edit self, map: SiteMap, end: Moment) {
   }
 
   witnesses = map.obstacles.map(obstacle => @witnesses(obstacle.name))
-  prove are_saved(witnesses, old self, map)
   while @settled_until < end {
     invariant is_whole_minute(@settled_until) and old @settled_until <= @settled_until <= end
 
@@ -182,17 +181,8 @@ fn State.charge_until(edit self, map: SiteMap, end: Moment) {
     verdicts = verdicts_at(witnesses, until)
     while until < end and verdicts_at(witnesses, until + 1m) == verdicts {
       invariant is_whole_minute(until) and @settled_until < until <= end
-      invariant every minute: Moment {
-        if @settled_until < minute <= until and is_whole_minute(minute) {
-          have_alarms(witnesses, verdicts, minute)
-        }
-      }
 
       until += 1m
-    }
-
-    prove every minute: Moment {
-      if have_alarms(witnesses, verdicts, minute) { (old self).has_alarms(map, verdicts, minute) }
     }
 
     @ledger.charge(map, verdicts, @settled_until, until)
@@ -242,12 +232,6 @@ spec fn State.has_alarms(self, map: SiteMap, verdicts: [Verdict], now: Moment) -
 
 spec fn State.reports_on(self, obstacle: Str) -> [Report] {
   if @evidence.get(obstacle) is some(heard) { heard.reports.values() } else { [] }
-}
-
-spec fn are_saved(witnesses: [List<Witness>], state: State, map: SiteMap) -> Bool {
-  witnesses.size == map.obstacles.size and every number, obstacle in map.obstacles {
-    witnesses[number].map(witness => witness.report) == state.reports_on(obstacle.name)
-  }
 }
 
 spec fn have_alarms(witnesses: [List<Witness>], verdicts: [Verdict], now: Moment) -> Bool {

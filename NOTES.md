@@ -13,7 +13,8 @@
 - **Which clock is right, when it goes back?** The server can't tell a clock that's now slow from one
   that was fast. It counts nothing for up to a week, so that the figures stay a lower bound. A clock
   that's wrongly ahead looks like time spent down, and is charged for up to 72 hours. So is one
-  that's wrongly over a week behind, if a report with no TIME arrives then.
+  that's wrongly over a week behind, if a report with no TIME arrives then, and the earlier reports
+  are forgotten too.
 - **May two people keep upholding each other?** Yes, if both send new reports, since that's also what
   two regular visitors do. Two who agree every hour reach trust 91 in a day, which is still less
   than two newcomers each.

@@ -38,7 +38,7 @@ pub type Evidence {
   // Each sender has one place here, which holds their latest report.
   pub readonly reports: Map<Sender, Report> = Map(),
 
-  // When each new report may be judged. Repeating it neither puts that off nor earns a second mark.
+  // When each new report may be judged. Repeating it meanwhile doesn't put that off.
   judgments_due: Map<Sender, Moment> = Map(),
 
   // The reports that a sender has replaced while waiting to be judged, so that none escapes.
@@ -67,7 +67,7 @@ pub fn Evidence.hear(edit self, sender: Sender, report: Report, now: Moment) {
     (old @reports).size >= max_witnesses or @reports.get(sender) == report
   }
 
-  // No report puts off a judgment, or takes an earlier report out of it.
+  // No repeat puts off a judgment, or takes an earlier report out of it.
   claim every waiting, due in old @judgments_due {
     not (old @reports).has(sender) or @judgments_due.get(waiting) == due
   }

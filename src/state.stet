@@ -39,8 +39,8 @@ pub fn State.witnesses(self, obstacle: Str) -> List<Witness> {
     .map((sender, report) => Witness { report, trust: @record_of(sender).trust() })
 }
 
-// Whether the same reports came in the same order, from senders with the same records. The numbers
-// may be any others, and needn't repeat from one obstacle to the next as they do here.
+// Whether each obstacle has the same reports in the same order, from senders who have the same
+// records but may have any other numbers.
 pub spec fn State.differs_only_in_senders(self, other: State) -> Bool {
   every obstacle: Text {
     ours = @evidence_on(obstacle).reports.entry_list()

@@ -106,6 +106,27 @@ test "reports that arrive at once are all kept, and a repeat among them counts o
   })
 }
 
+test "a report with no TIME replaces the sender's last, even if a fast clock dated that one" {
+  with_server(() => {
+    _ = report("0712000001 front-ramp clear 2027-01-04T08:04:00+03:00")
+    expect report("0712000001 front-ramp blocked") == "OK ramp front-ramp broken working=0 broken=1"
+
+    _ = report("0712000001 lift-a working")
+    move_clock(-30s)
+    expect report("0712000001 lift-a broken") == lift_a_broken(1)
+  })
+}
+
+test "an alarm with no TIME casts doubt on reports that a fast clock dated after it" {
+  with_server(() => {
+    for sender in ["0712000001", "0712000002"] {
+      _ = report("{sender} lift-a working 2027-01-04T08:04:00+03:00")
+    }
+
+    expect report("0712000003 lift-a broken") == "OK elevator lift-a disputed working=2 broken=1"
+  })
+}
+
 // ## Verdicts
 
 test "one sender can't shout down another" {

@@ -127,6 +127,46 @@ test "an alarm with no TIME casts doubt on reports that a fast clock dated after
   })
 }
 
+type Member = Int where 0 <= it < 4
+type SecondsAhead = Int where -240 <= it <= 240
+data Line { member: Member, is_broken: Bool, ahead: SecondsAhead? }
+type Lines = List<Line> where it.size <= 6
+
+test "however earlier lines were dated, one with no TIME is the latest word" (
+  earlier: Lines,
+  steps_back: Bool,
+  find_it_broken: [Bool; 4],
+) {
+  set_time_limit(120s)
+  with_server(() => {
+    for line in earlier {
+      now = Moment.from_ms(checkpoint().at)
+      when = if line.ahead is some(seconds) { time.format(now + 1s * seconds) } else { "" }
+      condition = if line.is_broken { "broken" } else { "working" }
+      for obstacle in ["lift-a", "lift-b"] {
+        expect report("071200000{line.member} {obstacle} {condition} {when}").starts_with("OK")
+      }
+    }
+
+    if steps_back { move_clock(-30s) }
+
+    // Each member is counted for what they said last.
+    for member, is_broken in find_it_broken {
+      _ = report("071200000{member} lift-a {if is_broken { "broken" } else { "working" }}")
+    }
+
+    broken = find_it_broken.count(it => it)
+    expect ask("STATUS lift-a").ends_with(" working={4 - broken} broken={broken}")
+
+    // Nobody is sent to an elevator that hasn't been seen to work since the last alarm.
+    _ = report("0712000009 lift-b broken")
+    for _ in 0..2 {
+      expect not ask("STATUS lift-b").starts_with("OK elevator lift-b working")
+      move_clock(10m)
+    }
+  })
+}
+
 // ## Verdicts
 
 test "one sender can't shout down another" {
@@ -476,7 +516,6 @@ fn expect_same_with_other_phones(scene: fn(fn(Int) -> Text) -> List<Text>) {
   expect ours == theirs and ours.all(reply => reply.starts_with("OK"))
 }
 
-type Member = Int where 0 <= it < 4
 data Sighting { member: Member, is_ramp: Bool, is_broken: Bool, is_later: Bool }
 type Sightings = List<Sighting> where it.size <= 8
 

@@ -34,6 +34,8 @@
   from abroad needs its plus sign. One person with two phones is two witnesses.
 - A report is refused if it's 72 hours old, or dated over five minutes ahead. One that's older than
   the same sender's last is acknowledged and changes nothing. In a tie, "broken" wins.
+- A report with no TIME is dated when it's saved, or just after the sender's last if that's dated up
+  to five minutes ahead. If it says "broken", it's dated after everyone else's in the same way.
 - An obstacle keeps its 100 newest witnesses.
 - A sender is judged at the first whole hour that's at least an hour after their report arrived, once
   for all that they've said of that obstacle meanwhile. They answer for their latest report, and for

@@ -15,10 +15,15 @@ pub const max_witnesses = 100
 // A report is judged by those that were made within this time of it.
 const judging_window = 1h
 
+const year_10000 = Moment.from_seconds(253_402_300_800)
+
 pub type Condition = working | broken
 
 // `seen` is when the sender saw the obstacle, which may be well before the report arrived.
 pub data Report { condition: Condition, seen: Moment }
+
+// A report as the gateway forwards it, which may not say when it was sent.
+pub data Message { condition: Condition, sent: Moment? }
 
 // A report is only far in the future if our clock has been set back since it arrived.
 pub fn Report.stands(self, now: Moment) -> Bool { (now - @seen).abs() < lifetime }
@@ -53,6 +58,33 @@ pub Evidence is store.Row
 
 pub fn Evidence.new() -> Evidence { Evidence {} }
 
+// A message with no time is the latest word, though what came before it may be dated a little ahead
+// of our clock. So it's dated after the sender's last report, and an alarm after everyone's.
+pub fn Evidence.date(self, sender: Sender, message: Message, now: Moment) -> Report {
+  require now < year_10000  // A Moment can't grow for ever.
+  claim result.condition == message.condition
+  claim if message.sent is some(sent) {
+    result.seen == sent
+  } else {
+    now <= result.seen <= now + 5m + 1us and every witness, report in @reports {
+      if (witness == sender or message.condition is :broken) and report.seen <= now + 5m {
+        report.seen < result.seen
+      }
+    }
+  }
+
+  Message { condition, sent } = message
+  if sent is some(seen) { return Report { condition, seen } }
+  var seen = now
+  for witness, report in @reports {
+    if (witness == sender or condition is :broken) and not report.is_postdated(now) {
+      seen = max(seen, report.seen + 1us)
+    }
+  }
+
+  Report { condition, seen }
+}
+
 pub fn Evidence.hear(edit self, sender: Sender, report: Report, now: Moment) {
   // Whatever a sender says, and however often, it adds to nobody else's report.
   claim every other, kept in @reports { other == sender or (old @reports).get(other) == kept }
@@ -65,6 +97,11 @@ pub fn Evidence.hear(edit self, sender: Sender, report: Report, now: Moment) {
     report.seen <= last.seen or @reports.get(sender) == report
   } else {
     (old @reports).size >= max_witnesses or @reports.get(sender) == report
+  }
+
+  // So is any that follows one from a clock that ran fast.
+  claim if (old @reports).get(sender) is some(last) and last.seen > now + 5m {
+    @reports.get(sender) == report
   }
 
   // No repeat puts off a judgment, or takes an earlier report out of it.

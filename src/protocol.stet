@@ -1,13 +1,13 @@
 // Parses a line into a request. README.md lists the commands.
 import time
-import ./evidence { Condition, Report }
+import ./evidence { Condition, Message, Report }
 import ./senders { Sender }
 import ./sign_in { Role }
 import ./site_map { SiteMap }
 
 pub type Request =
   | sign_in(role: Role, token: Text)
-  | report(sender: Sender, obstacle: Size, report: Report)
+  | report(sender: Sender, obstacle: Size, message: Message)
   | query(Query)
 
 pub type Query =
@@ -85,18 +85,22 @@ fn parse_sign_in(arguments: [Text]) -> Request {
 }
 
 fn parse_report(arguments: [Text], map: SiteMap, now: Moment) -> Request {
-  seen = match arguments {
-    [_, _, _] => now
+  sent: Moment? = match arguments {
+    [_, _, _] => none
     [_, _, _, when] => time.parse(when) else fail Refusal.bad_time
     else => fail Refusal.bad_arguments
   }
 
   sender = parse_sender(arguments[0])
   obstacle = parse_obstacle(arguments[1], map)
-  report = Report { condition: parse_condition(arguments[2]), seen }
-  if report.is_postdated(now) { fail Refusal.in_the_future }
-  if not report.stands(now) { fail Refusal.too_old }
-  :report(sender, obstacle, report)
+  condition = parse_condition(arguments[2])
+  if sent is some(seen) {
+    report = Report { condition, seen }
+    if report.is_postdated(now) { fail Refusal.in_the_future }
+    if not report.stands(now) { fail Refusal.too_old }
+  }
+
+  :report(sender, obstacle, Message { condition, sent })
 }
 
 fn parse_lost(arguments: [Text], map: SiteMap) -> Query {

@@ -2,7 +2,7 @@
 import server/saved_state
 import server/store
 import ./access { Survey }
-import ./evidence { Evidence, Report }
+import ./evidence { Evidence, Message, Report }
 import ./ledger { Ledger, is_whole_minute }
 import ./records { Mark, Record, credible_trust }
 import ./routes { Leg }
@@ -108,14 +108,18 @@ spec fn State.has_recent_evidence(self, obstacle: Str, now: Moment) -> Bool {
     and heard.reports.values().any(report => weighing.shows_working(report, now))
 }
 
-pub fn State.hear(edit self, obstacle: Str, sender: Sender, report: Report, now: Moment) {
+pub fn State.hear(edit self, obstacle: Str, sender: Sender, message: Message, now: Moment) {
   // A report by itself changes nobody's trust, and nothing that was lost.
   claim identical(@records, old @records) and identical(@ledger, old @ledger)
 
-  // It's kept, unless the sender has one that's as new, or the obstacle has its 100 witnesses.
+  // It's kept, unless it has a time and the sender has one that's as new, or the obstacle has its
+  // 100 witnesses.
   claim @evidence.row(obstacle) is some(after)
     and (after.reports.size >= 100
-      or (after.reports.get(sender) is some(kept) and (kept == report or kept.seen >= report.seen)))
+      or (after.reports.get(sender) is some(kept) and match message.sent {
+        none => kept.condition == message.condition and kept.seen >= now
+        some(seen) => kept == Report { condition: message.condition, seen } or kept.seen >= seen
+      }))
 
   // No other obstacle's reports change.
   claim @evidence.differs_only_at(old @evidence, obstacle)
@@ -123,7 +127,7 @@ pub fn State.hear(edit self, obstacle: Str, sender: Sender, report: Report, now:
   if @settled_until - now > longest_wait_for_clock { @settled_until = now.round_down(1m) }
   var heard = @evidence_on(obstacle)
   heard.forget_expired(now)
-  heard.hear(sender, report, now)
+  heard.hear(sender, heard.date(sender, message, now), now)
   @evidence.put(obstacle, heard)
 }
 

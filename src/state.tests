@@ -35,8 +35,8 @@ fn State.settle(edit self, map: SiteMap, now: Moment) {
 
 fn State.tell(edit self, map: SiteMap, event: Event, now: Moment) {
   @settle(map, now)
-  report = Report { condition: event.condition, seen: now }
-  @hear(map.obstacles[event.obstacle].name, Sender("25471200000{event.sender}"), report, now)
+  message = Message { condition: event.condition, sent: now }
+  @hear(map.obstacles[event.obstacle].name, Sender("25471200000{event.sender}"), message, now)
 }
 
 fn State.all_losses(self) -> Summary {
@@ -140,7 +140,7 @@ const cy = Sender("254712000003")
 // Reports on the east elevator. Both times are counted from `evening`.
 fn State.say(edit self, sender: Sender, condition: Condition, seen: Duration, arrives: Duration) {
   @settle(map_file.parse(two_floors), evening + arrives)
-  @hear("east", sender, Report { condition, seen: evening + seen }, evening + arrives)
+  @hear("east", sender, Message { condition, sent: evening + seen }, evening + arrives)
 }
 
 fn State.marks_of(edit self, sender: Sender, after: Duration) -> (Size, Size) {

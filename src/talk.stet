@@ -5,7 +5,7 @@ import net
 import server/listener
 import server/rate
 import server/saved_state
-import ./evidence { Report }
+import ./evidence { Message }
 import ./protocol { Query, Refusal }
 import ./replies
 import ./senders { Sender }
@@ -111,7 +111,7 @@ fn respond(
       connection.idle_timeout = signed_in_idle_timeout
       "OK"
     }
-    :report(sender, obstacle, report) => save_report(map, map.obstacles[obstacle], sender, report)
+    :report(sender, obstacle, message) => save_report(map, map.obstacles[obstacle], sender, message)
     :query(query) => {
       if role is :reader and not rate.spend(reader_rate, "{connection.source()}", 1) {
         fail Refusal.slow_down
@@ -123,17 +123,17 @@ fn respond(
 }
 
 // Replies with the obstacle's status, so that the sender can be told what came of their report.
-fn save_report(map: SiteMap, obstacle: Obstacle, sender: Sender, report: Report) -> Text {
+fn save_report(map: SiteMap, obstacle: Obstacle, sender: Sender, message: Message) -> Text {
   // A report is only acknowledged once a change in which it was heard has been saved.
   claim if succeeds {
     saved_state.Database.change returned _
       and any State.hear(_, name, from, heard, _) returned _ {
-        name == obstacle.name and from == sender and heard == report
+        name == obstacle.name and from == sender and heard == message
       }
   }
 
   timekeeper.change(map, (state, now) => {
-    state.hear(obstacle.name, sender, report, now)
+    state.hear(obstacle.name, sender, message, now)
     replies.status(state, obstacle, now)
   })
 }

@@ -224,6 +224,25 @@ test "a sender whom others keep contradicting stops being believed" {
   })
 }
 
+test "a sender who isn't believed can't bring back an outage that was repaired" {
+  with_server(() => {
+    for obstacle in ["lift-b", "front-ramp"] {
+      for sender in ["0712000001", "0712000002"] { _ = report("{sender} {obstacle} working") }
+      _ = report("0712000666 {obstacle} broken")
+    }
+
+    _ = report("0712000003 lift-a broken")
+    move_clock(4h)
+    expect report("0712000004 lift-a working") == "OK elevator lift-a working working=1 broken=1"
+    expect ask_as_group("RECORD 0712000666") == "OK trust=33 upheld=0 contradicted=2"
+
+    move_clock(6h)
+    expect report("0712000666 lift-a broken") == "OK elevator lift-a disputed working=1 broken=2"
+    move_clock(80h)
+    expect ask_as_group("LOST {this_year}").starts_with("OK 2 hours=4.00\n")
+  })
+}
+
 test "repeating a report earns no more marks, and doesn't put off its judgment" {
   with_server(() => {
     for sender in ["0712000001", "0712000002", "0712000003"] {

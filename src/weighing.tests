@@ -71,3 +71,29 @@ test "the order of the witnesses doesn't matter, and one more alarm never confir
   expect verdict(witnesses.reversed(), noon) == before
   expect before is :working or verdict(witnesses + [broke(1h * age, trust)], noon) is not :working
 }
+
+type Minutes = Int where 0 <= it < 24 * 60
+type PoorTrust = Int where 0 < it < credible_trust
+
+// The first day's reports are drawn, and then some people look again. The rumor is on the next day.
+test "once something is found working, it takes credible senders to find it broken" (
+  first_day: [(Bool, Minutes, Trust)],
+  looked_again: [Trust],
+  rumor_age: Minutes,
+  rumor_trust: PoorTrust,
+) {
+  earlier = first_day.map(it => {
+    if it.0 { works(25h + 1m * it.1, it.2) } else { broke(25h + 1m * it.1, it.2) }
+  })
+
+  witnesses = earlier + looked_again.map(trust => works(24h, trust))
+  if looked_again.sum(trust => Int(trust)) < credible_trust { return }
+  if verdict(witnesses, noon - 24h) is not :working { return }
+
+  expect verdict(witnesses + [broke(1m * rumor_age, rumor_trust)], noon) is not :broken
+
+  // A newcomer who has the weight is still believed.
+  if witnesses.size <= 80 {
+    expect verdict(witnesses + [broke(0s)], noon) == :broken
+  }
+}

@@ -99,8 +99,30 @@ fn is_alarm(witness: Witness) -> Bool {
   witness.report.condition is :broken and witness.trust >= credible_trust
 }
 
+// Those who saw an outage that has since ended lend no credit to a later report of another.
 fn is_credibly_broken(witnesses: [Witness]) -> Bool {
-  are_credible(witnesses.filter(witness => witness.report.condition is :broken))
+  broken = witnesses.filter(witness => witness.report.condition is :broken)
+  repaired = last_repair(witnesses) else return are_credible(broken)
+  are_credible(broken.filter(witness => witness.report.seen >= repaired))
+}
+
+// The latest time since which credible witnesses have seen it work, provided that the reports of
+// "working" outweigh those of "broken" from before then.
+fn last_repair(witnesses: [Witness]) -> Moment? {
+  var working = witnesses.filter(witness => witness.report.condition is :working)
+  working.sort_by(witness => witness.report.seen)
+  var trust = 0
+  for witness in reverse working {
+    trust += witness.trust
+    if trust < credible_trust { continue }
+    newest = working[working.size - 1].report.seen
+    earlier = witnesses.filter(other => other.report.seen < witness.report.seen)
+    for_working = weight_for(:working, working, newest)
+    is_overturned = outweighs(for_working, weight_for(:broken, earlier, newest))
+    return if is_overturned { some(witness.report.seen) } else { none }
+  }
+
+  none
 }
 
 fn are_credible(witnesses: [Witness]) -> Bool {

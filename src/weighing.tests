@@ -54,6 +54,14 @@ test "an old outage doesn't come back when the report of its repair goes stale" 
   expect verdict([broke(40h), works(30h)], noon) == :disputed
 }
 
+test "a report of broken lends its trust to a later one, until a repair has overturned it" {
+  expect verdict([broke(61m), works(60m), broke(0s, 39)], noon) == :broken
+  expect verdict([broke(20h), works(10h, 39), broke(0s, 39)], noon) == :broken
+  expect verdict([broke(20h), works(10h), broke(0s, 39)], noon) == :disputed
+  expect verdict([broke(20h), works(11h, 20), works(10h, 20), broke(0s, 39)], noon) == :disputed
+  expect verdict([broke(20h), works(10h), broke(1h, 20), broke(0s, 20)], noon) == :broken
+}
+
 test "a clock that was set back hides no alarm, and confirms nothing" {
   expect verdict([works(1h), broke(-10h)], noon) == :broken
   expect verdict([works(-10h)], noon) == :unknown
@@ -93,7 +101,5 @@ test "once something is found working, it takes credible senders to find it brok
   expect verdict(witnesses + [broke(1m * rumor_age, rumor_trust)], noon) is not :broken
 
   // A newcomer who has the weight is still believed.
-  if witnesses.size <= 80 {
-    expect verdict(witnesses + [broke(0s)], noon) == :broken
-  }
+  if witnesses.size <= 80 { expect verdict(witnesses + [broke(0s)], noon) == :broken }
 }

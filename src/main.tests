@@ -279,6 +279,29 @@ test "a repeat doesn't save a sender from being contradicted" {
   })
 }
 
+test "a witness who repeats a report still counts for the time of the first" {
+  repeats = each(false, true)
+  with_server(() => {
+    set_clock("2027-01-04T08:05")
+    for sender in ["0712000001", "0712000002"] {
+      for obstacle in ["lift-a", "lift-b"] { _ = report("{sender} {obstacle} broken") }
+    }
+
+    for sender in ["0712000003", "0712000004"] { _ = report("{sender} lift-a working") }
+    _ = report("0712000666 lift-b working")
+    set_clock("2027-01-04T09:30")
+    if repeats {
+      for obstacle in ["lift-a", "lift-b"] { _ = report("0712000002 {obstacle} broken") }
+    }
+
+    power_loss()
+    start([])
+    set_clock("2027-01-04T13:00")
+    expect ask_as_group("RECORD 0712000001") == "OK trust=50 upheld=0 contradicted=0"
+    expect ask_as_group("RECORD 0712000666") == "OK trust=40 upheld=0 contradicted=1"
+  })
+}
+
 test "one report upholds a sender once, even across a restart" {
   with_server(() => {
     _ = report("0712000002 lift-a working")

@@ -1,3 +1,5 @@
+import ./records
+
 const noon = Moment.from_seconds(1_800_000_000)
 
 fn phone(number: Int) -> Sender { Sender("2547{number.zero_pad(8)}") }
@@ -126,4 +128,32 @@ test "a sender who is pushed out and comes back isn't upheld again by the same r
   evidence.say(1, :working, 65m)
   expect evidence.reports.has(phone(1)) and evidence.reports.has(phone(2))
   expect not evidence.judge(phones([1, 2]), noon + 3h).has(phone(1))
+}
+
+type Witness = Int where 1 <= it <= 4
+type Gap = Int where 0 <= it <= 150
+
+// The witnesses never change their minds. The sender's own report may arrive long after theirs.
+test "a sender is judged by everyone who looked within an hour, however often they've repeated it" (
+  agree: [Bool; 4],
+  looks: [(Witness, Gap)],
+  position: u8,
+) {
+  var evidence = Evidence(), minutes = 0, times = List<(Witness, Int)>()
+  for (witness, gap) in looks.first_items(24) {
+    minutes += gap
+    times.push((witness, minutes))
+    evidence.say(witness, if agree[witness - 1] { :working } else { :broken }, 1m * minutes)
+    _ = evidence.judge(phones([1, 2, 3, 4]), noon + 1m * minutes)
+  }
+
+  seen = minutes * Int(position) / 255
+  now = noon + 1m * minutes
+  evidence.forget_expired(now)
+  evidence.hear(phone(9), Report { condition: :working, seen: noon + 1m * seen }, now)
+
+  near = Set.of(times.filter(it => (it.1 - seen).abs() <= 60).map(it => it.0))
+  agreeing = near.count(witness => agree[witness - 1])
+  expect evidence.judge(phones([1, 2, 3, 4]), now + 1h).get(phone(9))
+    == records.mark_for(agreeing, near.size - agreeing)
 }

@@ -41,9 +41,9 @@
   for all that they've said of that obstacle meanwhile. They answer for their latest report, and for
   each of those meanwhile that said the same (the first in each minute). The worst outcome is their
   mark.
-- A report is compared with the latest reports of others whose trust is 40 or more, where those were
-  seen within an hour of it. It's upheld if more of them agree than disagree, and contradicted if
-  those who disagree lead by two or more.
+- A report is compared with what other senders say now, if their trust is 40 or more and they said it
+  within an hour of that report, with no change of mind since. Each counts once. It's upheld if more
+  of them agree than disagree, and contradicted if those who disagree lead by two or more.
 - A sender gets the same mark again on an obstacle only if the side that calls for it has a report
   that's newer than any it had the last time.
 - Trust is 100 × (upheld + 2) / (marks + 4), over the last 20 marks. A change in it applies to the

@@ -38,6 +38,7 @@ fn Report.replaces(self, other: Report, now: Moment) -> Bool {
 }
 
 type MarkedUntil = Map<(Sender, Mark), Moment>
+type Repeated = Map<Sender, List<Moment>>
 
 pub type Evidence {
   // Each sender has one place here, which holds their latest report.
@@ -48,6 +49,9 @@ pub type Evidence {
 
   // The reports that a sender has replaced while waiting to be judged, so that none escapes.
   replaced: Map<Sender, List<Report>> = Map(),
+
+  // The earlier times at which each sender said what they say now, by which others are judged.
+  repeated: Repeated = Map(),
 
   // The time of the newest report that has earned each sender each kind of mark. Another such mark
   // takes a newer one. This outlasts the sender's own report, which could be pushed out and resent.
@@ -113,12 +117,37 @@ pub fn Evidence.hear(edit self, sender: Sender, report: Report, now: Moment) {
     if (old self).awaits_judgment(sender, said) { @awaits_judgment(sender, said) }
   }
 
-  // Nor does it let anyone's report earn a mark again.
+  // Nor does it take the sender out of anyone else's judgment.
+  claim if (old @reports).get(sender) is some(last)
+      and last.condition == report.condition
+      and last.seen <= now + 5m {
+    every seen: Moment {
+      if looked_near(old @repeated, sender, last, seen) {
+        @reports.get(sender) is some(latest) and looked_near(@repeated, sender, latest, seen)
+      }
+    }
+  }
+
+  // The only time that's added to anyone's is that of the sender's last report.
+  claim every witness, times in @repeated {
+    every time in times {
+      ((old @repeated).get(witness) is some(before) and before.has(time))
+        or (witness == sender and (old @reports).get(sender)?.seen == time)
+    }
+  }
+
+  // No repeat lets anyone's report earn a mark again.
   claim identical(@marked_until, old @marked_until)
 
   earlier = @reports.get(sender)
   if earlier is some(other) and not report.replaces(other, now) { return }
   @reports[sender] = report
+  if earlier is some(other) and other.condition == report.condition and other.seen < report.seen {
+    keep_time(edit @repeated.get_or_insert(sender, []), other.seen, report.seen)
+  } else {
+    @repeated.swap_remove(sender)
+  }
+
   if not @judgments_due.has(sender) {
     @judgments_due[sender] = now + judging_window
   } else if earlier is some(other) {
@@ -140,12 +169,28 @@ fn keep_for_judgment(edit replaced: List<Report>, report: Report) {
   if not is_covered { replaced.push(report) }
 }
 
+// A time isn't needed if all that's within an hour of it is also within an hour of the one before
+// or the one after. So a sender has about one an hour at most.
+fn keep_time(edit times: List<Moment>, time: Moment, next: Moment) {
+  require time < next
+  claim times == old times or times == (old times) + [time]
+  claim every seen: Moment {
+    if is_near_any(old times, seen) or is_near(time, seen) {
+      is_near_any(times, seen) or is_near(next, seen)
+    }
+  }
+
+  is_covered = times.last() is some(last) and last <= time and next - last <= judging_window * 2
+  if not is_covered { times.push(time) }
+}
+
 fn Evidence.forget_oldest(edit self) {
   entries = @reports.entry_list()
   if entries.min_by(entry => entry.value.seen) is some(oldest) {
     @reports.swap_remove(oldest.key)
     @judgments_due.swap_remove(oldest.key)
     @replaced.swap_remove(oldest.key)
+    @repeated.swap_remove(oldest.key)
   }
 }
 
@@ -165,6 +210,8 @@ pub fn Evidence.forget_expired(edit self, now: Moment) {
   @reports.retain((_, report) => report.stands(now))
   @judgments_due.retain((sender, _) => @reports.has(sender))
   @replaced.retain((sender, _) => @reports.has(sender))
+  @repeated.retain((sender, _) => @reports.has(sender))
+  for _, edit times in @repeated { times.retain(seen => (now - seen).abs() < lifetime) }
   @marked_until.retain((_, seen) => (now - seen).abs() < lifetime)
 }
 
@@ -173,15 +220,16 @@ pub fn Evidence.judge(edit self, credible: Set<Sender>, now: Moment) -> Map<Send
   // Each mark spends a report of someone else's, which has never earned the sender that mark
   // before.
   claim every sender, mark in result {
-    spends_a_report(@reports, old @marked_until, @marked_until, sender, mark)
+    spends_a_report(@reports, @repeated, old @marked_until, @marked_until, sender, mark)
   }
 
   claim keeps_spent(old @marked_until, @marked_until) and identical(@reports, old @reports)
+  claim identical(@repeated, old @repeated)
 
   // A sender who is due and was outvoted is contradicted, unless they already were on this
   // obstacle.
   claim every sender, due in old @judgments_due {
-    if due <= now and was_outvoted(@reports, old @replaced, sender, credible) {
+    if due <= now and was_outvoted(@reports, @repeated, old @replaced, sender, credible) {
       result.get(sender) == :contradicted or (old @marked_until).has((sender, :contradicted))
     }
   }
@@ -190,7 +238,7 @@ pub fn Evidence.judge(edit self, credible: Set<Sender>, now: Moment) -> Map<Send
   for sender, due in @judgments_due {
     invariant keeps_spent(old @marked_until, @marked_until)
     invariant every marked, mark in marks {
-      spends_a_report(@reports, old @marked_until, @marked_until, marked, mark)
+      spends_a_report(@reports, @repeated, old @marked_until, @marked_until, marked, mark)
     }
 
     invariant every waiting, _ in @judgments_due {
@@ -203,7 +251,7 @@ pub fn Evidence.judge(edit self, credible: Set<Sender>, now: Moment) -> Map<Send
     invariant every judged, when in @judgments_due {
       if not _rest.has(judged)
           and when <= now
-          and was_outvoted(@reports, @replaced, judged, credible) {
+          and was_outvoted(@reports, @repeated, @replaced, judged, credible) {
         marks.get(judged) == :contradicted or (old @marked_until).has((judged, :contradicted))
       }
     }
@@ -214,12 +262,12 @@ pub fn Evidence.judge(edit self, credible: Set<Sender>, now: Moment) -> Map<Send
     spec before = @marked_until
     @marked_until[(sender, mark)] = newest
     prove keeps_spent(before, @marked_until)
-    prove any witness, report in @reports { witness != sender and report.seen == newest }
-    prove spends_a_report(@reports, old @marked_until, @marked_until, sender, mark)
+    prove is_anothers_time(@reports, @repeated, sender, newest)
+    prove spends_a_report(@reports, @repeated, old @marked_until, @marked_until, sender, mark)
     prove every marked, given in marks {
-      spends_a_report(@reports, old @marked_until, @marked_until, marked, given)
+      spends_a_report(@reports, @repeated, old @marked_until, @marked_until, marked, given)
     } by {
-      stays_spent(@reports, old @marked_until, before, @marked_until, marked, given)
+      stays_spent(@reports, @repeated, old @marked_until, before, @marked_until, marked, given)
     }
 
     marks[sender] = mark
@@ -232,36 +280,60 @@ pub fn Evidence.judge(edit self, credible: Set<Sender>, now: Moment) -> Map<Send
 
 // A sender answers for each time that they said what they say now, but may correct themselves.
 fn Evidence.finding_for(self, sender: Sender, credible: Set<Sender>) -> Finding? {
-  claim if result is some(found) {
-    any witness, report in @reports { witness != sender and report.seen == found.newest }
-  }
+  claim if result is some(found) { is_anothers_time(@reports, @repeated, sender, found.newest) }
 
-  claim if was_outvoted(@reports, @replaced, sender, credible) {
+  claim if was_outvoted(@reports, @repeated, @replaced, sender, credible) {
     result?.mark == :contradicted
   } by {
-    unfold was_outvoted(@reports, @replaced, sender, credible)
+    unfold was_outvoted(@reports, @repeated, @replaced, sender, credible)
   }
 
-  others = @reports.filter_map((witness, report) => {
-    if witness != sender and credible.has(witness) { some(report) } else { none }
-  })
-
   latest = @reports[sender]
-  replaced = @replaced.get(sender) else return finding_on(latest, others)
-  worst_finding(replaced.filter(report => report.condition == latest.condition) + [latest], others)
+  replaced = @replaced.get(sender) else return @compare(latest, sender, credible)
+  said = replaced.filter(report => report.condition == latest.condition) + [latest]
+  @worst_finding(said, sender, credible)
 }
 
 // A mark, and the time of the newest report on the side that calls for it.
 data Finding { mark: Mark, newest: Moment }
 
-fn worst_finding(reports: [Report], others: [Report]) -> Finding? {
-  claim if result is some(found) { others.any(other => other.seen == found.newest) }
+fn Evidence.worst_finding(self, said: [Report], sender: Sender, credible: Set<Sender>) -> Finding? {
+  claim if result is some(found) { is_anothers_time(@reports, @repeated, sender, found.newest) }
 
   // If any of the reports is outvoted, the others don't save the sender.
-  claim if reports.any(report => is_outvoted(report, others)) { result?.mark == :contradicted }
+  claim if said.any(report => is_outvoted_among(@reports, @repeated, report, sender, credible)) {
+    result?.mark == :contradicted
+  }
 
-  findings = reports.filter_map(report => finding_on(report, others))
+  findings = said.filter_map(report => @compare(report, sender, credible))
   findings.max_by(finding => (finding.mark is :contradicted, finding.newest))
+}
+
+fn Evidence.compare(self, report: Report, sender: Sender, credible: Set<Sender>) -> Finding? {
+  claim if result is some(found) { is_anothers_time(@reports, @repeated, sender, found.newest) }
+  claim (result?.mark == :contradicted)
+    == is_outvoted_among(@reports, @repeated, report, sender, credible)
+
+  others = @reports.filter_map((witness, latest) => {
+    if witness != sender and credible.has(witness) {
+      some(report_near(@repeated, witness, latest, report.seen))
+    } else {
+      none
+    }
+  })
+
+  finding_on(report, others)
+}
+
+// The one report that speaks for a witness about a given time.
+fn report_near(repeated: Repeated, witness: Sender, latest: Report, seen: Moment) -> Report {
+  claim result.condition == latest.condition and said_at(repeated, witness, latest, result.seen)
+  claim is_near(result.seen, seen) == looked_near(repeated, witness, latest, seen)
+
+  if (latest.seen - seen).abs() <= judging_window { return latest }
+  times = repeated.get(witness) else return latest
+  time = times.last_where(each => (each - seen).abs() <= judging_window) else return latest
+  Report { condition: latest.condition, seen: time }
 }
 
 fn finding_on(report: Report, others: [Report]) -> Finding? {
@@ -291,6 +363,20 @@ spec fn Evidence.awaits_judgment(self, sender: Sender, said: Report) -> Bool {
       or (@replaced.get(sender) is some(replaced) and replaced.any(kept => stands_for(kept, said))))
 }
 
+spec fn is_near(time: Moment, seen: Moment) -> Bool { -1h <= time - seen <= 1h }
+
+spec fn is_near_any(times: [Moment], seen: Moment) -> Bool {
+  times.any(time => is_near(time, seen))
+}
+
+spec fn said_at(repeated: Repeated, witness: Sender, latest: Report, seen: Moment) -> Bool {
+  latest.seen == seen or (repeated.get(witness) is some(times) and times.has(seen))
+}
+
+spec fn looked_near(repeated: Repeated, witness: Sender, latest: Report, seen: Moment) -> Bool {
+  is_near(latest.seen, seen) or (repeated.get(witness) is some(times) and is_near_any(times, seen))
+}
+
 // Of those who looked within an hour of the report, the ones who disagree lead by two or more.
 spec fn is_outvoted(report: Report, others: [Report]) -> Bool {
   near = others.filter(other => -1h <= other.seen - report.seen <= 1h)
@@ -298,22 +384,41 @@ spec fn is_outvoted(report: Report, others: [Report]) -> Bool {
     >= near.count(other => other.condition == report.condition) + 2
 }
 
+spec fn is_outvoted_among(
+  reports: Map<Sender, Report>,
+  repeated: Repeated,
+  report: Report,
+  sender: Sender,
+  credible: Set<Sender>,
+) -> Bool {
+  opaque
+  others = reports.filter_map((witness, latest) => {
+    if witness != sender and credible.has(witness) {
+      some(report_near(repeated, witness, latest, report.seen))
+    } else {
+      none
+    }
+  })
+
+  is_outvoted(report, others)
+}
+
 // Whether the sender still says something that was outvoted at any of the times that they said it.
 spec fn was_outvoted(
   reports: Map<Sender, Report>,
+  repeated: Repeated,
   replaced: Map<Sender, List<Report>>,
   sender: Sender,
   credible: Set<Sender>,
 ) -> Bool {
   opaque
-  others = reports.filter_map((witness, report) => {
-    if witness != sender and credible.has(witness) { some(report) } else { none }
-  })
-
   latest = reports.get(sender) else return false
-  if is_outvoted(latest, others) { return true }
+  if is_outvoted_among(reports, repeated, latest, sender, credible) { return true }
   earlier = replaced.get(sender) else return false
-  earlier.any(said => said.condition == latest.condition and is_outvoted(said, others))
+  earlier.any(said => {
+    said.condition == latest.condition
+      and is_outvoted_among(reports, repeated, said, sender, credible)
+  })
 }
 
 // Whether a report from that time can no longer earn the sender this mark.
@@ -321,17 +426,30 @@ spec fn is_spent(marked_until: MarkedUntil, sender: Sender, mark: Mark, seen: Mo
   marked_until.get((sender, mark)) is some(until) and seen <= until
 }
 
+// Whether someone other than the sender made a report at that time.
+spec fn is_anothers_time(
+  reports: Map<Sender, Report>,
+  repeated: Repeated,
+  sender: Sender,
+  seen: Moment,
+) -> Bool {
+  any witness, report in reports {
+    witness != sender and said_at(repeated, witness, report, seen)
+  }
+}
+
 spec fn spends_a_report(
   reports: Map<Sender, Report>,
+  repeated: Repeated,
   before: MarkedUntil,
   after: MarkedUntil,
   sender: Sender,
   mark: Mark,
 ) -> Bool {
-  any witness, report in reports {
-    witness != sender
-      and not is_spent(before, sender, mark, report.seen)
-      and is_spent(after, sender, mark, report.seen)
+  any seen: Moment {
+    is_anothers_time(reports, repeated, sender, seen)
+      and not is_spent(before, sender, mark, seen)
+      and is_spent(after, sender, mark, seen)
   }
 }
 
@@ -341,12 +459,14 @@ spec fn keeps_spent(before: MarkedUntil, after: MarkedUntil) -> Bool {
 
 proof fn stays_spent(
   reports: Map<Sender, Report>,
+  repeated: Repeated,
   first: MarkedUntil,
   before: MarkedUntil,
   after: MarkedUntil,
   sender: Sender,
   mark: Mark,
 ) {
-  require spends_a_report(reports, first, before, sender, mark), keeps_spent(before, after)
-  claim spends_a_report(reports, first, after, sender, mark)
+  require spends_a_report(reports, repeated, first, before, sender, mark),
+    keeps_spent(before, after)
+  claim spends_a_report(reports, repeated, first, after, sender, mark)
 }

@@ -157,3 +157,25 @@ test "a sender is judged by everyone who looked within an hour, however often th
   expect evidence.judge(phones([1, 2, 3, 4]), now + 1h).get(phone(9))
     == records.mark_for(agreeing, near.size - agreeing)
 }
+
+test "a witness who has since said the opposite is left out of a judgment" {
+  var evidence = Evidence()
+  for number in 1..=2 { evidence.say(number, :broken, 0s) }
+  evidence.say(3, :working, 10m)
+  evidence.say(2, :broken, 20m)
+  evidence.say(2, :working, 90m)
+  expect not evidence.judge(phones([1, 2, 3]), noon + 2h).has(phone(3))
+}
+
+test "a witness who repeats every minute for days has about one time kept for each hour" {
+  var evidence = Evidence()
+  for minutes in 0..(100 * 60) {
+    evidence.forget_expired(noon + 1m * minutes)
+    evidence.say(1, :working, 1m * minutes)
+    _ = evidence.judge(Set(), noon + 1m * minutes)
+  }
+
+  expect evidence.repeated[phone(1)].size <= 72
+  evidence.forget_expired(noon + 172h)
+  expect evidence.repeated.is_empty()
+}

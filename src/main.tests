@@ -606,6 +606,25 @@ test "the server doesn't start on a map with a mistake" {
   })
 }
 
+// Every office is behind the same gates, which have the longest names that a map allows.
+test "reports are still taken after an outage whose charges run to 75 MB" {
+  set_time_limit(120s)
+  names = List.filled_by(120, number => "gate-{number.zero_pad(59)}")
+  map = "entrance street 0\nplace yard 0\n"
+    + names.map(name => "ramp {name} street yard\n").join("")
+    + List.filled_by(9_000, number => "office o{number} 0\ncorridor yard o{number}\n").join("")
+
+  files: List<(Str, [u8])> = [("site.map", map.bytes)]
+  scenarios.run(main, settings: settings.map(it => it[..]), files: files, () => {
+    set_clock("2027-01-04T08:00")
+    sign_in_gateway("gateway")
+    for name in names { _ = report("0712000001 {name} blocked") }
+    move_clock(1m)
+    expect report("0712000001 {names[0]} clear") == "OK ramp {names[0]} working working=1 broken=0"
+    expect ask_as_group("LOST {today} o0").starts_with("OK 121 hours=0.02\n")
+  })
+}
+
 test "a report that can't be saved isn't acknowledged" {
   with_server(() => {
     expect report("0712000001 lift-a broken") == lift_a_broken(1)

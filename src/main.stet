@@ -26,6 +26,10 @@ claim never uses state.State.hear except [talk.save_report]
 claim never uses talk.save_report except [talk.respond]
 claim never uses talk.answer except [talk.respond]
 
+// An hour's charges are saved in one change, however wide the outage. If the store refused that
+// change for its size, no report could ever be saved after it.
+const store_options = saved_state.Options { max_change_bytes: system.no_limit }
+
 data Options is cli.Cli {
   listen: net.Address,  // where the gateway and readers connect
   map: cli.File,        // the map of entrances, corridors and floors
@@ -41,7 +45,7 @@ fn main() {
   }
 
   data: Path = options.data?.path() else "data"
-  with saved_state.Store = database.open_in(data) {
+  with saved_state.Store = database.open_in(data, store_options) {
     database.upkeep().run(() => serve(options.listen, map, credentials))
   }
 }

@@ -3,21 +3,34 @@
 ## Open questions
 - **How recent is recent?** SPEC.md gives no times. A report that something works confirms it for
   24 hours, and any report is forgotten after 72. An outage that nobody reports again therefore
-  stops adding lost hours after three days, so the figures are a lower bound.
+  stops adding lost hours after three days.
+- **Should a repair stop the count sooner?** The figures follow the verdicts, so they can be too high
+  as well as too low, which strains rule 4. One report of broken is charged for 72 hours if nobody
+  reports the repair. So are ten, if just one person reports the repair four hours later. A repair
+  that's forwarded 19 hours late leaves those hours charged. And a disputed report of broken is
+  believed, for its last hours, once the older reports against it are forgotten. Instead, any
+  credible report of working could stop the count, and late reports could correct the past.
 - **Do nights and weekends count as lost hours?** The map has no opening hours, so they do.
 - **Does an office that only ever had stairs lose hours?** No, since no outage is responsible.
   Readers are told that it has stairs only.
 - **Who is charged when several obstacles are broken?** Those in a smallest set of repairs that
   would reopen the office, in equal shares. A broken one on a way round that needs more repairs
   isn't charged.
-- **Which clock is right, when it goes back?** The server can't tell a clock that's now slow from one
-  that was fast. It counts nothing for up to a week, so that the figures stay a lower bound. A clock
-  that's wrongly ahead looks like time spent down, and is charged for up to 72 hours. So is one
-  that's wrongly over a week behind, if a report with no TIME arrives then, and the earlier reports
-  are forgotten too.
+- **Which clock is right, when it jumps?** Rules 1, 4 and 5 need a right clock. The server can't tell
+  one that's now slow from one that was fast, or one that's ahead from time spent down. Instead it
+  could refuse reports after any large jump, until someone confirms the time. As it is:
+  - A clock that's wrongly days ahead charges each outage for up to 72 hours, and forgets the reports.
+    Once it's put right, nothing is counted for up to a week.
+  - A report of working that it dated comes into force again on that date, over any alarm that was
+    raised after the clock was put right.
+  - If a report with no TIME arrives while the clock is three days or more behind, that obstacle's
+    other reports are forgotten. At over a week behind, all are, and up to 72 hours are charged.
+- **May a sender dodge a mark by changing sides?** Yes, since that's also how a slip is corrected.
+  One who lies, and takes it back just before being judged, isn't contradicted. Instead, a correction
+  could be allowed only in the first few minutes.
 - **May two people keep upholding each other?** Yes, if both send new reports, since that's also what
-  two regular visitors do. Two who agree every hour reach trust 91 in a day, which is still less
-  than two newcomers each.
+  two regular visitors do. Two who agree every hour reach trust 87 in a day and 91 in two, which is
+  still less than two newcomers each.
 
 ## Rules that must always hold
 1. I'm told that an office is reachable only if there's a route to it with no stairs, on which
@@ -52,7 +65,8 @@
 - Time is lost in whole minutes, each judged by the verdicts at its end. A report that arrives late
   counts from its arrival, and never rewrites the past.
 - Time goes on being lost while the server is down, and is worked out from the map that it restarts
-  with. What was already counted stays as it was, under the names it had.
+  with. What was already counted stays as it was, under the names it had. `LOST` still lists an
+  office that has left the map, but can't be asked about it by name.
 - If the clock is set back, no time is lost and nobody is judged until it's back where it was. If a
   report arrives while it's over a week behind, it's taken to have run fast, and counting starts
   again from then. No time is charged to a report before its date, less five minutes.

@@ -284,8 +284,6 @@ fn Evidence.finding_for(self, sender: Sender, credible: Set<Sender>) -> Finding?
 
   claim if was_outvoted(@reports, @repeated, @replaced, sender, credible) {
     result?.mark == :contradicted
-  } by {
-    unfold was_outvoted(@reports, @repeated, @replaced, sender, credible)
   }
 
   latest = @reports[sender]

@@ -485,6 +485,38 @@ test "a period or an office that makes no sense is refused" {
   })
 }
 
+// ## The end of an outage
+
+const friday = "2027-03-05"
+const march = "2027-03-01 2027-03-31"
+
+fn report_outage_and_repair() {
+  set_clock("{friday}T08:00")
+  for sender in ["0712000001", "0712000002"] { _ = report("{sender} lift-a broken") }
+  set_clock("{friday}T09:30")
+  expect report("0712000003 lift-a working") == "OK elevator lift-a disputed working=1 broken=2"
+}
+
+test "a repair stops the count, though the reports of the outage outweigh it" {
+  with_server(() => {
+    report_outage_and_repair()
+    expect ask("OFFICES").contains("\npensions unconfirmed ")
+    set_clock("2027-03-10T08:00")
+    expect ask_as_group("LOST {march}")
+      == "OK 2 hours=1.50\noffice pensions hours=1.50\nobstacle lift-a hours=1.50"
+  })
+}
+
+test "a report of broken after a repair starts the count again" {
+  with_server(() => {
+    report_outage_and_repair()
+    set_clock("{friday}T11:30")
+    expect report("0712000001 lift-a broken") == "OK elevator lift-a broken working=1 broken=2"
+    set_clock("{friday}T12:30")
+    expect ask_as_group("LOST {march}").starts_with("OK 2 hours=2.50\n")
+  })
+}
+
 // ## Who may do what
 
 test "only the gateway can report" {

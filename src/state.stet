@@ -168,7 +168,8 @@ fn State.charge_until(edit self, map: SiteMap, end: Moment) {
   claim @settled_until == end
   claim before Ledger.charge(_, _, _, from, to) { old @settled_until <= from and to <= end }
 
-  // Each minute that's charged has a report of "broken" for each obstacle that's taken as broken.
+  // Each minute that's charged has a report of "broken" for each obstacle that's taken as broken,
+  // and no repair that credible witnesses have seen since.
   claim before Ledger.charge(_, charged_map, verdicts, from, to) {
     every minute: Moment {
       if from < minute <= to and is_whole_minute(minute) {
@@ -225,11 +226,13 @@ fn State.review_reports(edit self, now: Moment) {
 
 // ## Terms for the claims about lost time
 
-// Whether each obstacle that's taken as broken has a saved report that says so, made by `now`.
+// Whether each obstacle that's taken as broken has a saved report that says so, made by `now`, and
+// hasn't been repaired.
 spec fn State.has_alarms(self, map: SiteMap, verdicts: [Verdict], now: Moment) -> Bool {
   every number, obstacle in map.obstacles {
     if verdicts.get(number) == :broken {
       @reports_on(obstacle.name).any(report => weighing.shows_broken_by(report, now))
+        and weighing.is_unrepaired(@witnesses(obstacle.name), now)
     }
   }
 }
@@ -242,6 +245,7 @@ spec fn have_alarms(witnesses: [List<Witness>], verdicts: [Verdict], now: Moment
   every number, of_one_obstacle in witnesses {
     if verdicts.get(number) == :broken {
       of_one_obstacle.any(witness => weighing.shows_broken_by(witness.report, now))
+        and weighing.is_unrepaired(of_one_obstacle, now)
     }
   }
 }

@@ -25,6 +25,9 @@ pub fn verdict(witnesses: [Witness], now: Moment) -> Verdict {
   // Nothing is called broken unless someone reported that within 72 hours.
   claim if result is :broken { witnesses.any(witness => shows_broken(witness.report, now)) }
 
+  // Nor if credible witnesses have seen it work since it was last reported broken.
+  claim if result is :broken { is_unrepaired(witnesses, now) }
+
   standing = witnesses.filter(witness => witness.report.stands(now))
   newest = standing.max_by(witness => witness.report.seen)?.report.seen else return :unknown
   for_working = weight_for(:working, standing, newest)
@@ -39,7 +42,7 @@ pub fn verdict(witnesses: [Witness], now: Moment) -> Verdict {
 // Readers are warned by a report of "broken" that's dated after now, but no time is lost to it.
 pub fn verdict_to_charge(witnesses: [Witness], now: Moment) -> Verdict {
   claim if result is :broken {
-    witnesses.any(witness => shows_broken_by(witness.report, now))
+    witnesses.any(witness => shows_broken_by(witness.report, now)) and is_unrepaired(witnesses, now)
   }
 
   found = verdict(witnesses, now)
@@ -63,6 +66,20 @@ pub spec fn shows_broken(report: Report, now: Moment) -> Bool {
 
 pub spec fn shows_broken_by(report: Report, now: Moment) -> Bool {
   report.condition is :broken and -5m <= now - report.seen < 72h
+}
+
+// Whether there's a report of broken, and those who saw it work later have under 40 trust in all.
+pub spec fn is_unrepaired(witnesses: [Witness], now: Moment) -> Bool {
+  any alarm in witnesses {
+    shows_broken(alarm.report, now) and trust_in_repair(witnesses, alarm.report.seen, now) < 40
+  }
+}
+
+spec fn trust_in_repair(witnesses: [Witness], since: Moment, now: Moment) -> Int {
+  witnesses.sum(witness => {
+    Report { condition, seen } = witness.report
+    if condition is :working and since < seen and seen - now < 72h { witness.trust } else { 0 }
+  })
 }
 
 fn outweighs(weight: Int, other: Int) -> Bool { 2 * weight >= 3 * other }

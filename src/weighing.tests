@@ -1,3 +1,5 @@
+import random
+
 const noon = Moment.from_seconds(1_800_000_000)
 
 fn works(age: Duration, trust: Trust = 50) -> Witness {
@@ -103,3 +105,26 @@ test "once something is found working, it takes credible senders to find it brok
   // A newcomer who has the weight is still believed.
   if witnesses.size <= 80 { expect verdict(witnesses + [broke(0s)], noon) == :broken }
 }
+
+// The reports are whole half-lives apart, so their weights are exact and many of them tie.
+test "broken takes 60% of the weight, and credible witnesses whom no repair has followed" {
+  var rng = random.new(1)
+  for _ in 0..5_000 {
+    outage = draw_ages_and_trusts(edit rng)
+    repair = draw_ages_and_trusts(edit rng)
+    for_broken = outage.sum(((age, trust)) => Int(trust) << (3 - age))
+    for_working = repair.sum(((age, trust)) => Int(trust) << (3 - age))
+    has_weight = 100 * for_broken >= 60 * (for_broken + for_working)
+    unrepaired = outage.filter(it => trust_of(repair.filter(other => other.0 < it.0)) < 40)
+
+    witnesses = outage.map(it => broke(3h * it.0, it.1)) + repair.map(it => works(3h * it.0, it.1))
+    expect (verdict(witnesses, noon) is :broken) == (has_weight and trust_of(unrepaired) >= 40)
+  }
+}
+
+fn draw_ages_and_trusts(edit rng: random.Rng) -> List<(Int, Trust)> {
+  trusts: List<Trust> = [8, 20, 39, 40, 50, 91]
+  List.filled_by(rng.below(6), _ => (rng.below(4), trusts[rng.below(trusts.size)]))
+}
+
+fn trust_of(drawn: [(Int, Trust)]) -> Int { drawn.sum(it => Int(it.1)) }

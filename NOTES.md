@@ -4,12 +4,8 @@
 - **How recent is recent?** SPEC.md gives no times. A report that something works confirms it for
   24 hours, and any report is forgotten after 72. An outage that nobody reports again therefore
   stops adding lost hours after three days.
-- **Should a repair stop the count sooner?** The figures follow the verdicts, so they can be too high
-  as well as too low, which strains rule 4. One report of broken is charged for 72 hours if nobody
-  reports the repair. So are ten, if just one person reports the repair four hours later. A repair
-  that's forwarded 19 hours late leaves those hours charged. And a disputed report of broken is
-  believed, for its last hours, once the older reports against it are forgotten. Instead, any
-  credible report of working could stop the count, and late reports could correct the past.
+- **Should a late report correct the past?** A repair that's forwarded 19 hours late leaves those
+  hours charged.
 - **Do nights and weekends count as lost hours?** The map has no opening hours, so they do.
 - **Does an office that only ever had stairs lose hours?** No, since no outage is responsible.
   Readers are told that it has stairs only.
@@ -41,6 +37,8 @@
 4. An obstacle is charged only for time when it was broken and in the way.
 5. A report that was acknowledged survives a crash.
 6. Only the gateway can report, and readers never learn who reported.
+7. While credible witnesses have seen an obstacle work since it was last reported broken, it's
+   charged nothing.
 
 ## Other rules
 - A sender is a phone number. 0712345678, 254712345678 and +254712345678 are one sender, and a number
@@ -49,6 +47,8 @@
   the same sender's last is acknowledged and changes nothing. In a tie, "broken" wins.
 - A report with no TIME is dated when it's saved, or just after the sender's last if that's dated up
   to five minutes ahead. If it says "broken", it's dated after everyone else's in the same way.
+- Whether a repair came after an outage goes by the dates of each sender's latest report, and by
+  their trust now. A repair that takes several witnesses dates from the first of those it needs.
 - An obstacle keeps its 100 newest witnesses.
 - A sender is judged at the first whole hour that's at least an hour after their report arrived, once
   for all that they've said of that obstacle meanwhile. They answer for their latest report, and for

@@ -33,7 +33,7 @@ pub fn verdict(witnesses: [Witness], now: Moment) -> Verdict {
   for_working = weight_for(:working, standing, newest)
   for_broken = weight_for(:broken, standing, newest)
   if outweighs(for_working, for_broken) and is_confirmed(standing, now) { return :working }
-  if outweighs(for_broken, for_working) and is_credibly_broken(standing) { return :broken }
+  if outweighs(for_broken, for_working) and is_credibly_broken(witnesses, now) { return :broken }
 
   is_unanimous = standing.all(witness => witness.report.condition == standing[0].report.condition)
   if is_unanimous { :unknown } else { :disputed }
@@ -116,27 +116,30 @@ fn is_alarm(witness: Witness) -> Bool {
   witness.report.condition is :broken and witness.trust >= credible_trust
 }
 
-// Those who saw an outage that has since ended lend no credit to a later report of another.
-fn is_credibly_broken(witnesses: [Witness]) -> Bool {
-  broken = witnesses.filter(witness => witness.report.condition is :broken)
-  repaired = last_repair(witnesses) else return are_credible(broken)
-  are_credible(broken.filter(witness => witness.report.seen >= repaired))
+// An outage has ended once credible witnesses have seen it work later, whatever the weights. Those
+// who saw that outage lend no credit to a later report of another.
+fn is_credibly_broken(witnesses: [Witness], now: Moment) -> Bool {
+  claim if result { is_unrepaired(witnesses, now) }
+
+  alarms =
+    witnesses.filter(witness => witness.report.condition is :broken and witness.report.stands(now))
+  since = credible_since(alarms) else return false
+  repairs = witnesses.filter(witness => {
+    report = witness.report
+    report.condition is :working and report.stands(now) and report.seen > since
+  })
+
+  not are_credible(repairs)
 }
 
-// The latest time since which credible witnesses have seen it work, provided that the reports of
-// "working" outweigh those of "broken" from before then.
-fn last_repair(witnesses: [Witness]) -> Moment? {
-  var working = witnesses.filter(witness => witness.report.condition is :working)
-  working.sort_by(witness => witness.report.seen)
+// The latest time since which these witnesses' trust adds up to enough.
+fn credible_since(witnesses: [Witness]) -> Moment? {
+  claim if result is some(since) { witnesses.any(witness => witness.report.seen == since) }
+
   var trust = 0
-  for witness in reverse working {
+  for witness in reverse witnesses.sorted_by(each => each.report.seen) {
     trust += witness.trust
-    if trust < credible_trust { continue }
-    newest = working[working.size - 1].report.seen
-    earlier = witnesses.filter(other => other.report.seen < witness.report.seen)
-    for_working = weight_for(:working, working, newest)
-    is_overturned = outweighs(for_working, weight_for(:broken, earlier, newest))
-    return if is_overturned { some(witness.report.seen) } else { none }
+    if trust >= credible_trust { return witness.report.seen }
   }
 
   none

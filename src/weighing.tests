@@ -32,7 +32,7 @@ test "the newer of two conflicting reports wins, once it's enough newer" {
 }
 
 test "two witnesses outweigh one, and a good record outweighs a newcomer" {
-  expect verdict([broke(10m), broke(5m), works(0s)], noon) == :broken
+  expect verdict([broke(10m), broke(0s), works(5m)], noon) == :broken
   expect verdict([broke(0s, 75), works(0s)], noon) == :broken
   expect verdict([broke(0s, 74), works(0s)], noon) == :disputed
   expect verdict([broke(0s, 99), works(0s), works(0s)], noon) == :disputed
@@ -56,8 +56,18 @@ test "an old outage doesn't come back when the report of its repair goes stale" 
   expect verdict([broke(40h), works(30h)], noon) == :disputed
 }
 
-test "a report of broken lends its trust to a later one, until a repair has overturned it" {
-  expect verdict([broke(61m), works(60m), broke(0s, 39)], noon) == :broken
+test "credible witnesses end an outage by seeing it work later, whatever the weights" {
+  expect verdict([broke(10m), broke(5m), works(0s)], noon) == :disputed
+  crowd = List.filled(20, broke(10m))
+  expect verdict(crowd + [works(10m - 1us, 40)], noon) == :disputed
+  expect verdict(crowd + [works(5m, 20), works(0s, 20)], noon) == :disputed
+  expect verdict(crowd + [works(0s, 39)], noon) == :broken
+  expect verdict(crowd + [works(10m)], noon) == :broken
+  expect verdict(crowd + [works(5m), broke(5m, 40)], noon) == :broken
+}
+
+test "a report of broken lends its trust to a later one, until a repair has been seen" {
+  expect verdict([broke(61m), works(60m), broke(0s, 39)], noon) == :disputed
   expect verdict([broke(20h), works(10h, 39), broke(0s, 39)], noon) == :broken
   expect verdict([broke(20h), works(10h), broke(0s, 39)], noon) == :disputed
   expect verdict([broke(20h), works(11h, 20), works(10h, 20), broke(0s, 39)], noon) == :disputed

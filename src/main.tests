@@ -11,6 +11,9 @@ const example_map: [u8] = embed "../example.map"
 const gateway_token = "0123456789abcdef-gateway"
 const group_token = "0123456789abcdef-group"
 
+const friday = "2027-03-05"
+const march = "2027-03-01 2027-03-31"
+
 const settings: List<Text> = [
   "--listen",
   "127.0.0.1:8090",
@@ -124,6 +127,33 @@ test "an alarm with no TIME casts doubt on reports that a fast clock dated after
     }
 
     expect report("0712000003 lift-a broken") == "OK elevator lift-a disputed working=2 broken=1"
+  })
+}
+
+test "an alarm forgets a report of working that's dated over five minutes ahead" {
+  restarts = each(false, true)
+  with_server(() => {
+    set_clock("{friday}T11:00")
+    _ = report("0712000001 front-ramp clear")
+    set_clock("{friday}T08:10")
+    expect report("0712000002 front-ramp blocked") == "OK ramp front-ramp broken working=0 broken=1"
+    if restarts {
+      power_loss()
+      start([])
+    }
+
+    set_clock("{friday}T11:00")
+    expect ask("OFFICES").contains("\nenquiries cut_off ")
+  })
+}
+
+test "an alarm keeps a report of working that's dated just five minutes ahead" {
+  with_server(() => {
+    set_clock("{friday}T11:00")
+    _ = report("0712000001 front-ramp clear")
+    set_clock("{friday}T10:55")
+    expect report("0712000002 front-ramp blocked")
+      == "OK ramp front-ramp disputed working=1 broken=1"
   })
 }
 
@@ -486,9 +516,6 @@ test "a period or an office that makes no sense is refused" {
 }
 
 // ## The end of an outage
-
-const friday = "2027-03-05"
-const march = "2027-03-01 2027-03-31"
 
 fn report_outage_and_repair() {
   set_clock("{friday}T08:00")

@@ -121,6 +121,14 @@ pub fn State.hear(edit self, obstacle: Str, sender: Sender, message: Message, no
         some(seen) => kept == Report { condition: message.condition, seen } or kept.seen >= seen
       }))
 
+  // Whatever the clock has done, an alarm with no time comes after every report of working.
+  claim if message.condition is :broken and message.sent is none {
+    after = @evidence_on(obstacle).reports
+    every _, kept in after {
+      if kept.condition is :working and after.get(sender) is some(alarm) { kept.seen < alarm.seen }
+    }
+  }
+
   // No other obstacle's reports change.
   claim @evidence.differs_only_at(old @evidence, obstacle)
 

@@ -93,6 +93,26 @@ test "setting the clock back and putting it right changes nothing" (story: Story
   expect upset.records.all().to_list() == steady.records.all().to_list()
 }
 
+fn State.tell_without_time(edit self, sender: OneOfThree, condition: Condition, clock: Moment) {
+  @hear("east", Sender("25471200000{sender}"), Message { condition, sent: none }, clock)
+}
+
+// Each of the story's reports is dated by a clock that's fast by that event's pause.
+test "however fast the clock was, nothing said before an alarm makes an obstacle working after it" (
+  story: Story,
+  alarmed: OneOfThree,
+) {
+  var state = State {}
+  for event in story {
+    state.tell_without_time(event.sender, event.condition, evening + length_of(event.pause))
+  }
+
+  state.tell_without_time(alarmed, :broken, evening)
+  for pause in Pause.all {
+    expect state.verdict_on("east", evening + length_of(pause)) is not :working
+  }
+}
+
 test "a report isn't charged for time before it was made, even if that time is still unsettled" {
   map = map_file.parse(two_floors)
   var state = State {}

@@ -17,8 +17,8 @@
   could refuse reports after any large jump, until someone confirms the time. As it is:
   - A clock that's wrongly days ahead charges each outage for up to 72 hours, and forgets the reports.
     Once it's put right, nothing is counted for up to a week.
-  - A report of working that it dated comes into force again on that date, over any alarm that was
-    raised after the clock was put right.
+  - A report of working that it dated comes into force again on that date, unless an alarm was saved
+    over five minutes before then.
   - If a report with no TIME arrives while the clock is three days or more behind, that obstacle's
     other reports are forgotten. At over a week behind, all are, and up to 72 hours are charged.
 - **May a sender dodge a mark by changing sides?** Yes, since that's also how a slip is corrected.
@@ -47,6 +47,9 @@
   the same sender's last is acknowledged and changes nothing. In a tie, "broken" wins.
 - A report with no TIME is dated when it's saved, or just after the sender's last if that's dated up
   to five minutes ahead. If it says "broken", it's dated after everyone else's in the same way.
+- When a report of broken forgets one of working that's dated ahead, that sender is no longer a
+  witness of the obstacle, and isn't judged for it. A line that changes nothing forgets nothing, and
+  a report that its sender had already replaced is still judged.
 - Whether a repair came after an outage goes by the dates of each sender's latest report, and by
   their trust now. A repair that takes several witnesses dates from the first of those it needs.
 - An obstacle keeps its 100 newest witnesses.

@@ -93,8 +93,18 @@ pub fn Evidence.hear(edit self, sender: Sender, report: Report, now: Moment) {
   // Whatever a sender says, and however often, it adds to nobody else's report.
   claim every other, kept in @reports { other == sender or (old @reports).get(other) == kept }
 
-  // A sender who is already a witness doesn't become a second one, or push anyone out.
-  claim if (old @reports).has(sender) { @reports.size == (old @reports).size }
+  // A sender who is already a witness doesn't become a second one, or push anyone out, except that
+  // an alarm forgets reports of working that are dated over five minutes ahead.
+  claim if (old @reports).has(sender) {
+    @reports.has(sender) and every other, before in old @reports {
+      @reports.has(other) or gives_way(before, report, now)
+    }
+  }
+
+  // Once an alarm is saved, none of those is left.
+  claim if @reports.get(sender) == report and (old @reports).get(sender) != report {
+    every _, kept in @reports { not gives_way(kept, report, now) }
+  }
 
   // A sender's newer report is always kept, and so is their first while there's room.
   claim if (old @reports).get(sender) is some(last) {
@@ -110,7 +120,11 @@ pub fn Evidence.hear(edit self, sender: Sender, report: Report, now: Moment) {
 
   // No repeat puts off a judgment, or takes an earlier report out of it.
   claim every waiting, due in old @judgments_due {
-    not (old @reports).has(sender) or @judgments_due.get(waiting) == due
+    not (old @reports).has(sender)
+      or @judgments_due.get(waiting) == due
+      or (waiting != sender
+        and (old @reports).get(waiting) is some(before)
+        and gives_way(before, report, now))
   }
 
   claim every said: Report {
@@ -154,6 +168,7 @@ pub fn Evidence.hear(edit self, sender: Sender, report: Report, now: Moment) {
     keep_for_judgment(edit @replaced.get_or_insert(sender, []), other)
   }
 
+  if report.condition is :broken { @forget_postdated_working(now) }
   if earlier is none and @reports.size > max_witnesses { @forget_oldest() }
 }
 
@@ -184,14 +199,45 @@ fn keep_time(edit times: List<Moment>, time: Moment, next: Moment) {
   if not is_covered { times.push(time) }
 }
 
+// A report that a fast clock dated would overrule an alarm that was really raised after it.
+fn Evidence.forget_postdated_working(edit self, now: Moment) {
+  claim @reports.size <= (old @reports).size and identical(@marked_until, old @marked_until)
+  claim every witness: Sender {
+    if (old @reports).get(witness) is some(report) and is_postdated_working(report, now) {
+      not @reports.has(witness) and not @repeated.has(witness)
+    } else {
+      @keeps_all_of(witness, old self)
+    }
+  }
+
+  postdated = @reports.filter_map((witness, report) => {
+    if report.condition is :working and report.is_postdated(now) { some(witness) } else { none }
+  })
+
+  for at, witness in postdated {
+    invariant @reports.size <= (old @reports).size and identical(@marked_until, old @marked_until)
+    invariant every other: Sender {
+      if postdated[..at].has(other) {
+        not @reports.has(other) and not @repeated.has(other)
+      } else {
+        @keeps_all_of(other, old self)
+      }
+    }
+
+    @forget(witness)
+  }
+}
+
 fn Evidence.forget_oldest(edit self) {
   entries = @reports.entry_list()
-  if entries.min_by(entry => entry.value.seen) is some(oldest) {
-    @reports.swap_remove(oldest.key)
-    @judgments_due.swap_remove(oldest.key)
-    @replaced.swap_remove(oldest.key)
-    @repeated.swap_remove(oldest.key)
-  }
+  if entries.min_by(entry => entry.value.seen) is some(oldest) { @forget(oldest.key) }
+}
+
+fn Evidence.forget(edit self, witness: Sender) {
+  @reports.swap_remove(witness)
+  @judgments_due.swap_remove(witness)
+  @replaced.swap_remove(witness)
+  @repeated.swap_remove(witness)
 }
 
 pub fn Evidence.forget_expired(edit self, now: Moment) {
@@ -349,6 +395,22 @@ fn finding_on(report: Report, others: [Report]) -> Finding? {
 }
 
 // ## Terms for the claims
+
+// Whether a saved report is one that's forgotten when `heard` is saved.
+spec fn gives_way(saved: Report, heard: Report, now: Moment) -> Bool {
+  heard.condition is :broken and is_postdated_working(saved, now)
+}
+
+spec fn is_postdated_working(report: Report, now: Moment) -> Bool {
+  report.condition is :working and report.seen > now + 5m
+}
+
+spec fn Evidence.keeps_all_of(self, witness: Sender, before: Evidence) -> Bool {
+  @reports.get(witness) == before.reports.get(witness)
+    and @judgments_due.get(witness) == before.judgments_due.get(witness)
+    and @replaced.get(witness) == before.replaced.get(witness)
+    and @repeated.get(witness) == before.repeated.get(witness)
+}
 
 spec fn stands_for(kept: Report, said: Report) -> Bool {
   kept.condition == said.condition and kept.seen.round_down(1m) == said.seen.round_down(1m)

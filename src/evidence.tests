@@ -45,6 +45,41 @@ test "a sender can correct a report that was dated by a clock that ran fast" {
   expect evidence.reports.values() == [Report { condition: :broken, seen: noon }]
 }
 
+test "an alarm, even a repeat, forgets just the reports of working over five minutes ahead" {
+  is_repeat = each(false, true)
+  var evidence = Evidence()
+  if is_repeat { evidence.tell(1, :broken, 2h) }
+  evidence.tell(2, :working, -5m)
+  evidence.tell(3, :broken, -3h)
+  for ahead in [5m + 1us, 3h] {
+    evidence.hear(phone(4), Report { condition: :working, seen: noon + ahead }, noon + ahead)
+  }
+
+  evidence.tell(5, :working, -5m - 1us)
+  expect evidence.reports.has(phone(4))
+
+  evidence.tell(1, :broken, 1h)
+  expect Set.of(evidence.reports.keys()) == phones([1, 2, 3])
+  expect Set.of(evidence.judgments_due.keys()) == phones([1, 2, 3])
+  expect not evidence.replaced.has(phone(4)) and not evidence.repeated.has(phone(4))
+}
+
+test "an alarm that's only forwarded again forgets nothing" {
+  var evidence = Evidence()
+  evidence.tell(1, :broken, 1h)
+  evidence.tell(2, :working, -3h)
+  evidence.tell(1, :broken, 1h)
+  expect evidence.reports.size == 2
+}
+
+test "an alarm pushes nobody out of a full quota, if what it forgets makes room" {
+  var evidence = Evidence()
+  for number in 1..max_witnesses { evidence.tell(number, :working, 1h) }
+  evidence.tell(0, :working, -3h)
+  evidence.tell(500, :broken, 0s)
+  expect evidence.reports.size == max_witnesses and not evidence.reports.has(phone(0))
+}
+
 test "a report is forgotten after 72 hours" {
   var evidence = Evidence()
   evidence.tell(1, :broken, 72h)
@@ -121,7 +156,10 @@ test "a sender who is pushed out and comes back isn't upheld again by the same r
   evidence.say(1, :working, 0s)
   evidence.say(2, :working, 30m)
   expect evidence.judge(phones([1, 2]), noon + 1h) == Map.of_pairs([(phone(1), :upheld)])
-  for number in 100..199 { evidence.say(number, :broken, 20m) }
+  for number in 100..199 {
+    evidence.hear(phone(number), Report { condition: :broken, seen: noon + 20m }, noon + 1h)
+  }
+
   evidence.forget_expired(noon + 1h)
   expect not evidence.reports.has(phone(1))
 

@@ -515,7 +515,7 @@ test "a period or an office that makes no sense is refused" {
   })
 }
 
-// ## The end of an outage
+// ## The start and end of an outage
 
 fn report_outage_and_repair() {
   set_clock("{friday}T08:00")
@@ -541,6 +541,32 @@ test "a report of broken after a repair starts the count again" {
     expect report("0712000001 lift-a broken") == "OK elevator lift-a broken working=1 broken=2"
     set_clock("{friday}T12:30")
     expect ask_as_group("LOST {march}").starts_with("OK 2 hours=2.50\n")
+  })
+}
+
+// At 09:30, the report of broken outlasts the hourly review that follows the other's end.
+test "an outage doesn't start when the report that disputed it is forgotten" {
+  (reported, asked) = each(("09:00", "08:30"), ("09:30", "09:15"))
+  restarts = each(false, true)
+  with_server(() => {
+    set_clock("{friday}T08:00")
+    _ = report("0712000001 lift-a working")
+    set_clock("{friday}T{reported}")
+    expect report("0712000002 lift-a broken") == "OK elevator lift-a disputed working=1 broken=1"
+
+    set_clock("2027-03-08T{asked}")
+    unknown = "OK elevator lift-a unknown working=0 broken=1"
+    expect ask("STATUS lift-a") == unknown
+    expect ask_as_group("LOST {march}") == "OK 0 hours=0.00"
+    if restarts {
+      power_loss()
+      start([])
+      close("gateway")
+      sign_in_gateway("gateway")
+    }
+
+    expect ask("STATUS lift-a") == unknown
+    expect report("0712000002 lift-a broken") == lift_a_broken(1)
   })
 }
 

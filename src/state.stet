@@ -129,6 +129,11 @@ pub fn State.hear(edit self, obstacle: Str, sender: Sender, message: Message, no
     }
   }
 
+  // Whatever is forgotten on the way, a report of working never turns the obstacle broken.
+  claim if message.condition is :working and @verdict_on(obstacle, now) is :broken {
+    (old self).verdict_on(obstacle, now) is :broken
+  }
+
   // No other obstacle's reports change.
   claim @evidence.differs_only_at(old @evidence, obstacle)
 

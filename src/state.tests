@@ -1,3 +1,4 @@
+import random
 import time
 import ./evidence { Condition }
 import ./ledger { Summary }
@@ -214,4 +215,67 @@ test "whatever a sender says, and whenever, one other report upholds them once a
 
   (upheld, contradicted) = state.marks_of(ann, arrives + 2h)
   expect upheld <= 1 and contradicted == 0
+}
+
+// ## Forgetting
+
+// What the reports that stand would say, if there had never been any others.
+fn State.looks_broken(self, now: Moment) -> Bool {
+  standing = @evidence_on("east").reports.entry_list().filter(entry => entry.value.stands(now))
+  witnesses = standing.map(it => Witness { report: it.value, trust: @record_of(it.key).trust() })
+  weighing.verdict(witnesses, now) is :broken
+}
+
+fn State.is_broken(self, now: Moment) -> Bool { @verdict_on("east", now) is :broken }
+
+// Reports are made in the first three hours. Three days later, as those are forgotten, more of them
+// arrive late or are forwarded again.
+test "an outage starts only at a new alarm or a change in trust, and lasts while it looks broken" (
+  seed: u32,
+) {
+  map = map_file.parse(two_floors)
+  var rng = random.new(seed), state = State {}, was_broken = false
+  for step in 0..=76 * 6 {
+    if 3 * 6 < step < 71 * 6 { continue }
+    now = evening + 10m * step
+    records = state.records.all().to_list()
+    is_broken_unsettled = state.is_broken(now)
+    state.settle(map, now)
+    if state.records.all().to_list() == records {
+      expect state.is_broken(now) == (was_broken and state.looks_broken(now))
+      expect state.is_broken(now) == is_broken_unsettled
+    }
+
+    was_broken = state.is_broken(now)
+    seen = evening + 10m * rng.below(min(step, 18) + 1)
+    if now - seen >= 72h or rng.below(2) == 0 { continue }
+    sender = Sender("25471200000{rng.below(6)}")
+    report = Report { condition: Condition.all[rng.below(2)], seen }
+    last = state.evidence_on("east").reports.get(sender)
+    state.hear("east", sender, Message { condition: report.condition, sent: seen }, now)
+    is_old_news = last is some(kept) and (kept.seen > seen or kept == report)
+    is_new_alarm = report.condition is :broken and not is_old_news
+    expect state.is_broken(now) == ((was_broken or is_new_alarm) and state.looks_broken(now))
+    was_broken = state.is_broken(now)
+  }
+}
+
+test "a report of working doesn't start an outage by pushing out a weightier one" {
+  var state = State {}, trusted = Record(), doubted = Record()
+  for _ in 0..20 {
+    trusted.add(:upheld)
+    doubted.add(:contradicted)
+  }
+
+  state.records.put(ann, trusted)
+  state.records.put(bo, doubted)
+  state.say(ann, :working, -1s, 0s)
+  for number in 0..99 {
+    sender = Sender("2547000000{number.zero_pad(2)}")
+    state.say(sender, if number < 39 { :working } else { :broken }, 0s, 0s)
+  }
+
+  expect state.verdict_on("east", evening) == :disputed
+  state.say(bo, :working, 0s, 0s)
+  expect state.looks_broken(evening) and state.verdict_on("east", evening) == :disputed
 }

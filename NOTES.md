@@ -39,6 +39,7 @@
 6. Only the gateway can report, and readers never learn who reported.
 7. While credible witnesses have seen an obstacle work since it was last reported broken, it's
    charged nothing.
+8. With a right clock, no obstacle turns broken without a new report or a change in someone's trust.
 
 ## Other rules
 - A sender is a phone number. 0712345678, 254712345678 and +254712345678 are one sender, and a number
@@ -53,6 +54,9 @@
 - Whether a repair came after an outage goes by the dates of each sender's latest report, and by
   their trust now. A repair that takes several witnesses dates from the first of those it needs.
 - An obstacle keeps its 100 newest witnesses.
+- If an obstacle would turn broken only because a report expired, or was pushed out by one of working,
+  it takes a new report of broken to make it so. A line that's forwarded again isn't new, and a rise
+  in a witness's trust isn't enough. An outage that was already found goes on.
 - A sender is judged at the first whole hour that's at least an hour after their report arrived, once
   for all that they've said of that obstacle meanwhile. They answer for their latest report, and for
   each of those meanwhile that said the same (the first in each minute). The worst outcome is their

@@ -28,6 +28,8 @@ pub data Message { condition: Condition, sent: Moment? }
 // A report is only far in the future if our clock has been set back since it arrived.
 pub fn Report.stands(self, now: Moment) -> Bool { (now - @seen).abs() < lifetime }
 
+pub fn Report.has_expired(self, now: Moment) -> Bool { now - @seen >= lifetime }
+
 pub fn Report.is_postdated(self, now: Moment) -> Bool { @seen - now > clock_tolerance }
 
 // Whether this takes the place of the same sender's other report. A tie goes to "broken", so that
@@ -56,6 +58,9 @@ pub type Evidence {
   // The time of the newest report that has earned each sender each kind of mark. Another such mark
   // takes a newer one. This outlasts the sender's own report, which could be pushed out and resent.
   marked_until: MarkedUntil = Map(),
+
+  // Whether these reports only show an outage because others that disputed it have been forgotten.
+  pub is_leftover: Bool = false,
 }
 
 pub Evidence is store.Row

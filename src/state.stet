@@ -35,8 +35,13 @@ pub fn State.witnesses(self, obstacle: Str) -> List<Witness> {
   // Each sender is one witness.
   claim result.map(witness => witness.report) == @reports_on(obstacle)
 
-  @evidence_on(obstacle).reports
-    .map((sender, report) => Witness { report, trust: @record_of(sender).trust() })
+  @witnesses_in(@evidence_on(obstacle))
+}
+
+fn State.witnesses_in(self, heard: Evidence) -> List<Witness> {
+  heard.reports.map((sender, report) => {
+    Witness { report, trust: @record_of(sender).trust(), is_leftover: heard.is_leftover }
+  })
 }
 
 // Whether each obstacle has the same reports in the same order, from senders who have the same
@@ -45,9 +50,11 @@ pub spec fn State.differs_only_in_senders(self, other: State) -> Bool {
   every obstacle: Text {
     ours = @evidence_on(obstacle).reports.entry_list()
     theirs = other.evidence_on(obstacle).reports.entry_list()
-    ours.size == theirs.size and every at, entry in ours {
-      entry.value == theirs[at].value and @record_of(entry.key) == other.record_of(theirs[at].key)
-    }
+    @evidence_on(obstacle).is_leftover == other.evidence_on(obstacle).is_leftover
+      and ours.size == theirs.size
+      and every at, entry in ours {
+        entry.value == theirs[at].value and @record_of(entry.key) == other.record_of(theirs[at].key)
+      }
   }
 }
 
@@ -140,7 +147,26 @@ pub fn State.hear(edit self, obstacle: Str, sender: Sender, message: Message, no
   if @settled_until - now > longest_wait_for_clock { @settled_until = now.round_down(1m) }
   var heard = @evidence_on(obstacle)
   heard.forget_expired(now)
-  heard.hear(sender, heard.date(sender, message, now), now)
+  last = copy heard.reports.get(sender)
+  report = heard.date(sender, message, now)
+  heard.hear(sender, report, now)
+  is_new = last != report and heard.reports.get(sender) == report
+  if is_new and report.condition is :broken {
+    heard.is_leftover = false
+    @evidence.put(obstacle, heard)
+  } else {
+    @save_without_alarm(obstacle, heard, now)
+  }
+}
+
+// Saves an obstacle's reports when some may have been forgotten, and none of "broken" was added.
+fn State.save_without_alarm(edit self, obstacle: Str, take heard: Evidence, now: Moment) {
+  // That never turns the obstacle broken.
+  claim if @verdict_on(obstacle, now) is :broken { (old self).verdict_on(obstacle, now) is :broken }
+
+  heard.is_leftover = false
+  looks_broken = weighing.verdict(@witnesses_in(heard), now) is :broken
+  heard.is_leftover = looks_broken and @verdict_on(obstacle, now) is not :broken
   @evidence.put(obstacle, heard)
 }
 
@@ -225,7 +251,7 @@ fn State.review_reports(edit self, now: Moment) {
     if heard.reports.is_empty() {
       @evidence.remove(obstacle)
     } else {
-      @evidence.put(obstacle, heard)
+      @save_without_alarm(obstacle, heard, now)
     }
   }
 

@@ -15,8 +15,9 @@ const decay: List<u32> = List.filled_by(half_life_minutes, minutes => {
 
 pub type Verdict = working | broken | disputed | unknown
 
-// One sender's latest report, and how far that sender is trusted.
-pub data Witness { report: Report, trust: Trust }
+// One sender's latest report, and how far that sender is trusted. A leftover report has outlasted
+// those that disputed it, which doesn't make it true.
+pub data Witness { report: Report, trust: Trust, is_leftover: Bool = false }
 
 pub fn verdict(witnesses: [Witness], now: Moment) -> Verdict {
   // Nothing is called working unless someone saw it work in the last 24 hours.
@@ -33,7 +34,8 @@ pub fn verdict(witnesses: [Witness], now: Moment) -> Verdict {
   for_working = weight_for(:working, standing, newest)
   for_broken = weight_for(:broken, standing, newest)
   if outweighs(for_working, for_broken) and is_confirmed(standing, now) { return :working }
-  if outweighs(for_broken, for_working) and is_credibly_broken(witnesses, now) { return :broken }
+  is_outage = outweighs(for_broken, for_working) and is_credibly_broken(witnesses, now)
+  if is_outage and not owes_lead_to_forgetting(witnesses, newest, now) { return :broken }
 
   is_unanimous = standing.all(witness => witness.report.condition == standing[0].report.condition)
   if is_unanimous { :unknown } else { :disputed }
@@ -93,9 +95,34 @@ fn weight_for(condition: Condition, witnesses: [Witness], newest: Moment) -> Int
   })
 }
 
+// Forgetting a report mustn't start an outage. So "broken" must also have had the weight before
+// each report expired, whether that one is still saved, or has gone and left the others as
+// leftovers.
+fn owes_lead_to_forgetting(witnesses: [Witness], newest: Moment, now: Moment) -> Bool {
+  if witnesses.any(witness => witness.is_leftover) { return true }
+  var expired = witnesses.filter(witness => witness.report.has_expired(now))
+  if expired.is_empty() { return false }
+
+  standing = witnesses.filter(witness => witness.report.stands(now))
+  var for_working = weight_for(:working, standing, newest)
+  var for_broken = weight_for(:broken, standing, newest)
+
+  // Reports of the same moment expire together, so those of "broken" are put back first.
+  expired.sort_by(witness => (witness.report.seen, witness.report.condition is :broken))
+  for witness in reverse expired {
+    for_working += weight_for(:working, [witness], newest)
+    for_broken += weight_for(:broken, [witness], newest)
+    if not outweighs(for_broken, for_working) { return true }
+  }
+
+  false
+}
+
 fn freshness(age: Duration) -> Int {
   minutes = age / 1m
-  Int(decay[minutes % half_life_minutes]) >> (minutes / half_life_minutes)
+  half_lives = minutes / half_life_minutes
+  if half_lives > 24 { return 0 }  // Nothing is left of 2^24.
+  Int(decay[minutes % half_life_minutes]) >> half_lives
 }
 
 // However many people saw an elevator work, it may have failed since. A wasted trip costs more than

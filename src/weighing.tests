@@ -138,3 +138,15 @@ fn draw_ages_and_trusts(edit rng: random.Rng) -> List<(Int, Trust)> {
 }
 
 fn trust_of(drawn: [(Int, Trust)]) -> Int { drawn.sum(it => Int(it.1)) }
+
+test "broken needs the weight from before each report expired, and after" {
+  expect verdict([works(72h), broke(71h)], noon) == :unknown
+  expect verdict([works(72h), works(71h, 8), broke(71h)], noon) == :disputed
+  expect verdict([works(72h), broke(70h)], noon) == :broken
+  expect verdict([works(72h), broke(72h), broke(71h)], noon) == :broken
+  expect verdict([works(72h + 1s), broke(72h), broke(71h)], noon) == :broken
+
+  // This was broken until the first report expired, and then disputed.
+  expect verdict([broke(72h + 1s), works(72h), broke(71h)], noon) == :unknown
+  expect verdict([works(24h * 400), broke(0s)], noon) == :broken
+}

@@ -2,7 +2,8 @@
 import tasks
 import time
 import server/scenarios {
-  checkpoint, close, move_clock, power_loss, set_disk_fault, start, wait, write_bytes,
+  checkpoint, close, move_clock, power_loss, send_sigterm, set_disk_fault, start, wait, write_bytes,
+  write_file,
 }
 
 with scenarios
@@ -688,6 +689,26 @@ test "the server doesn't start on a map with a mistake" {
     since = checkpoint()
     start([])
     expect since.exit_codes() == [2] and since.was_logged("line 2 of the map")
+  })
+}
+
+test "a map with no entrance is refused, and costs no hours" {
+  with_server(() => {
+    set_clock("{friday}T08:00")
+    _ = report("0712000001 lift-a broken")
+    set_clock("{friday}T09:00")
+    send_sigterm()
+    set_clock("{friday}T13:00")
+    for map in ["", example_map.utf8_lossy().replace("entrance street 0", "place street 0")] {
+      write_file("site.map", map)
+      since = checkpoint()
+      start([])
+      expect since.exit_codes() == [2] and since.was_logged("the map has no entrance")
+    }
+
+    write_file("site.map", example_map)
+    start([])
+    expect ask_as_group("LOST {march}").starts_with("OK 2 hours=5.00\n")
   })
 }
 

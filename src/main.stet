@@ -37,6 +37,10 @@ data Options is cli.Cli {
 }
 
 fn main() {
+  // The data isn't touched until the map has been accepted, and is only used with a way in.
+  claim before saved_state.Database.open_in(_, _, _) { map_file.parse returned _ }
+  claim before serve(_, map, _) { map.has_entrance() }
+
   system.private_file_modes()  // What's saved includes members' phone numbers.
   options = cli.read<Options>("elevators")
   credentials = Credentials.from_env()

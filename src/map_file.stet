@@ -27,6 +27,8 @@ pub BadMap is Shown {
 }
 
 pub fn parse(text: Str) -> SiteMap fails BadMap {
+  claim if succeeds { result.has_entrance() }
+
   var map = SiteMap()
   for index, line in text.lines() {
     (content, _) = line.cut('#')

@@ -30,6 +30,8 @@ pub fn SiteMap.find_place(self, name: Str) -> Size? { @place_numbers.get(name) }
 
 pub fn SiteMap.find_obstacle(self, name: Str) -> Size? { @obstacle_numbers.get(name) }
 
+pub fn SiteMap.has_entrance(self) -> Bool { @places.any(place => place.kind is :entrance) }
+
 pub fn SiteMap.add_place(edit self, name: Str, kind: PlaceKind, floor: Int) {
   @place_numbers[name] = @places.size
   @places.push(Place { name, kind, floor })

@@ -18,12 +18,17 @@ pub table Problem | explanation: Str {
   repeated_place  | "a link can't name a place twice"
   changes_floor   | "a corridor has to stay on one floor"
   too_large       | "a map can have 10,000 places and 20,000 links, of which 1,000 are obstacles"
+  no_entrance     | "the map has no entrance"
 }
 
-pub data BadMap { line_number: Int, problem: Problem }
+// A problem with the map as a whole has no line.
+pub data BadMap { line_number: Int?, problem: Problem }
 
 pub BadMap is Shown {
-  fn text(self) -> LogLine { "line {@line_number} of the map: {@problem.explanation}" }
+  fn text(self) -> LogLine {
+    line_number = @line_number else return "{@problem.explanation}"
+    "line {line_number} of the map: {@problem.explanation}"
+  }
 }
 
 pub fn parse(text: Str) -> SiteMap fails BadMap {
@@ -37,6 +42,7 @@ pub fn parse(text: Str) -> SiteMap fails BadMap {
     }
   }
 
+  if not map.has_entrance() { fail BadMap { line_number: none, problem: :no_entrance } }
   map
 }
 

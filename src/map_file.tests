@@ -33,6 +33,12 @@ expect problem_with("stairs hall roof") == :unknown_place
 expect problem_with("stairs hall hall") == :repeated_place
 expect problem_with("corridor door hall desk") == :changes_floor
 
+test "a map needs an entrance, on any line" {
+  text = each("", "\n \n", "# entrance door 0\n", "office desk 0\nplace entrance 0\n")
+  expect parse(text) fails BadMap { line_number: none, problem: :no_entrance }
+  expect parse("{text}entrance door 0").places.last()?.name == "door"
+}
+
 test "a map with too many obstacles is refused" {
   ramps = List.filled_by(max_obstacles + 1, i => "ramp r{i} door hall\n").join("")
   expect parse(places + ramps) fails BadMap { line_number: 1004, problem: :too_large }

@@ -255,6 +255,23 @@ test "a sender whom others keep contradicting stops being believed" {
   })
 }
 
+test "a sender with trust of exactly 40 raises a credible alarm" {
+  with_server(() => {
+    set_clock("{friday}T08:00")
+    _ = report("0712000001 lift-b broken")
+    for sender in ["0712000002", "0712000003"] { _ = report("{sender} lift-b working") }
+
+    set_clock("{friday}T10:00")
+    expect ask_as_group("RECORD 0712000001") == "OK trust=40 upheld=0 contradicted=1"
+    for sender in ["0712000004", "0712000005"] { _ = report("{sender} front-ramp clear") }
+
+    set_clock("{friday}T10:10")
+    expect report("0712000001 front-ramp blocked")
+      == "OK ramp front-ramp disputed working=2 broken=1"
+    expect ask("OFFICES").contains("\nenquiries unconfirmed ")
+  })
+}
+
 test "a sender who isn't believed can't bring back an outage that was repaired" {
   with_server(() => {
     for obstacle in ["lift-b", "front-ramp"] {

@@ -23,6 +23,11 @@ pub fn verdict(witnesses: [Witness], now: Moment) -> Verdict {
   // Nothing is called working unless someone saw it work in the last 24 hours.
   claim if result is :working { witnesses.any(witness => shows_working(witness.report, now)) }
 
+  // One of those saw it later than every report of broken from a sender with trust of 40 or more.
+  claim if result is :working {
+    witnesses.any(witness => confirms(witness.report, witnesses, now))
+  }
+
   // Nothing is called broken unless someone reported that within 72 hours.
   claim if result is :broken { witnesses.any(witness => shows_broken(witness.report, now)) }
 
@@ -68,6 +73,12 @@ pub spec fn shows_broken(report: Report, now: Moment) -> Bool {
 
 pub spec fn shows_broken_by(report: Report, now: Moment) -> Bool {
   report.condition is :broken and -5m <= now - report.seen < 72h
+}
+
+spec fn confirms(report: Report, witnesses: [Witness], now: Moment) -> Bool {
+  shows_working(report, now) and every alarm in witnesses {
+    if shows_broken(alarm.report, now) and alarm.trust >= 40 { alarm.report.seen < report.seen }
+  }
 }
 
 // Whether there's a report of broken, and those who saw it work later have under 40 trust in all.
@@ -128,6 +139,10 @@ fn freshness(age: Duration) -> Int {
 // However many people saw an elevator work, it may have failed since. A wasted trip costs more than
 // a needless doubt, so only those who saw it after the last credible alarm can confirm it.
 fn is_confirmed(witnesses: [Witness], now: Moment) -> Bool {
+  claim if result {
+    witnesses.any(witness => confirms(witness.report, witnesses, now))
+  }
+
   last_alarm = witnesses.filter(is_alarm).max_by(witness => witness.report.seen)
   confirmations = witnesses.filter(witness => {
     report = witness.report

@@ -272,6 +272,27 @@ test "a sender with trust of exactly 40 raises a credible alarm" {
   })
 }
 
+test "senders who aren't believed don't judge others" {
+  with_server(() => {
+    doubted = ["0712000001", "0712000002"]
+    set_clock("{friday}T08:00")
+    for obstacle in ["lift-b", "front-ramp"] {
+      for sender in doubted { _ = report("{sender} {obstacle} working") }
+      for number in 3..=6 { _ = report("071200000{number} {obstacle} broken") }
+    }
+
+    set_clock("{friday}T10:00")
+    for sender in doubted {
+      expect ask_as_group("RECORD {sender}") == "OK trust=33 upheld=0 contradicted=2"
+      _ = report("{sender} lift-a working")
+    }
+
+    _ = report("0712000007 lift-a broken")
+    set_clock("{friday}T12:00")
+    expect ask_as_group("RECORD 0712000007") == "OK trust=50 upheld=0 contradicted=0"
+  })
+}
+
 test "a sender who isn't believed can't bring back an outage that was repaired" {
   with_server(() => {
     for obstacle in ["lift-b", "front-ramp"] {

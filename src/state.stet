@@ -242,6 +242,13 @@ fn verdicts_at(witnesses: [List<Witness>], now: Moment) -> List<Verdict> {
 
 // Marks the senders' records, and forgets the reports that have expired.
 fn State.review_reports(edit self, now: Moment) {
+  // The witnesses who judge others are just those whose trust was 40 or more when the review began.
+  claim before Evidence.judge(judged, credible, _) {
+    every sender, _ in judged.reports {
+      credible.has(sender) == ((old self).record_of(sender).trust() >= 40)
+    }
+  }
+
   var marks = List<(Sender, Mark)>()
   for obstacle in @evidence.all().keys() {
     var heard = @evidence_on(obstacle)

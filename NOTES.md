@@ -1,34 +1,15 @@
 # Notes
 
 ## Open questions
-- **How recent is recent?** SPEC.md gives no times. A report that something works confirms it for
-  24 hours, and any report is forgotten after 72. An outage that nobody reports again therefore
-  stops adding lost hours after three days.
-- **Should a late report correct the past?** A repair that's forwarded 19 hours late leaves those
-  hours charged.
-- **Do nights and weekends count as lost hours?** The map has no opening hours, so they do.
-- **Does an office that only ever had stairs lose hours?** No, since no outage is responsible.
-  Readers are told that it has stairs only.
-- **Who is charged when several obstacles are broken?** Those in a smallest set of repairs that
-  would reopen the office, in equal shares. A broken one on a way round that needs more repairs
-  isn't charged.
-- **Which clock is right, when it jumps?** Rules 1, 4 and 5 need a right clock. The server can't tell
-  one that's now slow from one that was fast, or one that's ahead from time spent down. Instead it
-  could refuse reports after any large jump, until someone confirms the time. As it is:
-  - A clock that's wrongly days ahead charges each outage for up to 72 hours, and forgets the reports.
-    Once it's put right, nothing is counted for up to a week.
-  - A report of working that it dated comes into force again on that date, unless an alarm was saved
-    over five minutes before then.
-  - If a report with no TIME arrives while the clock is three days or more behind, that obstacle's
-    other reports are forgotten. At over a week behind, all are, and up to 72 hours are charged.
-- **May a sender dodge a mark by changing sides?** Yes, since that's also how a slip is corrected.
-  One who lies, and takes it back just before being judged, isn't contradicted. Instead, a correction
-  could be allowed only in the first few minutes.
-- **May two people keep upholding each other?** Yes, if both send new reports, since that's also what
-  two regular visitors do. Two who agree every hour reach trust 87 in a day and 91 in two, which is
-  still less than two newcomers each.
+- **Does "since" in rule 7 go by dates, or by order of arrival?** By dates. A report of broken may be
+  dated up to five minutes ahead, so a repair that's reported in those minutes doesn't follow it, and
+  doesn't stop the count.
+- **Should a map with an entrance but no offices be refused?** It's accepted. A map file that was cut
+  short can therefore still lose the hours from while the server was down.
 
 ## Rules that must always hold
+Rules 1, 4, 5, 7 and 8 need a right clock. README.md says what a wrong one can cost.
+
 1. I'm told that an office is reachable only if there's a route to it with no stairs, on which
    every elevator and ramp was recently reported working.
 2. However often one sender repeats a report, they count as one witness.
@@ -64,13 +45,19 @@
 - A report is compared with what other senders say now, if their trust is 40 or more and they said it
   within an hour of that report, with no change of mind since. Each counts once. It's upheld if more
   of them agree than disagree, and contradicted if those who disagree lead by two or more.
+- A sender who changes sides before being judged answers only for the new side. Two people who keep
+  sending new reports may keep upholding each other.
 - A sender gets the same mark again on an obstacle only if the side that calls for it has a report
   that's newer than any it had the last time.
 - Trust is 100 × (upheld + 2) / (marks + 4), over the last 20 marks. A change in it applies to the
   sender's standing reports too.
 - A route has as few obstacles in doubt as it can, and may pass through an office.
 - Time is lost in whole minutes, each judged by the verdicts at its end. A report that arrives late
-  counts from its arrival, and never rewrites the past.
+  counts from its arrival, and never rewrites the past, even if it's of a repair.
+- Nights and weekends count, since the map has no opening hours. An outage that nobody reports again
+  stops adding hours after 72. An office that only has stairs loses nothing.
+- Lost time is charged, in equal shares, to the obstacles in a smallest set of repairs that would
+  reopen the office. A broken one on a way round that needs more repairs isn't charged.
 - Time goes on being lost while the server is down, and is worked out from the map that it restarts
   with. What was already counted stays as it was, under the names it had. `LOST` still lists an
   office that has left the map, but can't be asked about it by name.

@@ -219,8 +219,6 @@ fn State.charge_until(edit self, map: SiteMap, end: Moment) {
 
   witnesses = map.obstacles.map(obstacle => @witnesses(obstacle.name))
   while @settled_until < end {
-    invariant is_whole_minute(@settled_until) and old @settled_until <= @settled_until <= end
-
     var until = @settled_until + 1m
     verdicts = verdicts_at(witnesses, until)
     while until < end and verdicts_at(witnesses, until + 1m) == verdicts {

@@ -1,14 +1,12 @@
 # Notes
 
 ## Open questions
-- **Does "since" in rule 7 go by dates, or by order of arrival?** By dates. A report of broken may be
-  dated up to five minutes ahead, so a repair that's reported in those minutes doesn't follow it, and
-  doesn't stop the count.
-- **Should a map with an entrance but no offices be refused?** It's accepted. A map file that was cut
-  short can therefore still lose the hours from while the server was down.
+- **May readers learn when an obstacle was last seen to work?** They can, to the minute, by asking
+  ahead until `working` turns `unknown`. Before, they had to be watching as the report came in or
+  went stale. They still aren't told who reported (rule 6).
 
 ## Rules that must always hold
-Rules 1, 4, 5, 7 and 8 need a right clock. README.md says what a wrong one can cost.
+Rules 1, 4, 5 and 7 to 11 need a right clock. README.md says what a wrong one can cost.
 
 1. I'm told that an office is reachable only if there's a route to it with no stairs, on which
    every elevator and ramp was recently reported working.
@@ -21,6 +19,9 @@ Rules 1, 4, 5, 7 and 8 need a right clock. README.md says what a wrong one can c
 7. While credible witnesses have seen an obstacle work since it was last reported broken, it's
    charged nothing.
 8. With a right clock, no obstacle turns broken without a new report or a change in someone's trust.
+9. I'm never given a route with a place on it that's closed at the time I asked about.
+10. A minute in which an office is closed is never counted as lost.
+11. Asking ahead never calls an office reachable on evidence that will be 24 hours old by then.
 
 ## Other rules
 - A sender is a phone number. 0712345678, 254712345678 and +254712345678 are one sender, and a number
@@ -33,7 +34,8 @@ Rules 1, 4, 5, 7 and 8 need a right clock. README.md says what a wrong one can c
   witness of the obstacle, and isn't judged for it. A line that changes nothing forgets nothing, and
   a report that its sender had already replaced is still judged.
 - Whether a repair came after an outage goes by the dates of each sender's latest report, and by
-  their trust now. A repair that takes several witnesses dates from the first of those it needs.
+  their trust now. A repair that takes several witnesses dates from the first of those it needs. A
+  report of broken may be dated up to five minutes ahead, and a repair in those minutes isn't later.
 - An obstacle keeps its 100 newest witnesses.
 - If an obstacle would turn broken only because a report expired, or was pushed out by one of working,
   it takes a new report of broken to make it so. A line that's forwarded again isn't new, and a rise
@@ -51,16 +53,26 @@ Rules 1, 4, 5, 7 and 8 need a right clock. README.md says what a wrong one can c
   that's newer than any it had the last time.
 - Trust is 100 × (upheld + 2) / (marks + 4), over the last 20 marks. A change in it applies to the
   sender's standing reports too.
-- A route has as few obstacles in doubt as it can, and may pass through an office.
-- Time is lost in whole minutes, each judged by the verdicts at its end. A report that arrives late
-  counts from its arrival, and never rewrites the past, even if it's of a repair.
-- Nights and weekends count, since the map has no opening hours. An outage that nobody reports again
-  stops adding hours after 72. An office that only has stairs loses nothing.
+- A map needs no office, so a file that was cut short can lose the hours from while the server was
+  down.
+- An `hours` or `closed` line is refused if it names a place twice, and so is a range like `mon-mon`.
+  A `closed` day may be in the past, and may be given more than once.
+- A route has as few obstacles in doubt as it can, and may pass through an office that's open.
+- `opens=` goes by the place's own hours, so it may still be `locked_out` or `cut_off` then.
+- WHEN has no seconds or offset, and its midnight is `00:00`, never `24:00`. The 30 days are 720 hours.
+- Time is lost in whole minutes, each judged by what's open during it and by the verdicts at its end.
+  A report that arrives late counts from its arrival, and never rewrites the past, even if it's of a
+  repair.
+- Nights and weekends count for an office with no `hours` line. An outage that nobody reports again
+  stops adding hours 72 hours after its report, however many of those the office was closed for. An
+  office that's `stairs_only`, `closed` or `locked_out` loses nothing.
 - Lost time is charged, in equal shares, to the obstacles in a smallest set of repairs that would
-  reopen the office. A broken one on a way round that needs more repairs isn't charged.
+  reopen the office by a route that's open in that minute. A broken one on a way round that needs more
+  repairs isn't charged.
 - Time goes on being lost while the server is down, and is worked out from the map that it restarts
-  with. What was already counted stays as it was, under the names it had. `LOST` still lists an
-  office that has left the map, but can't be asked about it by name.
+  with. What was already counted stays as it was, under the names it had, even if the new map says
+  that the office was closed then. `LOST` still lists an office that has left the map, but can't be
+  asked about it by name.
 - If the clock is set back, no time is lost and nobody is judged until it's back where it was. If a
   report arrives while it's over a week behind, it's taken to have run fast, and counting starts
   again from then. No time is charged to a report before its date, less five minutes.

@@ -6,10 +6,9 @@ import time
 import server/store
 import ./blame
 import ./losses { DayLoss, ms_per_minute }
+import ./nairobi
 import ./site_map { SiteMap }
 import ./weighing { Verdict }
-
-const nairobi_offset = 3h  // Kenya has no daylight saving time.
 
 type DayKey = (time.Date, Text)  // a day in Nairobi, and an office
 
@@ -29,8 +28,8 @@ pub fn Ledger.charge(edit self, map: SiteMap, verdicts: [Verdict], from: Moment,
   // Nothing is charged to an obstacle that isn't broken.
   claim charges_only_broken(old self, self, map, verdicts)
 
-  day = time.date(from + nairobi_offset)
-  midnight = day.start_of_day() - nairobi_offset
+  day = time.date(from + nairobi.offset)
+  midnight = day.start_of_day() - nairobi.offset
   for outage in blame.outages(map, verdicts) {
     invariant counts_once(old self, self, from, to)
     invariant charges_only_broken(old self, self, map, verdicts)

@@ -1,9 +1,8 @@
 // The time that one office has lost on one day, and the obstacles that it's charged to.
 import server/store
+import ./nairobi { MinuteOfDay }
 
 pub const ms_per_minute = 60_000
-
-pub type MinuteOfDay = Int where 0 <= it <= 24 * 60
 
 pub type DayLoss {
   pub readonly minutes: MinuteOfDay = 0,

@@ -609,6 +609,42 @@ test "an outage doesn't start when the report that disputed it is forgotten" {
   })
 }
 
+// ## Opening hours
+
+const opening_hours = """
+  entrance side-gate 0
+  corridor side-gate lobby
+  hours mon-fri 08:00-13:00 enquiries registry pensions archive side-gate
+  hours mon-fri 14:00-17:00 enquiries registry pensions archive
+  hours sat 09:00-12:00 registry
+  closed 2027-03-10
+  closed 2027-03-11 landing-1
+  """
+
+fn map_with_hours(more_lines: Str = "") -> Text {
+  "{example_map.utf8_lossy()}{opening_hours}\n{more_lines}"
+}
+
+test "the server doesn't start on a mistake in the opening hours, and names its line" {
+  map = map_with_hours(
+    each(
+      "hours fri-mon 08:00-17:00 pensions",
+      "hours mon 17:00-08:00 pensions",
+      "hours mon 08:00-24:01 pensions",
+      "hours mon 08:00-17:00",
+      "hours mon 08:00-17:00 lift-a",
+      "closed 2027-02-30",
+    )
+  )
+
+  files: List<(Str, [u8])> = [("site.map", map.bytes)]
+  scenarios.run(main, autostart: false, settings: settings.map(it => it[..]), files: files, () => {
+    since = checkpoint()
+    start([])
+    expect since.exit_codes() == [2] and since.was_logged("line {map.lines().size} of the map")
+  })
+}
+
 // ## Who may do what
 
 test "only the gateway can report" {

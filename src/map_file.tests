@@ -32,6 +32,37 @@ expect problem_with("office tax first") == :bad_floor
 expect problem_with("stairs hall roof") == :unknown_place
 expect problem_with("stairs hall hall") == :repeated_place
 expect problem_with("corridor door hall desk") == :changes_floor
+expect problem_with("hours mon-sun 00:00-24:00 door hall desk") is none
+expect problem_with("hours mon 08:00-17:00") == :unknown_line
+expect problem_with("hours mon 08:00-17:00 roof") == :unknown_place
+expect problem_with("hours mon 08:00-17:00 desk desk") == :repeated_place
+expect problem_with("closed") == :unknown_line
+expect problem_with("closed desk") == :bad_date
+expect problem_with("closed 2027-02-29 desk") == :bad_date
+expect problem_with("closed 2028-02-29 roof") == :unknown_place
+
+test "days are one day, or a range that runs forward" {
+  days = each("fri-mon", "mon-mon", "mon-", "-fri", "mon-wed-fri", "mon,tue", "Mon", "monday")
+  expect problem_with("hours {days} 08:00-17:00 desk") == :bad_days
+}
+
+test "times are HH:MM, and the second is later" {
+  times = each(
+    "17:00-08:00",
+    "08:00-08:00",
+    "24:00-24:00",
+    "08:00-00:00",
+    "08:00-24:01",
+    "08:60-17:00",
+    "8:00-17:00",
+    "+8:00-17:00",
+    "08:00-17:00:00",
+    "08:00",
+    "08:00-",
+    "08:00-12:00-17:00",
+  )
+  expect problem_with("hours mon {times} desk") == :bad_times
+}
 
 test "a map needs an entrance, on any line" {
   text = each("", "\n \n", "# entrance door 0\n", "office desk 0\nplace entrance 0\n")

@@ -1,10 +1,20 @@
 // The map of entrances, corridors and floors. It's read at startup, and doesn't change after that.
 // Places, links and obstacles are numbered by their positions in its lists.
+import time
+import ./nairobi
+import ./schedule { Hours, Schedule }
 
 pub type PlaceKind = entrance | office | other
 pub type ObstacleKind = elevator | ramp
 
-pub data Place { name: Text, kind: PlaceKind, floor: Int, links: List<Size> = [] }
+pub data Place {
+  name: Text,
+  kind: PlaceKind,
+  floor: Int,
+  links: List<Size> = [],
+  schedule: Schedule = Schedule {},
+}
+
 pub data Obstacle { name: Text, kind: ObstacleKind }
 
 pub type Way = corridor | stairs | obstacle(Size)
@@ -16,6 +26,7 @@ pub type SiteMap {
   pub readonly places: List<Place> = [],
   pub readonly links: List<Link> = [],
   pub readonly obstacles: List<Obstacle> = [],
+  holidays: Set<Int> = Set(),
   place_numbers: Map<Text, Size> = Map(),
   obstacle_numbers: Map<Text, Size> = Map(),
 }
@@ -31,6 +42,12 @@ pub fn SiteMap.find_place(self, name: Str) -> Size? { @place_numbers.get(name) }
 pub fn SiteMap.find_obstacle(self, name: Str) -> Size? { @obstacle_numbers.get(name) }
 
 pub fn SiteMap.has_entrance(self) -> Bool { @places.any(place => place.kind is :entrance) }
+
+// Says of each place whether it's open in the minute that holds `when`.
+pub fn SiteMap.open_places(self, when: Moment) -> List<Bool> {
+  at = nairobi.local_time(when)
+  @places.map(place => place.schedule.is_open(@holidays, at))
+}
 
 pub fn SiteMap.add_place(edit self, name: Str, kind: PlaceKind, floor: Int) {
   @place_numbers[name] = @places.size
@@ -49,3 +66,14 @@ pub fn SiteMap.add_obstacle(edit self, name: Str, kind: ObstacleKind, places: [S
   @obstacles.push(Obstacle { name, kind })
   @add_link(:obstacle(obstacle), places)
 }
+
+pub fn SiteMap.add_hours(edit self, hours: Hours, places: [Size]) {
+  for place in places { @places[place].schedule.hours.push(hours) }
+}
+
+pub fn SiteMap.add_closed_day(edit self, day: time.Date, places: [Size]) {
+  for place in places { @places[place].schedule.closed_days.add(day.day_number()) }
+}
+
+// A holiday also shuts the places that are given their hours later.
+pub fn SiteMap.add_holiday(edit self, day: time.Date) { @holidays.add(day.day_number()) }

@@ -24,8 +24,16 @@ pub fn Survey.new(map: SiteMap, verdicts: [Verdict]) -> Survey {
   Survey {
     map,
     verdicts,
-    doubts: routes.search(map, routes.passages(map, verdicts, :fewest_doubts)),
-    repairs: routes.search(map, routes.passages(map, verdicts, :fewest_repairs)),
+    doubts: routes.search(
+      map,
+      routes.passages(map, verdicts, :fewest_doubts),
+      map.everything_open(),
+    ),
+    repairs: routes.search(
+      map,
+      routes.passages(map, verdicts, :fewest_repairs),
+      map.everything_open(),
+    ),
   }
 }
 

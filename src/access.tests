@@ -4,11 +4,16 @@ test "each place's access is what a plain flood of the map says" (drawing: Drawi
   (map, verdicts) = drawing.build()
   survey = Survey(map, verdicts)
   for place in 0..map.places.size {
-    expected: Access = if can_reach(map, place, it => verdicts[it] is :working) {
+    expected: Access = if can_reach(
+      map,
+      map.everything_open(),
+      place,
+      it => verdicts[it] is :working,
+    ) {
       :reachable
-    } else if can_reach(map, place, it => verdicts[it] is not :broken) {
+    } else if can_reach(map, map.everything_open(), place, it => verdicts[it] is not :broken) {
       :unconfirmed
-    } else if can_reach(map, place, _ => true) {
+    } else if can_reach(map, map.everything_open(), place, _ => true) {
       :cut_off
     } else {
       :stairs_only

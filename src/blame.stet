@@ -1,5 +1,6 @@
 // Finds the obstacles that are responsible for each place that's cut off. An obstacle is
-// responsible if it belongs to a smallest set of repairs that would reopen the place.
+// responsible if it belongs to a smallest set of repairs that would reopen the place, by a route
+// that has no closed place on it.
 import ./routes { Passage }
 import ./site_map { SiteMap }
 import ./weighing { Verdict }
@@ -8,12 +9,12 @@ import ./weighing { Verdict }
 pub data Outage { places: List<Size>, obstacles: Set<Size> }
 
 // No place is in two outages, and every outage has an obstacle.
-pub fn outages(map: SiteMap, verdicts: [Verdict]) -> List<Outage> {
+pub fn outages(map: SiteMap, verdicts: [Verdict], open: [Bool]) -> List<Outage> {
   // Only what's broken is blamed.
   claim every outage in result { are_broken(outage.obstacles, verdicts) }
 
   passages = routes.passages(map, verdicts, :fewest_repairs)
-  search = routes.search(map, passages)
+  search = routes.search(map, passages, open)
   repairs = List.filled_by(map.places.size, place => search.cost(place))
 
   // Taking the places in this order finds each outage after those that lie on the way to it.
@@ -27,7 +28,7 @@ pub fn outages(map: SiteMap, verdicts: [Verdict]) -> List<Outage> {
     invariant every outage in found { are_broken(outage.obstacles, verdicts) }
 
     if outage_of[first] is not none { continue }
-    area = area_around(map, passages, first)
+    area = area_around(map, passages, open, first)
     var obstacles = Set<Size>(), earlier_outages = Set<Size>()
     for link in area.broken_links {
       // A link is a way in if it comes from somewhere that takes fewer repairs.
@@ -57,15 +58,15 @@ pub spec fn are_broken(obstacles: Set<Size>, verdicts: [Verdict]) -> Bool {
 
 fn is_less(repairs: Int?, other: Int?) -> Bool { repairs is some(a) and other is some(b) and a < b }
 
-// The places that can be reached from one of them with no repairs, and the broken links at them.
+// The open places that can be reached from one of them with no repairs, and their broken links.
 data Area { places: Set<Size> = Set(), broken_links: Set<Size> = Set() }
 
-fn area_around(map: SiteMap, passages: [Passage], first: Size) -> Area {
+fn area_around(map: SiteMap, passages: [Passage], open: [Bool], first: Size) -> Area {
   claim every link in result.broken_links { passages.get(link) == :counted }
 
   var area = Area {}, crossed = Set<Size>(), unexplored: List<Size> = [first]
   while unexplored.pop() is some(place) {
-    if not area.places.add(place) { continue }
+    if not open[place] or not area.places.add(place) { continue }
     for link in map.places[place].links {
       match passages[link] {
         :free => if crossed.add(link) { unexplored.extend(map.links[link].places) }

@@ -9,7 +9,8 @@ pub type DrawnWay = corridor | stairs | broken | obstacle(Verdict)
 pub data DrawnLink { way: DrawnWay, first: PlaceNumber, second: PlaceNumber, third: PlaceNumber? }
 
 // Place 0 is an entrance, and place 1 may be. The rest are offices.
-pub data Drawing { has_second_entrance: Bool, links: List<DrawnLink> } where links.size <= 9
+pub data Drawing { has_second_entrance: Bool, links: List<DrawnLink>, closed: List<PlaceNumber> }
+  where links.size <= 9 and closed.size <= 3
 
 pub fn Drawing.build(self) -> (SiteMap, List<Verdict>) {
   var map = SiteMap(), verdicts = List<Verdict>()
@@ -35,14 +36,20 @@ pub fn Drawing.build(self) -> (SiteMap, List<Verdict>) {
   (map, verdicts)
 }
 
-// Whether corridors and the usable obstacles lead to `goal`.
-pub fn can_reach(map: SiteMap, goal: Size, is_usable: fn(Size) -> Bool) -> Bool {
-  var reached = map.places.map(place => place.kind is :entrance)
+// Each map is tried with everything open, and then with the drawn places closed.
+pub fn Drawing.openings(self) -> List<List<Bool>> {
+  [List.filled(place_count, true), List.filled_by(place_count, place => not @closed.has(place))]
+}
+
+// Whether corridors and the usable obstacles lead to `goal`, from one open place to another.
+pub fn can_reach(map: SiteMap, open: [Bool], goal: Size, is_usable: fn(Size) -> Bool) -> Bool {
+  var reached =
+    List.filled_by(map.places.size, place => map.places[place].kind is :entrance and open[place])
   for _ in 0..map.places.size {
     for link in map.links {
-      is_open = link.way is :corridor or (link.way is :obstacle(number) and is_usable(number))
-      if is_open and link.places.any(place => reached[place]) {
-        for place in link.places { reached[place] = true }
+      is_passable = link.way is :corridor or (link.way is :obstacle(number) and is_usable(number))
+      if is_passable and link.places.any(place => reached[place]) {
+        for place in link.places { reached[place] = open[place] }
       }
     }
   }

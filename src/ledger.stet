@@ -18,7 +18,8 @@ pub Ledger is store.Tables
 
 pub fn Ledger.new() -> Ledger { Ledger {} }
 
-// Records what's lost over some whole minutes of one day, during which these verdicts held.
+// Records what's lost over some whole minutes of one day, during which these verdicts held and
+// nothing opened or closed.
 pub fn Ledger.charge(edit self, map: SiteMap, verdicts: [Verdict], from: Moment, to: Moment) {
   require is_whole_minute(from) and is_whole_minute(to) and from < to
 
@@ -30,7 +31,7 @@ pub fn Ledger.charge(edit self, map: SiteMap, verdicts: [Verdict], from: Moment,
 
   day = time.date(from + nairobi.offset)
   midnight = day.start_of_day() - nairobi.offset
-  for outage in blame.outages(map, verdicts) {
+  for outage in blame.outages(map, verdicts, map.open_places(from)) {
     invariant counts_once(old self, self, from, to)
     invariant charges_only_broken(old self, self, map, verdicts)
 

@@ -24,18 +24,15 @@ const settings: List<Text> = [
   "GROUP_TOKENS=office:{group_token}",
 ]
 
+fn with_server(scenario: fn()) { with_map(example_map, scenario) }
+
 // Runs `scenario` against a new server, starting on 4 January 2027 at 08:00 in Nairobi.
-fn with_server(scenario: fn()) {
-  scenarios.run(
-    main,
-    settings: settings.map(it => it[..]),
-    files: [("site.map", example_map)],
-    () => {
-      set_clock("2027-01-04T08:00")
-      sign_in_gateway("gateway")
-      scenario()
-    },
-  )
+fn with_map(map: [u8], scenario: fn()) {
+  scenarios.run(main, settings: settings.map(it => it[..]), files: [("site.map", map)], () => {
+    set_clock("2027-01-04T08:00")
+    sign_in_gateway("gateway")
+    scenario()
+  })
 }
 
 fn set_clock(nairobi_time: Str) {
@@ -642,6 +639,72 @@ test "the server doesn't start on a mistake in the opening hours, and names its 
     since = checkpoint()
     start([])
     expect since.exit_codes() == [2] and since.was_logged("line {map.lines().size} of the map")
+  })
+}
+
+test "an outage over a weekend costs only the hours when the office was open" {
+  with_map(map_with_hours(), () => {
+    set_clock("{friday}T16:00")
+    _ = report("0712000001 lift-a broken")
+    set_clock("2027-03-08T08:30")
+    _ = report("0712000002 lift-a working")
+    expect ask_as_group("LOST {march}")
+      == "OK 2 hours=1.50\noffice pensions hours=1.50\nobstacle lift-a hours=1.50"
+  })
+}
+
+test "a blocked ramp costs nothing until the way round it is locked" {
+  with_map(map_with_hours(), () => {
+    set_clock("{friday}T08:00")
+    _ = report("0712000001 front-ramp blocked")
+    set_clock("2027-03-07T12:00")
+    expect ask_as_group("LOST {march}") == """
+      OK 4 hours=12.00
+      office registry hours=6.00
+      office enquiries hours=3.00
+      office pensions hours=3.00
+      obstacle front-ramp hours=12.00
+      """
+  })
+}
+
+test "an office behind a closed landing loses nothing, and an elevator goes past the landing" {
+  with_map(map_with_hours(), () => {
+    set_clock("2027-03-11T08:00")
+    _ = report("0712000001 lift-a working")
+    set_clock("2027-03-11T09:00")
+    for sender in ["0712000002", "0712000003"] {
+      for obstacle in ["lift-a", "lift-b"] { _ = report("{sender} {obstacle} broken") }
+    }
+
+    set_clock("2027-03-11T18:00")
+    expect ask_as_group("LOST {march}")
+      == "OK 2 hours=7.00\noffice pensions hours=7.00\nobstacle lift-a hours=7.00"
+  })
+}
+
+test "new opening hours apply to the time that's still to be counted, and no other" {
+  with_server(() => {
+    set_clock("{friday}T08:00")
+    _ = report("0712000001 lift-a broken")
+    set_clock("{friday}T14:00")
+    expect ask_as_group("LOST {march}").starts_with("OK 2 hours=6.00\n")
+    send_sigterm()
+    set_clock("2027-03-06T12:00")
+    write_file("site.map", map_with_hours())
+    start([])
+    expect ask_as_group("LOST {march}").starts_with("OK 2 hours=9.00\n")
+  })
+}
+
+test "hours that overlap count once, and those around midnight go to their own days" {
+  more = "hours fri 12:00-24:00 pensions\nhours sat 00:00-01:00 pensions"
+  with_map(map_with_hours(more), () => {
+    set_clock("{friday}T08:00")
+    _ = report("0712000001 lift-a broken")
+    set_clock("2027-03-07T12:00")
+    expect ask_as_group("LOST {friday} {friday}").starts_with("OK 2 hours=16.00\n")
+    expect ask_as_group("LOST 2027-03-06 2027-03-06").starts_with("OK 2 hours=1.00\n")
   })
 }
 

@@ -104,7 +104,7 @@ pub fn route(state: State, map: SiteMap, place: Size, now: Moment) -> Text {
 }
 
 fn describe_outage(map: SiteMap, verdicts: [Verdict], place: Size) -> List<Text> {
-  outages = blame.outages(map, verdicts)
+  outages = blame.outages(map, verdicts, map.everything_open())
   outage = outages.first_where(each => each.places.has(place)) else panic("the place is cut off")
   numbers = outage.obstacles.keys().sorted()
   numbers.map(number => describe_verdict(map.obstacles[number], verdicts[number]))

@@ -1,4 +1,4 @@
-// Finds routes without stairs from the entrances.
+// Finds routes without stairs from the entrances, through places that are open.
 import ./site_map { SiteMap, Way }
 import ./weighing { Verdict }
 
@@ -46,17 +46,21 @@ pub type Search {
   claim is_sound(@map, @passages, @arrivals) and have_routes(@map, @passages, @arrivals)
 
 // Finds the cheapest route to every place. It goes breadth first over the free links, and only when
-// those run out does it cross the counted ones that it has met.
-pub fn search(map: SiteMap, passages: [Passage]) -> Search {
+// those run out does it cross the counted ones that it has met. `open` has an entry for each place.
+pub fn search(map: SiteMap, passages: [Passage], open: [Bool]) -> Search {
   claim identical(result.map, map) and result.passages == passages
 
-  var arrivals = map.places.map(place => {
-    if place.kind is :entrance { some(Arrival { cost: 0 }) } else { none }
+  var arrivals = List.filled_by(map.places.size, place => {
+    if map.places[place].kind is :entrance and open[place] {
+      some(Arrival { cost: 0 })
+    } else {
+      none
+    }
   })
 
   var unexplored = List
     .filled_by(map.places.size, place => Size(place))
-    .filter(place => map.places[place].kind is :entrance)
+    .filter(place => arrivals[place] is not none)
   var crossings = Deque<Crossing>(), costlier = Deque<Crossing>()
   var is_met = List.filled(map.links.size, false), cost = 0
   loop {
@@ -84,14 +88,15 @@ pub fn search(map: SiteMap, passages: [Passage]) -> Search {
     }
 
     crossing = crossings.pop_front() else return Search { map, passages, arrivals }
-    unexplored = cross(map, passages, edit arrivals, crossing, cost)
+    unexplored = cross(map, passages, open, edit arrivals, crossing, cost)
   }
 }
 
-// Returns the places that this reaches for the first time.
+// Returns the places that this reaches for the first time. A link goes past its closed places.
 fn cross(
   map: SiteMap,
   passages: [Passage],
+  open: [Bool],
   edit arrivals: List<Arrival?>,
   crossing: Crossing,
   cost: Int,
@@ -107,7 +112,7 @@ fn cross(
   for to in map.links[link].places {
     invariant is_sound(map, passages, arrivals) and keeps_free_places(old arrivals, arrivals)
 
-    if arrivals[to] is none {
+    if open[to] and arrivals[to] is none {
       leg = Leg { from, link, to }
       arrivals[to] = Arrival {
         cost,

@@ -49,6 +49,8 @@ pub fn SiteMap.open_places(self, when: Moment) -> List<Bool> {
   @places.map(place => place.schedule.is_open(@holidays, at))
 }
 
+pub fn SiteMap.everything_open(self) -> List<Bool> { List.filled(@places.size, true) }
+
 pub fn SiteMap.add_place(edit self, name: Str, kind: PlaceKind, floor: Int) {
   @place_numbers[name] = @places.size
   @places.push(Place { name, kind, floor })

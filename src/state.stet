@@ -200,8 +200,9 @@ pub fn State.settle_toward(edit self, map: SiteMap, now: Moment) -> Bool {
   @settled_until == goal
 }
 
-// Each minute is charged on the verdicts at its end, and a run of minutes with the same verdicts is
-// charged at once. Records don't change within an hour, so the witnesses are looked up only once.
+// Each minute is charged on what's open during it and on the verdicts at its end, and a run of
+// minutes that are alike in both is charged at once. Records don't change within an hour, so the
+// witnesses are looked up only once.
 fn State.charge_until(edit self, map: SiteMap, end: Moment) {
   require is_whole_minute(@settled_until) and is_whole_minute(end) and @settled_until <= end
   claim @settled_until == end
@@ -221,7 +222,10 @@ fn State.charge_until(edit self, map: SiteMap, end: Moment) {
   while @settled_until < end {
     var until = @settled_until + 1m
     verdicts = verdicts_at(witnesses, until)
-    while until < end and verdicts_at(witnesses, until + 1m) == verdicts {
+    open = map.open_places(@settled_until)
+    while until < end
+        and map.open_places(until) == open
+        and verdicts_at(witnesses, until + 1m) == verdicts {
       invariant is_whole_minute(until) and @settled_until < until <= end
 
       until += 1m

@@ -136,6 +136,15 @@ test "an outage that nobody reports again is charged for 72 hours, and then forg
   expect state.evidence.size() == 0
 }
 
+test "a minute goes by what's open during it, and by the verdicts at its end" {
+  map = map_file.parse("{two_floors}\nhours fri 23:10-23:20 desk\nhours fri 23:15-23:16 upstairs")
+  var state = State {}
+  alarm = Event { pause: :day, sender: 0, obstacle: 0, condition: :broken }
+  state.tell(map, alarm, evening + 12m + 30s)
+  state.settle(map, evening + 2h)
+  expect state.all_losses().by_office == Map.of_pairs([("desk", 8m.ms()), ("upstairs", 1m.ms())])
+}
+
 test "a new map changes nothing that was lost under the old one" {
   old_map = map_file.parse(two_floors)
   var state = State {}

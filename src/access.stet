@@ -1,39 +1,39 @@
-// Says whether each place can be reached without stairs, given the verdicts on the obstacles.
+// Says whether each place can be reached without stairs, given the verdicts on the obstacles
+// and which places are open.
 import ./routes { Leg, Search }
 import ./site_map { SiteMap }
 import ./weighing { Verdict }
 
 pub type Access =
-  | reachable    // There's a route on which every elevator and ramp is confirmed to work.
-  | unconfirmed  // Nothing on some route is found broken, but something on it is in doubt.
-  | cut_off      // Every route has something broken on it.
-  | stairs_only  // There would be no route even if everything worked.
+  | reachable    // There's an open route on which every elevator and ramp is confirmed to work.
+  | unconfirmed  // Nothing on some open route is found broken, but something on it is in doubt.
+  | cut_off      // Every open route has something broken on it.
+  | locked_out   // Every route has a closed place on it, so no repair would help.
+  | closed       // The place itself is closed.
+  | stairs_only  // There would be no route even if everything worked and was open.
 
 pub type Survey {
   pub readonly map: read SiteMap,
   pub readonly verdicts: List<Verdict>,
+  pub readonly open: List<Bool>,
   doubts: Search,
   repairs: Search,
+  ignoring_hours: Search,
 }
   claim identical(@doubts.map, @map)
     and routes.frees_only_confirmed(@map, @verdicts, @doubts.passages)
 
-pub fn Survey.new(map: SiteMap, verdicts: [Verdict]) -> Survey {
-  claim identical(result.map, map) and result.verdicts == verdicts
+pub fn Survey.new(map: SiteMap, verdicts: [Verdict], open: [Bool]) -> Survey {
+  claim identical(result.map, map) and result.verdicts == verdicts and result.open == open
 
+  repairable = routes.passages(map, verdicts, :fewest_repairs)
   Survey {
     map,
     verdicts,
-    doubts: routes.search(
-      map,
-      routes.passages(map, verdicts, :fewest_doubts),
-      map.everything_open(),
-    ),
-    repairs: routes.search(
-      map,
-      routes.passages(map, verdicts, :fewest_repairs),
-      map.everything_open(),
-    ),
+    open,
+    doubts: routes.search(map, routes.passages(map, verdicts, :fewest_doubts), open),
+    repairs: routes.search(map, repairable, open),
+    ignoring_hours: routes.search(map, repairable, map.everything_open()),
   }
 }
 
@@ -55,7 +55,9 @@ pub fn Survey.access(self, place: Size) -> Access {
     return if doubts == 0 { :reachable } else { :unconfirmed }
   }
 
-  if @repairs.cost(place) is none { :stairs_only } else { :cut_off }
+  if @repairs.cost(place) is not none { return :cut_off }
+  if @ignoring_hours.cost(place) is none { return :stairs_only }
+  if @open[place] { :locked_out } else { :closed }
 }
 
 // Returns the route with the fewest obstacles in doubt, or no legs if there's none to try.

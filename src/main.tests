@@ -642,6 +642,37 @@ test "the server doesn't start on a mistake in the opening hours, and names its 
   })
 }
 
+test "a route goes by what's open, to the minute" {
+  with_map(map_with_hours(), () => {
+    set_clock("{friday}T08:00")
+    _ = report("0712000001 front-ramp blocked")
+    set_clock("{friday}T12:59")
+    expect ask("ROUTE enquiries")
+      == "OK 2 reachable\nside-gate to lobby by corridor\nlobby to enquiries by corridor"
+    set_clock("{friday}T13:00")
+    expect ask("ROUTE enquiries") == "OK 0 closed opens=2027-03-05T14:00"
+    expect ask("ROUTE side-gate") == "OK 0 closed opens=2027-03-08T08:00"
+    set_clock("{friday}T14:00")
+    expect ask("ROUTE enquiries") == "OK 1 cut_off\nramp front-ramp broken"
+  })
+}
+
+test "a reader is told when a closed office next opens" {
+  with_map(map_with_hours(), () => {
+    set_clock("{friday}T17:00")
+    expect ask("OFFICES") == """
+      OK 4
+      enquiries closed floor=0 opens=2027-03-08T08:00
+      registry closed floor=1 opens=2027-03-06T09:00
+      pensions closed floor=2 opens=2027-03-08T08:00
+      archive stairs_only floor=3
+      """
+
+    set_clock("2027-03-09T17:00")
+    expect ask("ROUTE pensions") == "OK 0 closed opens=2027-03-11T08:00"
+  })
+}
+
 test "an outage over a weekend costs only the hours when the office was open" {
   with_map(map_with_hours(), () => {
     set_clock("{friday}T16:00")
@@ -672,6 +703,16 @@ test "an office behind a closed landing loses nothing, and an elevator goes past
   with_map(map_with_hours(), () => {
     set_clock("2027-03-11T08:00")
     _ = report("0712000001 lift-a working")
+    expect ask("ROUTE registry") == "OK 0 locked_out"
+    expect ask("OFFICES").contains("\nregistry locked_out floor=1\n")
+    expect ask("ROUTE landing-1") == "OK 0 closed opens=2027-03-12T00:00"
+    expect ask("ROUTE pensions") == """
+      OK 3 reachable
+      side-gate to lobby by corridor
+      lobby to landing-2 by elevator lift-a working
+      landing-2 to pensions by corridor
+      """
+
     set_clock("2027-03-11T09:00")
     for sender in ["0712000002", "0712000003"] {
       for obstacle in ["lift-a", "lift-b"] { _ = report("{sender} {obstacle} broken") }

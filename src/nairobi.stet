@@ -19,6 +19,12 @@ pub fn local_time(moment: Moment) -> LocalTime {
 
 pub fn LocalTime.weekday(self) -> Weekday { (@day + 3).floor_mod(7) }  // Day 0 was a Thursday.
 
+// As in 2027-03-08T08:00.
+pub fn LocalTime.write(self) -> Text {
+  date = time.Date.from_day_number(@day)
+  "{date}T{(@minute / 60).zero_pad(2)}:{(@minute % 60).zero_pad(2)}"
+}
+
 // Reads HH:MM, from 00:00 to 24:00.
 pub fn parse_minute(text: Str) -> MinuteOfDay? {
   if text == "24:00" { return minutes_per_day }

@@ -1,5 +1,5 @@
 // Words the answers to questions. A listing is "OK n" followed by n lines.
-import ./access { Survey }
+import ./access { Access, Survey }
 import ./blame
 import ./ledger { Summary }
 import ./protocol { Query }
@@ -56,23 +56,30 @@ pub fn offices(state: State, map: SiteMap, now: Moment) -> Text {
   }
 
   survey = state.survey(map, now)
-  lines = describe_offices(survey)
+  lines = describe_offices(survey, now)
 
   listing("", lines)
 }
 
-fn describe_offices(survey: Survey) -> List<Text> {
+fn describe_offices(survey: Survey, when: Moment) -> List<Text> {
   claim result.size == survey.map.places.count(place => place.kind is :office)
   claim every line in result { follows_survey(line, survey) }
 
   var lines = List<Text>()
   for number, place in survey.map.places {
     if place.kind is :office {
-      lines.push("{place.name} {survey.access(number).name} floor={place.floor}")
+      access = survey.access(number)
+      opens = describe_opening(survey.map, number, access, when)
+      lines.push("{place.name} {access.name} floor={place.floor}{opens}")
     }
   }
 
   lines
+}
+
+// What's added to the line of a place that's closed.
+fn describe_opening(map: SiteMap, place: Size, access: Access, when: Moment) -> Text {
+  if access is :closed { " opens={map.next_opening(place, when).write()}" } else { "" }
 }
 
 pub fn route(state: State, map: SiteMap, place: Size, now: Moment) -> Text {
@@ -84,14 +91,18 @@ pub fn route(state: State, map: SiteMap, place: Size, now: Moment) -> Text {
           state.confirms_route(map, legs, place, now) and spell(lines, map, legs)
         }
       } else {
-        heading == " unconfirmed" or heading == " cut_off" or heading == " stairs_only"
+        heading == " unconfirmed"
+          or heading == " cut_off"
+          or heading == " stairs_only"
+          or heading == " locked_out"
+          or heading.starts_with(" closed opens=")
       }
   }
 
   survey = state.survey(map, now)
   access = survey.access(place)
   lines = if access is :cut_off {
-    describe_outage(map, survey.verdicts, place)
+    describe_outage(survey, place)
   } else {
     legs = survey.route_to(place)
     described = legs.map(leg => describe_leg(map, survey.verdicts, leg))
@@ -100,14 +111,14 @@ pub fn route(state: State, map: SiteMap, place: Size, now: Moment) -> Text {
     described
   }
 
-  listing(" {access.name}", lines)
+  listing(" {access.name}{describe_opening(map, place, access, now)}", lines)
 }
 
-fn describe_outage(map: SiteMap, verdicts: [Verdict], place: Size) -> List<Text> {
-  outages = blame.outages(map, verdicts, map.everything_open())
+fn describe_outage(survey: Survey, place: Size) -> List<Text> {
+  outages = blame.outages(survey.map, survey.verdicts, survey.open)
   outage = outages.first_where(each => each.places.has(place)) else panic("the place is cut off")
   numbers = outage.obstacles.keys().sorted()
-  numbers.map(number => describe_verdict(map.obstacles[number], verdicts[number]))
+  numbers.map(number => describe_verdict(survey.map.obstacles[number], survey.verdicts[number]))
 }
 
 fn describe_leg(map: SiteMap, verdicts: [Verdict], leg: Leg) -> Text {
@@ -171,6 +182,8 @@ spec fn describes(line: Str, place: Place, may_be_reachable: Bool) -> Bool {
     and ((may_be_reachable and line == "{place.name} reachable floor={place.floor}")
       or line == "{place.name} unconfirmed floor={place.floor}"
       or line == "{place.name} cut_off floor={place.floor}"
+      or line == "{place.name} locked_out floor={place.floor}"
+      or line.starts_with("{place.name} closed floor={place.floor} opens=")
       or line == "{place.name} stairs_only floor={place.floor}")
 }
 

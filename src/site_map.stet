@@ -1,7 +1,7 @@
 // The map of entrances, corridors and floors. It's read at startup, and doesn't change after that.
 // Places, links and obstacles are numbered by their positions in its lists.
 import time
-import ./nairobi
+import ./nairobi { LocalTime }
 import ./schedule { Hours, Schedule }
 
 pub type PlaceKind = entrance | office | other
@@ -50,6 +50,10 @@ pub fn SiteMap.open_places(self, when: Moment) -> List<Bool> {
 }
 
 pub fn SiteMap.everything_open(self) -> List<Bool> { List.filled(@places.size, true) }
+
+pub fn SiteMap.next_opening(self, place: Size, when: Moment) -> LocalTime {
+  @places[place].schedule.next_opening(@holidays, nairobi.local_time(when))
+}
 
 pub fn SiteMap.add_place(edit self, name: Str, kind: PlaceKind, floor: Int) {
   @place_numbers[name] = @places.size

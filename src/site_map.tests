@@ -24,6 +24,13 @@ test "a holiday shuts just the places that have hours, even on a later line" {
   expect map.open_places(moment_at("2027-03-06T00:00:00")) == [false, true]
 }
 
+test "the next opening may be over a year away" {
+  first = time.Date { year: 2027, month: 3, day: 1 }
+  closed = List.filled_by(400, days => "closed {first.plus_days(days) else panic("it's near")}\n")
+  map = map_file.parse("{places}hours wed 08:05-09:00 desk\n{closed.join("")}")
+  expect map.next_opening(1, moment_at("2027-03-05T08:00:00")).write() == "2028-04-05T08:05"
+}
+
 const day_names: List<Text> = ["mon", "tue", "wed", "thu", "fri", "sat", "sun"]
 const clock_times: List<Text> = ["00:00", "00:01", "02:59", "03:00", "13:30", "23:59", "24:00"]
 
@@ -66,14 +73,21 @@ fn plain_is_open(lines: [Text], date: time.Date, clock: Str) -> Bool {
   })
 }
 
-test "a place is open just when a plain reading of its lines says so" (drawn: [Line]) {
+// The days are taken last first, so the next opening is the last that was seen.
+test "a place is open, and next opens, just when a plain reading of its lines says" (
+  drawn: [Line],
+) {
   lines = drawn.map(write)
   map = map_file.parse(places + lines.join("\n"))
-  for day in 1..=16 {
+  var next_opening: Text? = none
+  for day in reverse 1..=16 {
     date = time.Date { year: 2027, month: 3, day }
-    for clock in clock_times[..6] {
+    for clock in reverse clock_times[..6] {
       is_open = plain_is_open(lines, date, clock)
-      expect map.open_places(moment_at("{date}T{clock}:30")) == [true, is_open]
+      moment = moment_at("{date}T{clock}:30")
+      expect map.open_places(moment) == [true, is_open]
+      if is_open { next_opening = "{date}T{clock}" }
+      if next_opening is some(expected) { expect map.next_opening(1, moment).write() == expected }
     }
   }
 }

@@ -76,7 +76,7 @@ pub fn State.survey(self, map: SiteMap, now: Moment) -> Survey {
     }
   }
 
-  Survey(map, map.obstacles.map(obstacle => @verdict_on(obstacle.name, now)))
+  Survey(map, map.obstacles.map(obstacle => @verdict_on(obstacle.name, now)), map.open_places(now))
 }
 
 // A route from an entrance that has no stairs, and a report of working, under 24 hours old, for

@@ -45,18 +45,40 @@ fn State.all_losses(self) -> Summary {
   @ledger.summary(first, time.Date { year: 2027, month: 12, day: 31 }, none)
 }
 
-// One server is awake throughout, and a reader counts the minutes in which it calls each office cut
-// off. The other only wakes for each report.
+// The story starts on Friday the 15th. The ramp is only in the way while the side door is locked.
+const some_hours = """
+  entrance side 0
+  corridor side lobby
+  hours fri-sat 00:20-02:10 side
+  hours mon-sun 00:00-23:25 lobby
+  hours mon-sun 23:26-24:00 lobby
+  hours mon-sat 02:05-23:40 upstairs
+  hours sat 00:00-03:01 upstairs
+  closed 2027-01-17 desk
+  closed 2027-01-18
+  """
+
 test "an office loses just the minutes in which readers were told it was cut off" (story: Story) {
   set_time_limit(120s)
-  map = map_file.parse(two_floors)
+  expect_losses_to_match_a_count(map_file.parse(two_floors), story)
+}
+
+test "with opening hours, an office loses just the minutes in which it's cut off" (story: Story) {
+  set_time_limit(120s)
+  expect_losses_to_match_a_count(map_file.parse("{two_floors}\n{some_hours}"), story)
+}
+
+// One server is awake throughout, and a reader counts the minutes in which it calls each office cut
+// off. The other only wakes for each report.
+fn expect_losses_to_match_a_count(map: SiteMap, story: Story) {
   var awake = State {}, sleepy = State {}, now = evening, minute = evening
   var counted = Map<Text, Int>()
   for event in story {
     now += length_of(event.pause)
     while minute + 1m <= now {
+      open = map.open_places(minute + 30s)
       minute += 1m
-      survey = awake.survey(map, minute)
+      survey = Survey(map, map.obstacles.map(it => awake.verdict_on(it.name, minute)), open)
       for number, place in map.places {
         if place.kind is :office and survey.access(number) is :cut_off {
           counted.get_or_insert(place.name, 0) += 60_000

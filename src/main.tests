@@ -749,6 +749,81 @@ test "hours that overlap count once, and those around midnight go to their own d
   })
 }
 
+// ## Asking ahead
+
+test "a reader can ask up to 30 days ahead, which changes nothing" {
+  with_map(map_with_hours(), () => {
+    set_clock("{friday}T18:00")
+    for words in ["front-ramp clear", "lift-b working", "lift-a broken"] {
+      _ = report("0712000001 {words}")
+    }
+
+    obstacles = ask("OBSTACLES")
+    expect ask("ROUTE registry 2027-03-06T09:00") == """
+      OK 3 reachable
+      street to lobby by ramp front-ramp working
+      lobby to landing-1 by elevator lift-b working
+      landing-1 to registry by corridor
+      """
+
+    expect ask("OFFICES 2027-03-09T14:00") == """
+      OK 4
+      enquiries unconfirmed floor=0
+      registry unconfirmed floor=1
+      pensions cut_off floor=2
+      archive stairs_only floor=3
+      """
+
+    expect ask_as_group("LOST {march}") == "OK 0 hours=0.00"
+    expect ask("ROUTE pensions 2027-04-04T18:00") == "OK 0 closed opens=2027-04-05T08:00"
+    for when in ["2027-04-04T18:01", "2027-03-05T18:00", "2027-03-08"] {
+      expect ask("ROUTE pensions {when}") == "ERR bad_time"
+    }
+
+    expect ask("OBSTACLES") == obstacles
+  })
+}
+
+test "a plan's route is one that's open then, on evidence that's still recent then" {
+  with_map(map_with_hours(), () => {
+    set_clock("2027-03-08T14:30")
+    _ = report("0712000001 front-ramp clear 2027-03-08T14:30:00+03:00")
+    expect ask("ROUTE enquiries 2027-03-09T14:29").starts_with("OK 2 reachable\nstreet to ")
+    expect ask("ROUTE enquiries 2027-03-09T14:30") == """
+      OK 2 unconfirmed
+      street to lobby by ramp front-ramp unknown
+      lobby to enquiries by corridor
+      """
+
+    expect ask("ROUTE enquiries 2027-03-11T08:00").starts_with("OK 2 reachable\nside-gate to ")
+    expect ask("ROUTE registry 2027-03-11T08:00") == "OK 0 locked_out"
+    expect ask("OFFICES 2027-03-10T09:00")
+      .contains("\nregistry closed floor=1 opens=2027-03-11T08:00\n")
+  })
+}
+
+test "readers who ask ahead while reports arrive cost no report and no hour" {
+  with_map(map_with_hours(), () => {
+    set_clock("{friday}T16:00")
+    _ = report("0712000001 lift-a broken")
+    for i in 0..2 { sign_in_gateway("gateway-{i}") }
+    simulate(only: [], () => {
+      _ = tasks.map_index(4, i => {
+        if i < 2 {
+          expect report("071200000{i + 2} lift-a broken", "gateway-{i}").starts_with("OK")
+        } else {
+          expect send("reader-{i}", "ROUTE pensions 2027-03-19T09:00")
+            == "OK 1 cut_off\nelevator lift-a broken"
+        }
+      })
+
+      set_clock("{friday}T18:00")
+      expect ask("STATUS lift-a") == lift_a_broken(3)
+      expect ask_as_group("LOST {march}").starts_with("OK 2 hours=1.00\n")
+    })
+  })
+}
+
 // ## Who may do what
 
 test "only the gateway can report" {
@@ -835,6 +910,7 @@ test "a reader is told the same, whichever numbers reported" (sightings: Sightin
       condition = if sighting.is_broken { "broken" } else { "working" }
       replies.push(report("{phone(sighting.member)} {obstacle} {condition}"))
       replies.push(ask("OBSTACLES\nOFFICES\nROUTE pensions\nSTATUS {obstacle}"))
+      replies.push(ask("OFFICES 2027-01-05T11:00\nROUTE pensions 2027-01-05T11:00"))
     }
 
     replies

@@ -25,6 +25,12 @@ pub fn LocalTime.write(self) -> Text {
   "{date}T{(@minute / 60).zero_pad(2)}:{(@minute % 60).zero_pad(2)}"
 }
 
+// Reads what `write` writes, in either case.
+pub fn parse_moment(text: Str) -> Moment? {
+  if text.size != "2027-03-08T08:00".size { return none }
+  time.parse("{text}:00Z").map(as_if_utc => as_if_utc - offset)
+}
+
 // Reads HH:MM, from 00:00 to 24:00.
 pub fn parse_minute(text: Str) -> MinuteOfDay? {
   if text == "24:00" { return minutes_per_day }

@@ -1,6 +1,7 @@
 // Parses a line into a request. README.md lists the commands.
 import time
 import ./evidence { Condition, Message, Report }
+import ./nairobi
 import ./senders { Sender }
 import ./sign_in { Role }
 import ./site_map { SiteMap }
@@ -10,11 +11,15 @@ pub type Request =
   | report(sender: Sender, obstacle: Size, message: Message)
   | query(Query)
 
+// How far ahead a reader may ask.
+const longest_plan = 24h * 30
+
+// With no `ahead`, a question is about now.
 pub type Query =
   | obstacles
   | status(obstacle: Size)
-  | offices
-  | route(place: Size)
+  | offices(ahead: Moment?)
+  | route(place: Size, ahead: Moment?)
   | record(sender: Sender)
   | lost(first: time.Date, last: time.Date, office: Size?)
 
@@ -28,7 +33,7 @@ pub fn is_allowed(role: Role, request: Request) -> Bool {
 
 pub fn Query.is_public(self) -> Bool {
   match self {
-    :obstacles | :status(_) | :offices | :route(_) => true
+    :obstacles | :status(_) | :offices(_) | :route(_, _) => true
     :record(_) | :lost(_, _, _) => false
   }
 }
@@ -61,8 +66,8 @@ pub fn parse(line: [u8], map: SiteMap, now: Moment) -> Request {
     "report" => parse_report(arguments, map, now)
     "obstacles" => without_arguments(arguments, :obstacles)
     "status" => :query(:status(parse_obstacle(only_argument(arguments), map)))
-    "offices" => without_arguments(arguments, :offices)
-    "route" => :query(:route(parse_place(only_argument(arguments), map)))
+    "offices" => :query(:offices(parse_ahead(arguments, now)))
+    "route" => :query(parse_route(arguments, map, now))
     "record" => :query(:record(parse_sender(only_argument(arguments))))
     "lost" => :query(parse_lost(arguments, map))
     else => fail Refusal.unknown_command
@@ -101,6 +106,18 @@ fn parse_report(arguments: [Text], map: SiteMap, now: Moment) -> Request {
   }
 
   :report(sender, obstacle, Message { condition, sent })
+}
+
+fn parse_route(arguments: [Text], map: SiteMap, now: Moment) -> Query {
+  if not (1 <= arguments.size <= 2) { fail Refusal.bad_arguments }
+  :route(parse_place(arguments[0], map), parse_ahead(arguments[1..], now))
+}
+
+fn parse_ahead(arguments: [Text], now: Moment) -> Moment? {
+  if arguments.is_empty() { return none }
+  when = nairobi.parse_moment(only_argument(arguments)) else fail Refusal.bad_time
+  if when <= now or when - now > longest_plan { fail Refusal.bad_time }
+  when
 }
 
 fn parse_lost(arguments: [Text], map: SiteMap) -> Query {

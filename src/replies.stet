@@ -13,8 +13,8 @@ pub fn to_query(state: State, map: SiteMap, query: Query, now: Moment) -> Text {
   match query {
     :obstacles => obstacles(state, map, now)
     :status(obstacle) => status(state, map.obstacles[obstacle], now)
-    :offices => offices(state, map, now)
-    :route(place) => route(state, map, place, now)
+    :offices(ahead) => offices(state, map, now, ahead else now)
+    :route(place, ahead) => route(state, map, place, now, ahead else now)
     :record(sender) => record(state, sender)
     :lost(first, last, office) =>
       lost(state.ledger.summary(first, last, office.map(it => map.places[it].name[..])))
@@ -46,17 +46,17 @@ fn describe(state: State, obstacle: Obstacle, now: Moment) -> Text {
   "{describe_verdict(obstacle, verdict)} {counts}"
 }
 
-pub fn offices(state: State, map: SiteMap, now: Moment) -> Text {
+pub fn offices(state: State, map: SiteMap, now: Moment, when: Moment) -> Text {
   // The reply has a line for each office, which says "reachable" only if it has a confirmed route.
   claim any listing(heading, lines) returned reply {
     reply == result
       and heading == ""
       and lines.size == map.places.count(place => place.kind is :office)
-      and every line in lines { is_true_of_an_office(line, state, map, now) }
+      and every line in lines { is_true_of_an_office(line, state, map, when) }
   }
 
-  survey = state.survey(map, now)
-  lines = describe_offices(survey, now)
+  survey = state.survey(map, now, when)
+  lines = describe_offices(survey, when)
 
   listing("", lines)
 }
@@ -82,13 +82,13 @@ fn describe_opening(map: SiteMap, place: Size, access: Access, when: Moment) -> 
   if access is :closed { " opens={map.next_opening(place, when).write()}" } else { "" }
 }
 
-pub fn route(state: State, map: SiteMap, place: Size, now: Moment) -> Text {
+pub fn route(state: State, map: SiteMap, place: Size, now: Moment, when: Moment) -> Text {
   // The heading says "reachable" only if the lines below it give a confirmed route, leg by leg.
   claim any listing(heading, lines) returned reply {
     reply == result
       and if heading == " reachable" {
         any legs: List<Leg> {
-          state.confirms_route(map, legs, place, now) and spell(lines, map, legs)
+          state.confirms_route(map, legs, place, when) and spell(lines, map, legs)
         }
       } else {
         heading == " unconfirmed"
@@ -99,19 +99,19 @@ pub fn route(state: State, map: SiteMap, place: Size, now: Moment) -> Text {
       }
   }
 
-  survey = state.survey(map, now)
+  survey = state.survey(map, now, when)
   access = survey.access(place)
   lines = if access is :cut_off {
     describe_outage(survey, place)
   } else {
     legs = survey.route_to(place)
     described = legs.map(leg => describe_leg(map, survey.verdicts, leg))
-    prove if access is :reachable { state.confirms_route(map, legs, place, now) }
+    prove if access is :reachable { state.confirms_route(map, legs, place, when) }
     prove if access is :reachable { spell(described, map, legs) }
     described
   }
 
-  listing(" {access.name}{describe_opening(map, place, access, now)}", lines)
+  listing(" {access.name}{describe_opening(map, place, access, when)}", lines)
 }
 
 fn describe_outage(survey: Survey, place: Size) -> List<Text> {

@@ -59,24 +59,30 @@ pub spec fn State.differs_only_in_senders(self, other: State) -> Bool {
 }
 
 fn State.verdict_on(self, obstacle: Str, now: Moment) -> Verdict {
-  claim if result is :working { @has_recent_evidence(obstacle, now) }
-
   weighing.verdict(@witnesses(obstacle), now)
 }
 
-pub fn State.survey(self, map: SiteMap, now: Moment) -> Survey {
+fn State.verdict_to_plan(self, obstacle: Str, now: Moment, when: Moment) -> Verdict {
+  claim if result is :working { @has_recent_evidence(obstacle, when) }
+
+  weighing.verdict_to_plan(@witnesses(obstacle), now, when)
+}
+
+// Goes by what's known now, for a visit at `when`.
+pub fn State.survey(self, map: SiteMap, now: Moment, when: Moment) -> Survey {
   claim identical(result.map, map) and result.verdicts.size == map.obstacles.size
   claim every at, verdict in result.verdicts {
-    verdict is not :working or @has_recent_evidence(map.obstacles[at].name, now)
+    verdict is not :working or @has_recent_evidence(map.obstacles[at].name, when)
   }
 
   claim every place: Size {
     if result.is_reachable(place) {
-      @confirms_route(map, result.confirmed_route(place), place, now)
+      @confirms_route(map, result.confirmed_route(place), place, when)
     }
   }
 
-  Survey(map, map.obstacles.map(obstacle => @verdict_on(obstacle.name, now)), map.open_places(now))
+  verdicts = map.obstacles.map(obstacle => @verdict_to_plan(obstacle.name, now, when))
+  Survey(map, verdicts, map.open_places(when))
 }
 
 // A route from an entrance that has no stairs, and a report of working, under 24 hours old, for
@@ -92,13 +98,14 @@ pub fn reachable_needs_evidence(
   map: SiteMap,
   place: Size,
   now: Moment,
+  when: Moment,
 ) -> ProofOnly<Bool> {
   claim result
 
-  survey = state.survey(map, now)
+  survey = state.survey(map, now, when)
   is_reachable = survey.access(place) is :reachable
   legs = survey.route_to(place)
-  proof_only(if is_reachable { state.confirms_route(map, legs, place, now) })
+  proof_only(if is_reachable { state.confirms_route(map, legs, place, when) })
 }
 
 spec fn State.is_known_step_free(self, map: SiteMap, way: Way, now: Moment) -> Bool {

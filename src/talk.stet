@@ -86,7 +86,7 @@ fn respond(
 
   // Only the group is given a sender's record or the hours lost.
   claim before answer(_, query) {
-    (old role) is :group or query is :obstacles | :status(_) | :offices | :route(_)
+    (old role) is :group or query is :obstacles | :status(_) | :offices(_) | :route(_, _)
   }
 
   // A connection takes a role only when a token for that role is accepted.
@@ -140,16 +140,24 @@ fn save_report(map: SiteMap, obstacle: Obstacle, sender: Sender, message: Messag
 
 // Works from one version of the saved state, and lets other connections go on meanwhile.
 fn answer(map: SiteMap, query: Query) -> Text {
-  // OFFICES and ROUTE get the replies that are proved, on the saved state and the present time.
-  claim if succeeds and query is :offices {
-    any replies.offices(state, used_map, now) returned reply {
-      reply == result and identical(used_map, map) and is_current(state, now)
+  // OFFICES and ROUTE get the replies that are proved, on the saved state and the present time,
+  // for the time that was asked about.
+  claim if succeeds and query is :offices(ahead) {
+    any replies.offices(state, used_map, now, when) returned reply {
+      reply == result
+        and when == (ahead else now)
+        and identical(used_map, map)
+        and is_current(state, now)
     }
   }
 
-  claim if succeeds and query is :route(asked) {
-    any replies.route(state, used_map, place, now) returned reply {
-      reply == result and place == asked and identical(used_map, map) and is_current(state, now)
+  claim if succeeds and query is :route(asked, ahead) {
+    any replies.route(state, used_map, place, now, when) returned reply {
+      reply == result
+        and place == asked
+        and when == (ahead else now)
+        and identical(used_map, map)
+        and is_current(state, now)
     }
   }
 

@@ -46,6 +46,14 @@ pub fn verdict(witnesses: [Witness], now: Moment) -> Verdict {
   if is_unanimous { :unknown } else { :disputed }
 }
 
+// The verdict to go by at `when`, which is now or later. It's the one that holds now, except that a
+// confirmation has to last until then.
+pub fn verdict_to_plan(witnesses: [Witness], now: Moment, when: Moment) -> Verdict {
+  found = verdict(witnesses, now)
+  has_lapsed = found is :working and when != now and verdict(witnesses, when) is not :working
+  if has_lapsed { :unknown } else { found }
+}
+
 // Readers are warned by a report of "broken" that's dated after now, but no time is lost to it.
 pub fn verdict_to_charge(witnesses: [Witness], now: Moment) -> Verdict {
   claim if result is :broken {

@@ -150,3 +150,19 @@ test "broken needs the weight from before each report expired, and after" {
   expect verdict([broke(72h + 1s), works(72h), broke(71h)], noon) == :unknown
   expect verdict([works(24h * 400), broke(0s)], noon) == :broken
 }
+
+test "a plan keeps today's verdict, unless a confirmation won't last" {
+  expect verdict_to_plan([works(1h)], noon, noon + 23h - 1ms) == :working
+  expect verdict_to_plan([works(1h)], noon, noon + 23h) == :unknown
+  expect verdict_to_plan([broke(0s)], noon, noon + 24h * 30) == :broken
+  expect verdict_to_plan([broke(0s), works(0s)], noon, noon + 24h * 30) == :disputed
+
+  // By then it would be disputed.
+  expect verdict_to_plan([broke(10h), works(0s)], noon, noon + 24h) == :unknown
+
+  // The report that's still recent hasn't the trust alone.
+  expect verdict_to_plan([works(20h, 20), works(0s, 20)], noon, noon + 4h) == :unknown
+
+  // A report that a fast clock dated confirms nothing now, so it confirms no plan.
+  expect verdict_to_plan([works(-10h)], noon, noon + 10h) == :unknown
+}

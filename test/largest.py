@@ -1,15 +1,19 @@
 #!/usr/bin/env python3
 """Runs each command of the built server on the largest map, with every obstacle's quota of
-witnesses filled by many gateway connections at once. The test runner sets PROGRAM and PORT."""
+witnesses filled by many gateway connections at once, and then again with opening hours for every
+place. The test runner sets PROGRAM and PORT."""
 import os
 import socket
 import subprocess
 import time
 from concurrent.futures import ThreadPoolExecutor
+from contextlib import contextmanager
+from datetime import datetime, timedelta, timezone
 
 TOWERS, OFFICES_EACH, WITNESSES, GATEWAYS = 500, 18, 100, 50
 TOKENS = {"gateway": "0123456789abcdef-gateway", "group": "0123456789abcdef-group"}
 PORT = int(os.environ["PORT"])
+DAYS = "mon tue wed thu fri sat sun".split()
 
 
 def write_map():
@@ -25,6 +29,36 @@ def write_map():
             lines += [f"stairs {start} {end}" for start in (door, lobby) for end in offices]
             lines += [f"stairs {door} {lobby}"] * 2
             print("\n".join(lines), file=file)
+
+
+def add_hours(today):
+    """Offices with odd numbers only open on the weekday that's four days off, and a year of holidays
+    starts before that. The other places are open until then. Returns when those offices open."""
+    weekday = DAYS[(today + timedelta(days=4)).weekday()]
+    with open("site.map", "a") as file:
+        for tower in range(TOWERS):
+            offices = [f"office-{tower}-{number}" for number in range(OFFICES_EACH)]
+            always_open = " ".join([f"door-{tower}", f"lobby-{tower}"] + offices[::2])
+            for day in DAYS:
+                print(f"hours {day} 00:00-13:00 {always_open}", file=file)
+                print(f"hours {day} 12:00-24:00 {always_open}", file=file)
+            print(f"hours {weekday} 08:00-17:00 {' '.join(offices[1::2])}", file=file)
+        for days in range(4, 4 + 52 * 7):
+            print(f"closed {today + timedelta(days=days)}", file=file)
+    return f"{today + timedelta(days=4, weeks=52)}T08:00"
+
+
+@contextmanager
+def running_server():
+    settings = {f"{role.upper()}_TOKENS": f"test:{token}" for role, token in TOKENS.items()}
+    command = [os.environ["PROGRAM"], "--listen", f"127.0.0.1:{PORT}", "--map", "site.map"]
+    server = subprocess.Popen(command, env=os.environ | settings, stdout=subprocess.PIPE)
+    try:
+        assert server.stdout.readline().startswith(b"listening")
+        yield
+    finally:
+        server.terminate()
+    assert server.wait(30) == 0
 
 
 class Client:
@@ -57,11 +91,7 @@ def forward_reports(number):
 
 
 write_map()
-settings = {f"{role.upper()}_TOKENS": f"test:{token}" for role, token in TOKENS.items()}
-command = [os.environ["PROGRAM"], "--listen", f"127.0.0.1:{PORT}", "--map", "site.map"]
-server = subprocess.Popen(command, env=os.environ | settings, stdout=subprocess.PIPE)
-try:
-    assert server.stdout.readline().startswith(b"listening")
+with running_server():
     began = time.monotonic()
     with ThreadPoolExecutor(GATEWAYS) as pool:
         list(pool.map(forward_reports, range(GATEWAYS)))
@@ -81,6 +111,19 @@ try:
     for line in group.listing("LOST 0000-01-01 9999-12-31"):
         name = line.split()[1]
         assert not name.startswith("ramp") and int(name.split("-")[1]) % 2 == 1, line
-finally:
-    server.terminate()
-assert server.wait(30) == 0
+
+now = datetime.now(timezone(timedelta(hours=3)))
+opens = add_hours(now.date())
+soon, stale, holiday = (f"{now + timedelta(hours=n):%Y-%m-%dT%H:%M}" for n in (2, 25, 24 * 29))
+with running_server():
+    group = Client("group")
+    quarter = TOWERS * OFFICES_EACH // 4
+    for when, at_best in (("", "reachable"), (soon, "reachable"), (stale, "unconfirmed")):
+        offices = group.listing(f"OFFICES {when}")
+        access = [line.split()[1] for line in offices]
+        assert access.count(at_best) == access.count("cut_off") == quarter
+        assert sum(line.endswith(f" opens={opens}") for line in offices) == 2 * quarter
+        assert len(group.listing(f"ROUTE office-498-16 {when}")) == 2
+        assert group.listing(f"ROUTE office-499-16 {when}") == ["elevator lift-499 broken"]
+        assert group.ask(f"ROUTE office-499-17 {when}") == f"OK 0 closed opens={opens}"
+    assert sum(" closed " in line for line in group.listing(f"OFFICES {holiday}")) == 4 * quarter

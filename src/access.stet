@@ -22,6 +22,7 @@ pub type Survey {
 }
   claim identical(@doubts.map, @map)
     and routes.frees_only_confirmed(@map, @verdicts, @doubts.passages)
+  claim @doubts.open == @open and @repairs.open == @open
 
 pub fn Survey.new(map: SiteMap, verdicts: [Verdict], open: [Bool]) -> Survey {
   claim identical(result.map, map) and result.verdicts == verdicts and result.open == open
@@ -50,6 +51,7 @@ pub spec fn Survey.confirmed_route(self, place: Int) -> [Leg] {
 
 pub fn Survey.access(self, place: Size) -> Access {
   claim (result is :reachable) == @is_reachable(place)
+  claim if result is :reachable | :unconfirmed | :cut_off { @open.get(place) == true }
 
   if @doubts.cost(place) is some(doubts) {
     return if doubts == 0 { :reachable } else { :unconfirmed }
@@ -66,6 +68,8 @@ pub fn Survey.route_to(self, place: Size) -> List<Leg> {
     routes.is_route(@map, result, place)
       and every leg in result { routes.is_confirmed(@map.links[leg.link].way, @verdicts) }
   }
+
+  claim routes.are_open(@open, result)
 
   @doubts.route_to(place)
 }

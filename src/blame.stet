@@ -13,6 +13,9 @@ pub fn outages(map: SiteMap, verdicts: [Verdict], open: [Bool]) -> List<Outage> 
   // Only what's broken is blamed.
   claim every outage in result { are_broken(outage.obstacles, verdicts) }
 
+  // A closed place isn't cut off.
+  claim every outage in result { are_open(outage.places, open) }
+
   passages = routes.passages(map, verdicts, :fewest_repairs)
   search = routes.search(map, passages, open)
   repairs = List.filled_by(map.places.size, place => search.cost(place))
@@ -26,6 +29,7 @@ pub fn outages(map: SiteMap, verdicts: [Verdict], open: [Bool]) -> List<Outage> 
   var found = List<Outage>(), outage_of = List<Size?>.filled(map.places.size, none)
   for first in cut_off {
     invariant every outage in found { are_broken(outage.obstacles, verdicts) }
+    invariant every outage in found { are_open(outage.places, open) }
 
     if outage_of[first] is not none { continue }
     area = area_around(map, passages, open, first)
@@ -56,6 +60,10 @@ pub spec fn are_broken(obstacles: Set<Size>, verdicts: [Verdict]) -> Bool {
   every number in obstacles { verdicts.get(number) == :broken }
 }
 
+pub spec fn are_open(places: [Size], open: [Bool]) -> Bool {
+  every place in places { open.get(place) == true }
+}
+
 fn is_less(repairs: Int?, other: Int?) -> Bool { repairs is some(a) and other is some(b) and a < b }
 
 // The open places that can be reached from one of them with no repairs, and their broken links.
@@ -63,6 +71,7 @@ data Area { places: Set<Size> = Set(), broken_links: Set<Size> = Set() }
 
 fn area_around(map: SiteMap, passages: [Passage], open: [Bool], first: Size) -> Area {
   claim every link in result.broken_links { passages.get(link) == :counted }
+  claim every place in result.places { open.get(place) == true }
 
   var area = Area {}, crossed = Set<Size>(), unexplored: List<Size> = [first]
   while unexplored.pop() is some(place) {

@@ -29,11 +29,15 @@ pub fn Ledger.charge(edit self, map: SiteMap, verdicts: [Verdict], from: Moment,
   // Nothing is charged to an obstacle that isn't broken.
   claim charges_only_broken(old self, self, map, verdicts)
 
+  // An office that's closed loses nothing.
+  claim spares_closed_offices(old self, self, map, from)
+
   day = time.date(from + nairobi.offset)
   midnight = day.start_of_day() - nairobi.offset
   for outage in blame.outages(map, verdicts, map.open_places(from)) {
     invariant counts_once(old self, self, from, to)
     invariant charges_only_broken(old self, self, map, verdicts)
+    invariant spares_closed_offices(old self, self, map, from)
 
     obstacles = outage.obstacles.map(number => map.obstacles[number].name).sorted()
     prove every name in obstacles { is_broken(map, verdicts, name) }

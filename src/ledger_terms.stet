@@ -51,6 +51,13 @@ spec fn charges_only_broken(
   }
 }
 
+spec fn spares_closed_offices(before: Ledger, after: Ledger, map: SiteMap, when: Moment) -> Bool {
+  every key: DayKey {
+    identical(after.days.row(key), before.days.row(key))
+      or any number, place in map.places { place.name == key.1 and map.is_open(number, when) }
+  }
+}
+
 type Figure = total | office(Text) | obstacle(Text)
 
 spec fn Summary.amount(self, figure: Figure) -> Int {

@@ -99,6 +99,14 @@ pub fn route(state: State, map: SiteMap, place: Size, now: Moment, when: Moment)
       }
   }
 
+  // Confirmed or not, a route has no place on it that's closed at that time.
+  claim any listing(heading, lines) returned reply {
+    reply == result
+      and (heading == " cut_off"
+        or any legs: List<Leg> { name_open_places(lines, map, legs, when) })
+      and if heading == " reachable" or heading == " unconfirmed" { map.is_open(place, when) }
+  }
+
   survey = state.survey(map, now, when)
   access = survey.access(place)
   lines = if access is :cut_off {
@@ -108,6 +116,7 @@ pub fn route(state: State, map: SiteMap, place: Size, now: Moment, when: Moment)
     described = legs.map(leg => describe_leg(map, survey.verdicts, leg))
     prove if access is :reachable { state.confirms_route(map, legs, place, when) }
     prove if access is :reachable { spell(described, map, legs) }
+    prove name_open_places(described, map, legs, when)
     described
   }
 
@@ -123,6 +132,7 @@ fn describe_outage(survey: Survey, place: Size) -> List<Text> {
 
 fn describe_leg(map: SiteMap, verdicts: [Verdict], leg: Leg) -> Text {
   claim if routes.is_confirmed(map.links[leg.link].way, verdicts) { spells(result, map, leg) }
+  claim names_ends(result, map, leg)
 
   way: Text = match map.links[leg.link].way {
     :corridor => "corridor"
@@ -185,6 +195,18 @@ spec fn describes(line: Str, place: Place, may_be_reachable: Bool) -> Bool {
       or line == "{place.name} locked_out floor={place.floor}"
       or line.starts_with("{place.name} closed floor={place.floor} opens=")
       or line == "{place.name} stairs_only floor={place.floor}")
+}
+
+spec fn name_open_places(lines: [Text], map: SiteMap, legs: [Leg], when: Moment) -> Bool {
+  lines.size == legs.size and every at, leg in legs {
+    names_ends(lines[at], map, leg) and map.is_open(leg.from, when) and map.is_open(leg.to, when)
+  }
+}
+
+spec fn names_ends(line: Str, map: SiteMap, leg: Leg) -> Bool {
+  from = map.places.get(leg.from) else return false
+  to = map.places.get(leg.to) else return false
+  line.starts_with("{from.name} to {to.name} by ")
 }
 
 spec fn spell(lines: [Text], map: SiteMap, legs: [Leg]) -> Bool {

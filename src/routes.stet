@@ -41,14 +41,16 @@ data Crossing { from: Size, link: Size }
 pub type Search {
   pub readonly map: read SiteMap,
   pub readonly passages: List<Passage>,
+  pub readonly open: List<Bool>,
   arrivals: List<Arrival?>,
 }
   claim is_sound(@map, @passages, @arrivals) and have_routes(@map, @passages, @arrivals)
+  claim avoid_closed_places(@open, @arrivals)
 
 // Finds the cheapest route to every place. It goes breadth first over the free links, and only when
 // those run out does it cross the counted ones that it has met. `open` has an entry for each place.
 pub fn search(map: SiteMap, passages: [Passage], open: [Bool]) -> Search {
-  claim identical(result.map, map) and result.passages == passages
+  claim identical(result.map, map) and result.passages == passages and result.open == open
 
   var arrivals = List.filled_by(map.places.size, place => {
     if map.places[place].kind is :entrance and open[place] {
@@ -68,8 +70,14 @@ pub fn search(map: SiteMap, passages: [Passage], open: [Bool]) -> Search {
     invariant cost >= 0 and is_sound(map, passages, arrivals)
     invariant cost > 0 or every place in unexplored { costs_nothing(arrivals, place) }
 
+    // The search only goes on from places that are open.
+    invariant avoid_closed_places(open, arrivals)
+    invariant every place in unexplored { open.get(place) == true }
+    invariant start_open(open, crossings) and start_open(open, costlier)
+
     for from in unexplored {
       invariant cost > 0 or are_free(map, passages, arrivals, crossings)
+      invariant start_open(open, crossings) and start_open(open, costlier)
 
       for link in map.places[from].links {
         if is_met[link] { continue }
@@ -87,7 +95,7 @@ pub fn search(map: SiteMap, passages: [Passage], open: [Bool]) -> Search {
       cost += 1
     }
 
-    crossing = crossings.pop_front() else return Search { map, passages, arrivals }
+    crossing = crossings.pop_front() else return Search { map, passages, open, arrivals }
     unexplored = cross(map, passages, open, edit arrivals, crossing, cost)
   }
 }
@@ -103,6 +111,8 @@ fn cross(
 ) -> List<Size> {
   proved require is_sound(map, passages, arrivals) and have_routes(map, passages, arrivals)
   proved require cost != 0 or is_free(map, passages, arrivals, crossing)
+  proved require avoid_closed_places(open, arrivals) and open.get(crossing.from) == true
+  claim avoid_closed_places(open, arrivals) and every place in result { open.get(place) == true }
   claim is_sound(map, passages, arrivals) and keeps_free_places(old arrivals, arrivals)
   claim have_routes(map, passages, arrivals)
   claim cost != 0 or every place in result { costs_nothing(arrivals, place) }
@@ -111,6 +121,7 @@ fn cross(
   var reached = List<Size>()
   for to in map.links[link].places {
     invariant is_sound(map, passages, arrivals) and keeps_free_places(old arrivals, arrivals)
+    invariant avoid_closed_places(open, arrivals)
 
     if open[to] and arrivals[to] is none {
       leg = Leg { from, link, to }
@@ -130,6 +141,7 @@ fn cross(
 // Returns none if no route leads to the place.
 pub fn Search.cost(self, place: Size) -> Int? {
   claim (result == 0) == @is_free(place)
+  claim result is none or @open.get(place) == true
 
   @arrivals[place]?.cost
 }
@@ -140,8 +152,11 @@ pub fn Search.route_to(self, place: Size) -> List<Leg> {
     is_route(@map, result, place) and every leg in result { @passages.get(leg.link) == :free }
   }
 
+  claim are_open(@open, result)
+
   var legs = List<Leg>(), at = place
   while @arrivals[at]?.last_leg is some(leg) {
+    invariant are_open(@open, legs)
     invariant if costs_nothing(@arrivals, place) {
       costs_nothing(@arrivals, at)
         and is_walk(@map, legs, place)
@@ -233,6 +248,23 @@ spec fn legs_to(arrivals: [Arrival?], place: Int) -> [Leg] {
 spec fn is_free_route(map: SiteMap, passages: [Passage], legs: [Leg], place: Int) -> Bool {
   opaque
   is_route(map, legs, place) and every leg in legs { passages.get(leg.link) == :free }
+}
+
+pub spec fn are_open(open: [Bool], legs: [Leg]) -> Bool {
+  every leg in legs { open.get(leg.from) == true and open.get(leg.to) == true }
+}
+
+spec fn avoid_closed_places(open: [Bool], arrivals: [Arrival?]) -> Bool {
+  every place in 0..arrivals.size {
+    if arrivals[place] is some(arrival) {
+      open.get(place) == true
+        and if arrival.last_leg is some(leg) { leg.to == place and open.get(leg.from) == true }
+    }
+  }
+}
+
+spec fn start_open(open: [Bool], crossings: Deque<Crossing>) -> Bool {
+  every crossing in crossings { open.get(crossing.from) == true }
 }
 
 spec fn keeps_free_places(before: [Arrival?], after: [Arrival?]) -> Bool {

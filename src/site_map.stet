@@ -45,6 +45,9 @@ pub fn SiteMap.has_entrance(self) -> Bool { @places.any(place => place.kind is :
 
 // Says of each place whether it's open in the minute that holds `when`.
 pub fn SiteMap.open_places(self, when: Moment) -> List<Bool> {
+  claim result.size == @places.size
+  claim every place, is_open in result { is_open == @is_open(place, when) }
+
   at = nairobi.local_time(when)
   @places.map(place => place.schedule.is_open(@holidays, at))
 }
@@ -83,3 +86,18 @@ pub fn SiteMap.add_closed_day(edit self, day: time.Date, places: [Size]) {
 
 // A holiday also shuts the places that are given their hours later.
 pub fn SiteMap.add_holiday(edit self, day: time.Date) { @holidays.add(day.day_number()) }
+
+// This states the rule and the calendar again, so that a slip in the code can't pass the claims.
+pub spec fn SiteMap.is_open(self, place: Int, when: Moment) -> Bool {
+  opaque
+  Schedule { hours, closed_days } = @places.get(place)?.schedule else return false
+  minutes = when.micros().floor_div(60_000_000) + 180
+  day = minutes.floor_div(1_440)
+  days_since_monday = (day - 4).floor_mod(7)  // 5 January 1970 was a Monday.
+  is_in_hours = any line in hours {
+    line.first_day <= days_since_monday <= line.last_day
+      and line.from <= minutes.floor_mod(1_440) < line.to
+  }
+
+  not closed_days.has(day) and (hours.is_empty() or (is_in_hours and not @holidays.has(day)))
+}

@@ -71,6 +71,7 @@ fn State.verdict_to_plan(self, obstacle: Str, now: Moment, when: Moment) -> Verd
 // Goes by what's known now, for a visit at `when`.
 pub fn State.survey(self, map: SiteMap, now: Moment, when: Moment) -> Survey {
   claim identical(result.map, map) and result.verdicts.size == map.obstacles.size
+  claim every place: Size { (result.open.get(place) == true) == map.is_open(place, when) }
   claim every at, verdict in result.verdicts {
     verdict is not :working or @has_recent_evidence(map.obstacles[at].name, when)
   }
@@ -225,6 +226,11 @@ fn State.charge_until(edit self, map: SiteMap, end: Moment) {
     }
   }
 
+  // Nothing opens or closes during the minutes that are charged at once.
+  claim before Ledger.charge(_, charged_map, _, from, to) {
+    identical(charged_map, map) and stays_as_open(map, from, to)
+  }
+
   witnesses = map.obstacles.map(obstacle => @witnesses(obstacle.name))
   while @settled_until < end {
     var until = @settled_until + 1m
@@ -234,6 +240,7 @@ fn State.charge_until(edit self, map: SiteMap, end: Moment) {
         and map.open_places(until) == open
         and verdicts_at(witnesses, until + 1m) == verdicts {
       invariant is_whole_minute(until) and @settled_until < until <= end
+      invariant stays_as_open(map, @settled_until, until)
 
       until += 1m
     }
@@ -288,6 +295,14 @@ spec fn State.has_alarms(self, map: SiteMap, verdicts: [Verdict], now: Moment) -
     if verdicts.get(number) == :broken {
       @reports_on(obstacle.name).any(report => weighing.shows_broken_by(report, now))
         and weighing.is_unrepaired(@witnesses(obstacle.name), now)
+    }
+  }
+}
+
+spec fn stays_as_open(map: SiteMap, from: Moment, to: Moment) -> Bool {
+  every minute: Moment {
+    if from <= minute < to and is_whole_minute(minute) {
+      every place in 0..map.places.size { map.is_open(place, minute) == map.is_open(place, from) }
     }
   }
 }

@@ -161,6 +161,9 @@ fn answer(map: SiteMap, query: Query) -> Text {
     }
   }
 
+  // A reader's question saves nothing, whatever time it's about.
+  claim if query is :offices(_) | :route(_, _) { saved_state.Database.change never called }
+
   // The group's figures are up to the minute.
   if not query.is_public() { timekeeper.catch_up(map) }
   state = database.state()

@@ -49,6 +49,16 @@ pub fn verdict(witnesses: [Witness], now: Moment) -> Verdict {
 // The verdict to go by at `when`, which is now or later. It's the one that holds now, except that a
 // confirmation has to last until then.
 pub fn verdict_to_plan(witnesses: [Witness], now: Moment, when: Moment) -> Verdict {
+  // Nothing is called working on evidence that will be 24 hours old by then.
+  claim if result is :working {
+    witnesses.any(witness => shows_working(witness.report, when))
+  }
+
+  claim match verdict(witnesses, now) {
+    :working => result == if verdict(witnesses, when) is :working { :working } else { :unknown }
+    other => result == other
+  }
+
   found = verdict(witnesses, now)
   has_lapsed = found is :working and when != now and verdict(witnesses, when) is not :working
   if has_lapsed { :unknown } else { found }

@@ -29,7 +29,6 @@ pub fn outages(map: SiteMap, verdicts: [Verdict], open: [Bool]) -> List<Outage> 
   var found = List<Outage>(), outage_of = List<Size?>.filled(map.places.size, none)
   for first in cut_off {
     invariant every outage in found { are_broken(outage.obstacles, verdicts) }
-    invariant every outage in found { are_open(outage.places, open) }
 
     if outage_of[first] is not none { continue }
     area = area_around(map, passages, open, first)

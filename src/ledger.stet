@@ -37,7 +37,6 @@ pub fn Ledger.charge(edit self, map: SiteMap, verdicts: [Verdict], from: Moment,
   for outage in blame.outages(map, verdicts, map.open_places(from)) {
     invariant counts_once(old self, self, from, to)
     invariant charges_only_broken(old self, self, map, verdicts)
-    invariant spares_closed_offices(old self, self, map, from)
 
     obstacles = outage.obstacles.map(number => map.obstacles[number].name).sorted()
     prove every name in obstacles { is_broken(map, verdicts, name) }

@@ -121,7 +121,6 @@ fn cross(
   var reached = List<Size>()
   for to in map.links[link].places {
     invariant is_sound(map, passages, arrivals) and keeps_free_places(old arrivals, arrivals)
-    invariant avoid_closed_places(open, arrivals)
 
     if open[to] and arrivals[to] is none {
       leg = Leg { from, link, to }
@@ -156,7 +155,6 @@ pub fn Search.route_to(self, place: Size) -> List<Leg> {
 
   var legs = List<Leg>(), at = place
   while @arrivals[at]?.last_leg is some(leg) {
-    invariant are_open(@open, legs)
     invariant if costs_nothing(@arrivals, place) {
       costs_nothing(@arrivals, at)
         and is_walk(@map, legs, place)

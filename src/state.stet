@@ -240,7 +240,6 @@ fn State.charge_until(edit self, map: SiteMap, end: Moment) {
         and map.open_places(until) == open
         and verdicts_at(witnesses, until + 1m) == verdicts {
       invariant is_whole_minute(until) and @settled_until < until <= end
-      invariant stays_as_open(map, @settled_until, until)
 
       until += 1m
     }

@@ -59,6 +59,8 @@ pub spec fn State.differs_only_in_senders(self, other: State) -> Bool {
 }
 
 fn State.verdict_on(self, obstacle: Str, now: Moment) -> Verdict {
+  claim if result is :working { @has_recent_evidence(obstacle, now) }
+
   weighing.verdict(@witnesses(obstacle), now)
 }
 

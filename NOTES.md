@@ -1,9 +1,11 @@
 # Notes
 
 ## Open questions
-- **May readers learn when an obstacle was last seen to work?** They can, to the minute, by asking
-  ahead until `working` turns `unknown`. Before, they had to be watching as the report came in or
-  went stale. They still aren't told who reported (rule 6).
+- **May a reader's `NEEDED PHONE` leave out what that number reported?** The ticket lets anyone ask
+  it. But a stranger could then compare it with plain `NEEDED`, and learn which lift a member reported,
+  and so where they've been. That breaks rule 6, so a reader gets the whole listing, whatever the
+  number. On the gateway's connection and the group's, it works as the ticket says. The gateway has to
+  fill in the member's own number, as it does for `REPORT`, or members could look each other up.
 
 ## Rules that must always hold
 Rules 1, 4, 5 and 7 to 11 need a right clock. README.md says what a wrong one can cost.
@@ -22,8 +24,11 @@ Rules 1, 4, 5 and 7 to 11 need a right clock. README.md says what a wrong one ca
 9. I'm never given a route with a place on it that's closed at the time I asked about.
 10. A minute in which an office is closed is never counted as lost.
 11. Asking ahead never calls an office reachable on evidence that will be 24 hours old by then.
+12. `NEEDED` without a PHONE lists every obstacle that's `disputed` or `unknown`.
+13. Asking `NEEDED` changes no report, record or figure.
 
 ## Other rules
+- Readers may learn when an obstacle was last seen, to the minute.
 - A sender is a phone number. 0712345678, 254712345678 and +254712345678 are one sender, and a number
   from abroad needs its plus sign. One person with two phones is two witnesses.
 - A report is refused if it's 72 hours old, or dated over five minutes ahead. One that's older than
@@ -53,6 +58,9 @@ Rules 1, 4, 5 and 7 to 11 need a right clock. README.md says what a wrong one ca
   that's newer than any it had the last time.
 - Trust is 100 × (upheld + 2) / (marks + 4), over the last 20 marks. A change in it applies to the
   sender's standing reports too.
+- For `NEEDED`, a report that's dated ahead of the clock is fresh, and `seen=` shows its date. A
+  sender's trust doesn't affect whether their report is fresh. A member whose report was pushed out or
+  forgotten may be sent back to that obstacle.
 - A map needs no office, so a file that was cut short can lose the hours from while the server was
   down.
 - An `hours` or `closed` line is refused if it names a place twice, and so is a range like `mon-mon`.

@@ -824,6 +824,90 @@ test "readers who ask ahead while reports arrive cost no report and no hour" {
   })
 }
 
+// ## What needs a look
+
+const unseen_ramp = "ramp front-ramp unknown working=0 broken=0 seen=none"
+const unseen_lift_a = "elevator lift-a unknown working=0 broken=0 seen=none"
+const unseen_lift_b = "elevator lift-b unknown working=0 broken=0 seen=none"
+
+fn listing(lines: [Str]) -> Text { "OK {lines.size}" + lines.map(line => "\n{line}").join("") }
+
+fn set_friday_clock(hours_and_minutes: Str, seconds: Int = 0) {
+  set_clock("{friday}T{hours_and_minutes}")
+  move_clock(1s * seconds)
+}
+
+test "with no reports, every obstacle needs a look" {
+  with_server(() => {
+    expect ask("NEEDED") == listing([unseen_ramp, unseen_lift_a, unseen_lift_b])
+  })
+}
+
+test "an obstacle needs a look once its newest report is 12 hours old, and the oldest come first" {
+  with_server(() => {
+    set_friday_clock("08:00")
+    _ = report("0712000001 lift-b working")
+    set_friday_clock("09:00", seconds: 30)
+    _ = report("0712000002 lift-a broken")
+    set_friday_clock("10:00")
+    _ = report("0712000003 front-ramp clear")
+
+    set_friday_clock("19:59", seconds: 59)
+    expect send("gateway", "NEEDED") == "OK 0"
+    set_friday_clock("20:00")
+    expect send("gateway", "NEEDED")
+      == "OK 1\nelevator lift-b working working=1 broken=0 seen=2027-03-05T08:00"
+    set_friday_clock("22:00")
+    expect send("gateway", "NEEDED") == """
+      OK 3
+      elevator lift-b working working=1 broken=0 seen=2027-03-05T08:00
+      elevator lift-a broken working=0 broken=1 seen=2027-03-05T09:00
+      ramp front-ramp working working=1 broken=0 seen=2027-03-05T10:00
+      """
+  })
+}
+
+const disputed_lift_a = "elevator lift-a disputed working=1 broken=1 seen=2027-03-05T09:00"
+
+fn dispute_lift_a() {
+  set_friday_clock("08:00")
+  _ = report("0712000001 lift-a working")
+  set_friday_clock("09:00")
+  _ = report("0712000002 lift-a broken")
+  set_friday_clock("10:00")
+}
+
+test "a disputed obstacle needs a look, however fresh its reports are" {
+  with_server(() => {
+    dispute_lift_a()
+    expect send("gateway", "NEEDED") == listing([unseen_ramp, unseen_lift_b, disputed_lift_a])
+  })
+}
+
+test "obstacles that were seen in the same minute keep the map's order, whatever is closed" {
+  with_server(() => {
+    set_friday_clock("08:00", seconds: 10)
+    _ = report("0712000001 lift-b working")
+    set_friday_clock("08:00", seconds: 50)
+    _ = report("0712000001 lift-a working")
+    set_friday_clock("21:00")
+    expected = """
+      OK 3
+      {unseen_ramp}
+      elevator lift-a working working=1 broken=0 seen=2027-03-05T08:00
+      elevator lift-b working working=1 broken=0 seen=2027-03-05T08:00
+      """
+    expect send("gateway", "NEEDED") == expected
+
+    send_sigterm()
+    write_file("site.map", "{example_map.utf8_lossy()}closed {friday} lobby\n")
+    start([])
+    sign_in_gateway("after")
+    expect send("after", "ROUTE registry") == "OK 0 locked_out"
+    expect send("after", "NEEDED") == expected
+  })
+}
+
 // ## Who may do what
 
 test "only the gateway can report" {
@@ -910,6 +994,7 @@ test "a reader is told the same, whichever numbers reported" (sightings: Sightin
       condition = if sighting.is_broken { "broken" } else { "working" }
       replies.push(report("{phone(sighting.member)} {obstacle} {condition}"))
       replies.push(ask("OBSTACLES\nOFFICES\nROUTE pensions\nSTATUS {obstacle}"))
+      replies.push(ask("NEEDED"))
       replies.push(ask("OFFICES 2027-01-05T11:00\nROUTE pensions 2027-01-05T11:00"))
     }
 

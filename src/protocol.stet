@@ -18,6 +18,7 @@ const longest_plan = 24h * 30
 pub type Query =
   | obstacles
   | status(obstacle: Size)
+  | needed
   | offices(ahead: Moment?)
   | route(place: Size, ahead: Moment?)
   | record(sender: Sender)
@@ -33,7 +34,7 @@ pub fn is_allowed(role: Role, request: Request) -> Bool {
 
 pub fn Query.is_public(self) -> Bool {
   match self {
-    :obstacles | :status(_) | :offices(_) | :route(_, _) => true
+    :obstacles | :status(_) | :needed | :offices(_) | :route(_, _) => true
     :record(_) | :lost(_, _, _) => false
   }
 }
@@ -66,6 +67,7 @@ pub fn parse(line: [u8], map: SiteMap, now: Moment) -> Request {
     "report" => parse_report(arguments, map, now)
     "obstacles" => without_arguments(arguments, :obstacles)
     "status" => :query(:status(parse_obstacle(only_argument(arguments), map)))
+    "needed" => without_arguments(arguments, :needed)
     "offices" => :query(:offices(parse_ahead(arguments, now)))
     "route" => :query(parse_route(arguments, map, now))
     "record" => :query(:record(parse_sender(only_argument(arguments))))

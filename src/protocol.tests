@@ -1,10 +1,10 @@
 import ./map_file
 
 const words: List<Text> = [
-  "AUTH", "REPORT", "STATUS", "OBSTACLES", "OFFICES", "ROUTE", "RECORD", "LOST", "gateway", "group",
-  "0712000001", "+", "slope", "desk", "broken", "clear", "0000-01-01", "9999-12-31",
-  "1970-01-01T00:00:00Z", "0000-01-01T00:00:00+23:59", "mteremko-ü", "1970-01-02T08:00",
-  "0000-01-01T00:00",
+  "AUTH", "REPORT", "STATUS", "OBSTACLES", "NEEDED", "OFFICES", "ROUTE", "RECORD", "LOST",
+  "gateway", "group", "0712000001", "+", "slope", "desk", "broken", "clear", "0000-01-01",
+  "9999-12-31", "1970-01-01T00:00:00Z", "0000-01-01T00:00:00+23:59", "mteremko-ü",
+  "1970-01-02T08:00", "0000-01-01T00:00",
 ]
 
 type Word = known(u8) | junk(List<u8>)

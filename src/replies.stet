@@ -2,6 +2,8 @@
 import ./access { Access, Survey }
 import ./blame
 import ./ledger { Summary }
+import ./nairobi
+import ./needs { Need }
 import ./protocol { Query }
 import ./routes { Leg }
 import ./senders { Sender }
@@ -13,6 +15,7 @@ pub fn to_query(state: State, map: SiteMap, query: Query, now: Moment) -> Text {
   match query {
     :obstacles => obstacles(state, map, now)
     :status(obstacle) => status(state, map.obstacles[obstacle], now)
+    :needed => needed(state, map, now)
     :offices(ahead) => offices(state, map, now, ahead else now)
     :route(place, ahead) => route(state, map, place, now, ahead else now)
     :record(sender) => record(state, sender)
@@ -44,6 +47,15 @@ fn describe(state: State, obstacle: Obstacle, now: Moment) -> Text {
   working = reports.count(report => report.condition is :working)
   counts = "working={working} broken={reports.size - working}"
   "{describe_verdict(obstacle, verdict)} {counts}"
+}
+
+pub fn needed(state: State, map: SiteMap, now: Moment) -> Text {
+  listing("", needs.find(state, map, now).map(need => describe_need(state, need, now)))
+}
+
+fn describe_need(state: State, need: Need, now: Moment) -> Text {
+  seen: Text = if need.seen is some(minute) { nairobi.local_time(minute).write() } else { "none" }
+  "{describe(state, need.obstacle, now)} seen={seen}"
 }
 
 pub fn offices(state: State, map: SiteMap, now: Moment, when: Moment) -> Text {

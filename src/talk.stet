@@ -86,7 +86,7 @@ fn respond(
 
   // Only the group is given a sender's record or the hours lost.
   claim before answer(_, query) {
-    (old role) is :group or query is :obstacles | :status(_) | :offices(_) | :route(_, _)
+    (old role) is :group or query is :obstacles | :status(_) | :needed | :offices(_) | :route(_, _)
   }
 
   // A connection takes a role only when a token for that role is accepted.

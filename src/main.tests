@@ -1,4 +1,5 @@
 // These tests run the real main on a simulated network, disk and clock.
+import sim
 import tasks
 import time
 import server/scenarios {
@@ -844,6 +845,7 @@ test "with no reports, every obstacle needs a look" {
 }
 
 test "an obstacle needs a look once its newest report is 12 hours old, and the oldest come first" {
+  sim.set_max_delay(0ms)  // A report has to be dated exactly 08:00:00.
   with_server(() => {
     set_friday_clock("08:00")
     _ = report("0712000001 lift-b working")
@@ -881,6 +883,44 @@ test "a disputed obstacle needs a look, however fresh its reports are" {
   with_server(() => {
     dispute_lift_a()
     expect send("gateway", "NEEDED") == listing([unseen_ramp, unseen_lift_b, disputed_lift_a])
+  })
+}
+
+test "a member isn't sent back to what they've seen in the last 12 hours" {
+  sim.set_max_delay(0ms)  // A report has to be dated exactly 08:00:00.
+  with_server(() => {
+    dispute_lift_a()
+    whole = listing([unseen_ramp, unseen_lift_b, disputed_lift_a])
+    without_lift_a = listing([unseen_ramp, unseen_lift_b])
+    expect send("gateway", "NEEDED 0712000003") == whole
+    for phone in ["+254712000001", "254712000001", "0712000002"] {
+      expect send("gateway", "NEEDED {phone}") == without_lift_a
+      expect ask_as_group("needed {phone}") == without_lift_a
+    }
+
+    set_friday_clock("20:00")
+    expect send("gateway", "NEEDED 0712000001") == whole
+    expect send("gateway", "NEEDED 0712000002") == without_lift_a
+  })
+}
+
+test "a report is fresh by its date and not its arrival, and isn't seen once it has expired" {
+  with_server(() => {
+    set_friday_clock("14:00")
+    _ = report("0712000001 lift-a broken 2027-03-04T22:00:00Z")
+    stale = "elevator lift-a broken working=0 broken=1 seen=2027-03-05T01:00"
+    expect send("gateway", "NEEDED 0712000001") == listing([unseen_ramp, unseen_lift_b, stale])
+    set_clock("2027-03-08T01:00")
+    expect send("gateway", "NEEDED 0712000001")
+      == listing([unseen_ramp, unseen_lift_a, unseen_lift_b])
+  })
+}
+
+test "NEEDED takes a phone number or nothing" {
+  connection = each("gateway", "reader")
+  with_server(() => {
+    expect send(connection, "NEEDED lift-a") == "ERR bad_sender"
+    expect send(connection, "NEEDED 0712000001 lift-a") == "ERR bad_arguments"
   })
 }
 
@@ -994,7 +1034,7 @@ test "a reader is told the same, whichever numbers reported" (sightings: Sightin
       condition = if sighting.is_broken { "broken" } else { "working" }
       replies.push(report("{phone(sighting.member)} {obstacle} {condition}"))
       replies.push(ask("OBSTACLES\nOFFICES\nROUTE pensions\nSTATUS {obstacle}"))
-      replies.push(ask("NEEDED"))
+      replies.push(ask("NEEDED\nNEEDED 0712000000\nNEEDED 0712000001"))
       replies.push(ask("OFFICES 2027-01-05T11:00\nROUTE pensions 2027-01-05T11:00"))
     }
 
@@ -1008,6 +1048,15 @@ test "a number doesn't decide who makes way when an obstacle has too many witnes
       condition = if number < 30 { "broken" } else { "working" }
       report("{phone(number)} lift-a {condition} 2027-01-04T07:00:00+03:00")
     })
+  })
+}
+
+test "a reader can't find out what a number reported by giving it to NEEDED" {
+  with_server(() => {
+    dispute_lift_a()
+    for phone in ["0712000001", "+254712000002", "0712000003"] {
+      expect ask("NEEDED {phone}") == listing([unseen_ramp, unseen_lift_b, disputed_lift_a])
+    }
   })
 }
 

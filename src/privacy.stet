@@ -1,4 +1,4 @@
-// Proves that no public reply depends on which phone numbers reported. Nothing calls this.
+// Proves that no reply to a reader depends on which phone numbers reported. Nothing calls this.
 import ./protocol { Query }
 import ./replies
 import ./site_map { SiteMap }
@@ -20,7 +20,7 @@ pub fn public_replies_hide_senders(
     every name: Text { state.witnesses(name) == other.witnesses(name) }
   }
 
-  ours = replies.to_query(state, map, query, now)
-  theirs = replies.to_query(other, map, query, now)
+  ours = replies.to_query(state, map, query.as_asked_by(:reader), now)
+  theirs = replies.to_query(other, map, query.as_asked_by(:reader), now)
   proof_only(if state.differs_only_in_senders(other) { ours == theirs })
 }

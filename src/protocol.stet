@@ -18,7 +18,7 @@ const longest_plan = 24h * 30
 pub type Query =
   | obstacles
   | status(obstacle: Size)
-  | needed
+  | needed(member: Sender?)
   | offices(ahead: Moment?)
   | route(place: Size, ahead: Moment?)
   | record(sender: Sender)
@@ -34,9 +34,15 @@ pub fn is_allowed(role: Role, request: Request) -> Bool {
 
 pub fn Query.is_public(self) -> Bool {
   match self {
-    :obstacles | :status(_) | :needed | :offices(_) | :route(_, _) => true
+    :obstacles | :status(_) | :needed(_) | :offices(_) | :route(_, _) => true
     :record(_) | :lost(_, _, _) => false
   }
+}
+
+// The question that's answered for this role. What NEEDED leaves out for a number shows what that
+// number reported, so a reader gets the whole listing.
+pub fn Query.as_asked_by(self, role: Role) -> Query {
+  if role is :reader and self is :needed(_) { :needed(none) } else { self }
 }
 
 // Why a request was refused. The client gets "ERR" and the case's name.
@@ -67,7 +73,7 @@ pub fn parse(line: [u8], map: SiteMap, now: Moment) -> Request {
     "report" => parse_report(arguments, map, now)
     "obstacles" => without_arguments(arguments, :obstacles)
     "status" => :query(:status(parse_obstacle(only_argument(arguments), map)))
-    "needed" => without_arguments(arguments, :needed)
+    "needed" => :query(:needed(parse_member(arguments)))
     "offices" => :query(:offices(parse_ahead(arguments, now)))
     "route" => :query(parse_route(arguments, map, now))
     "record" => :query(:record(parse_sender(only_argument(arguments))))
@@ -108,6 +114,10 @@ fn parse_report(arguments: [Text], map: SiteMap, now: Moment) -> Request {
   }
 
   :report(sender, obstacle, Message { condition, sent })
+}
+
+fn parse_member(arguments: [Text]) -> Sender? {
+  if arguments.is_empty() { none } else { parse_sender(only_argument(arguments)) }
 }
 
 fn parse_route(arguments: [Text], map: SiteMap, now: Moment) -> Query {

@@ -15,7 +15,7 @@ pub fn to_query(state: State, map: SiteMap, query: Query, now: Moment) -> Text {
   match query {
     :obstacles => obstacles(state, map, now)
     :status(obstacle) => status(state, map.obstacles[obstacle], now)
-    :needed => needed(state, map, now)
+    :needed(member) => needed(state, map, member, now)
     :offices(ahead) => offices(state, map, now, ahead else now)
     :route(place, ahead) => route(state, map, place, now, ahead else now)
     :record(sender) => record(state, sender)
@@ -49,8 +49,8 @@ fn describe(state: State, obstacle: Obstacle, now: Moment) -> Text {
   "{describe_verdict(obstacle, verdict)} {counts}"
 }
 
-pub fn needed(state: State, map: SiteMap, now: Moment) -> Text {
-  listing("", needs.find(state, map, now).map(need => describe_need(state, need, now)))
+pub fn needed(state: State, map: SiteMap, member: Sender?, now: Moment) -> Text {
+  listing("", needs.find(state, map, member, now).map(need => describe_need(state, need, now)))
 }
 
 fn describe_need(state: State, need: Need, now: Moment) -> Text {

@@ -84,20 +84,28 @@ fn respond(
   // Only the gateway can report.
   claim if (old role) is not :gateway { save_report never called }
 
-  // Only the group is given a sender's record or the hours lost.
+  // Only the group is given a sender's record or the hours lost, and no reader gets an answer about
+  // a phone number.
   claim before answer(_, query) {
-    (old role) is :group or query is :obstacles | :status(_) | :needed | :offices(_) | :route(_, _)
+    (old role) is :group
+      or ((old role) is :gateway and query is :needed(_))
+      or query is :obstacles | :status(_) | :needed(none) | :offices(_) | :route(_, _)
   }
 
   // A connection takes a role only when a token for that role is accepted.
   claim role == old role
     or any Credentials.accept(_, _, granted, _) returned true { granted == role }
 
-  // A question that isn't refused gets its own answer, as it is.
+  // A question that isn't refused gets its own answer, as it is, except that a reader's NEEDED
+  // loses its PHONE.
   claim before answer(used_map, query) {
     identical(used_map, map)
       and last protocol.parse(_, _, _) returned request
-      and request == :query(query)
+      and if (old role) is :reader and request is :query(:needed(_)) {
+        query == :needed(none)
+      } else {
+        request == :query(query)
+      }
   }
 
   claim if succeeds and answer called { last answer(_, _) returned reply and reply == result }
@@ -117,7 +125,7 @@ fn respond(
         fail Refusal.slow_down
       }
 
-      answer(map, query)
+      answer(map, query.as_asked_by(role))
     }
   }
 }

@@ -948,6 +948,28 @@ test "obstacles that were seen in the same minute keep the map's order, whatever
   })
 }
 
+test "members who ask what's needed while reports arrive change no report, record or figure" {
+  with_server(() => {
+    set_friday_clock("08:00")
+    _ = report("0712000001 lift-a broken")
+    for i in 0..4 { sign_in_gateway("gateway-{i}") }
+    simulate(only: [], () => {
+      _ = tasks.map_index(4, i => {
+        if i < 2 {
+          expect report("071200000{i + 2} lift-a broken", "gateway-{i}").starts_with("OK")
+        } else {
+          expect send("gateway-{i}", "NEEDED 071200000{i}") == listing([unseen_ramp, unseen_lift_b])
+        }
+      })
+
+      set_friday_clock("11:00")
+      expect ask("STATUS lift-a") == lift_a_broken(3)
+      expect ask_as_group("RECORD 0712000002") == "OK trust=60 upheld=1 contradicted=0"
+      expect ask_as_group("LOST {march}").starts_with("OK 2 hours=3.00\n")
+    })
+  })
+}
+
 // ## Who may do what
 
 test "only the gateway can report" {

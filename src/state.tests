@@ -3,6 +3,7 @@ import time
 import ./evidence { Condition }
 import ./ledger { Summary }
 import ./map_file
+import ./replies
 
 const two_floors = """
   entrance street 0
@@ -309,4 +310,81 @@ test "a report of working doesn't start an outage by pushing out a weightier one
   expect state.verdict_on("east", evening) == :disputed
   state.say(bo, :working, 0s, 0s)
   expect state.looks_broken(evening) and state.verdict_on("east", evening) == :disputed
+}
+
+// ## What needs a look
+
+// The map's order isn't that of the names.
+const three_ramps = """
+  entrance street 0
+  office desk 0
+  ramp west street desk
+  ramp east street desk
+  ramp north street desk
+  """
+
+const midnight = evening + 1h
+
+// Times on both sides of each limit, and in the same minute. A clock that was set back leaves
+// reports that are dated ahead of it.
+const ages: List<Duration> = [
+  -72h,
+  -72h + 1us,
+  -1h,
+  -5m,
+  0s,
+  1us,
+  2h,
+  12h - 1us,
+  12h,
+  12h + 10s,
+  12h + 50s,
+  13h,
+  24h,
+  72h - 1us,
+  72h,
+]
+
+type Age = Int where 0 <= it < 15
+data Sighting { member: OneOfThree, obstacle: OneOfThree, condition: Condition, age: Age }
+type Sightings = List<Sighting> where it.size <= 8
+
+fn phone(member: OneOfThree) -> Sender { Sender("25471200000{member}") }
+
+// Works out the ticket's listing from the lines of OBSTACLES and the dates of the saved reports.
+fn plain_listing(state: State, map: SiteMap, member: Sender?, now: Moment) -> List<Text> {
+  statuses = replies.obstacles(state, map, now)
+  var unseen = List<Text>(), by_minute = Map<Text, List<Text>>()
+  for at, status in statuses.lines()[1..] {
+    reports = state.evidence_on(map.obstacles[at].name).reports.entry_list()
+    counted = reports.filter(entry => now - 72h < entry.value.seen < now + 72h)
+    fresh = counted.filter(entry => entry.value.seen > now - 12h)
+    is_in_doubt = status.contains(" disputed ") or status.contains(" unknown ")
+    if not (fresh.is_empty() or is_in_doubt) or fresh.any(entry => entry.key == member) { continue }
+    if counted.map(entry => time.format(entry.value.seen + 3h)).max() is some(newest) {
+      minute = newest.first_bytes("2027-03-05T08:00".size)
+      by_minute.get_or_insert(minute, []).push("{status} seen={minute}")
+    } else {
+      unseen.push("{status} seen=none")
+    }
+  }
+
+  unseen + by_minute.keys().sorted().flat_map(minute => by_minute[minute])
+}
+
+test "NEEDED lists what a plain reading of the rules would" (
+  sightings: Sightings,
+  asker: OneOfThree?,
+) {
+  map = map_file.parse(three_ramps)
+  var state = State {}
+  for sighting in sightings {
+    seen = midnight - ages[sighting.age]
+    message = Message { condition: sighting.condition, sent: seen }
+    state.hear(map.obstacles[sighting.obstacle].name, phone(sighting.member), message, seen)
+  }
+
+  member = asker.map(phone)
+  lines = plain_listing(state, map, member, midnight)
+  expect replies.needed(state, map, member, midnight) == (["OK {lines.size}"] + lines).join("\n")
 }

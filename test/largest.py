@@ -90,6 +90,13 @@ def forward_reports(number):
             assert gateway.ask(f"REPORT {sender} lift-{tower} {lift}").startswith("OK")
 
 
+def dispute_ramps():
+    """One member, who is already a witness of the first ramp, says that every ramp is blocked."""
+    gateway = Client("gateway")
+    for tower in range(TOWERS):
+        assert " disputed " in gateway.ask(f"REPORT 0700000000 ramp-{tower} blocked")
+
+
 write_map()
 with running_server():
     began = time.monotonic()
@@ -102,6 +109,7 @@ with running_server():
     assert access.count("reachable") == access.count("cut_off") == TOWERS * OFFICES_EACH // 2
     obstacles = group.listing("OBSTACLES")
     assert len(obstacles) == 2 * TOWERS and all(f"={WITNESSES}" in line for line in obstacles)
+    assert group.listing("NEEDED") == []
     assert len(group.listing("ROUTE office-498-17")) == 2
     assert group.listing("ROUTE office-499-17") == ["elevator lift-499 broken"]
     assert group.ask("STATUS lift-499") == f"OK elevator lift-499 broken working=0 broken={WITNESSES}"
@@ -127,3 +135,10 @@ with running_server():
         assert group.listing(f"ROUTE office-499-16 {when}") == ["elevator lift-499 broken"]
         assert group.ask(f"ROUTE office-499-17 {when}") == f"OK 0 closed opens={opens}"
     assert sum(" closed " in line for line in group.listing(f"OFFICES {holiday}")) == 4 * quarter
+
+    dispute_ramps()
+    needed = [line.split(" seen=") for line in group.listing("NEEDED")]
+    assert [status for status, _ in needed] == group.listing("OBSTACLES")[::2]
+    assert [seen for _, seen in needed] == sorted(seen for _, seen in needed)
+    assert len(group.listing("NEEDED 0799999999")) == TOWERS
+    assert group.listing("NEEDED 0700000000") == []

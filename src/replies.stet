@@ -3,13 +3,13 @@ import ./access { Access, Survey }
 import ./blame
 import ./ledger { Summary }
 import ./nairobi
-import ./needs { Need }
+import ./needs { Sightings }
 import ./protocol { Query }
 import ./routes { Leg }
 import ./senders { Sender }
 import ./site_map { Obstacle, Place, SiteMap }
 import ./state { State }
-import ./weighing { Verdict }
+import ./weighing { Verdict, Witness }
 
 pub fn to_query(state: State, map: SiteMap, query: Query, now: Moment) -> Text {
   match query {
@@ -41,7 +41,10 @@ pub fn status(state: State, obstacle: Obstacle, now: Moment) -> Text {
 }
 
 fn describe(state: State, obstacle: Obstacle, now: Moment) -> Text {
-  witnesses = state.witnesses(obstacle.name)
+  describe_witnesses(obstacle, state.witnesses(obstacle.name), now)
+}
+
+fn describe_witnesses(obstacle: Obstacle, witnesses: [Witness], now: Moment) -> Text {
   verdict = weighing.verdict(witnesses, now)
   reports = witnesses.map(witness => witness.report).filter(report => report.stands(now))
   working = reports.count(report => report.condition is :working)
@@ -50,12 +53,17 @@ fn describe(state: State, obstacle: Obstacle, now: Moment) -> Text {
 }
 
 pub fn needed(state: State, map: SiteMap, member: Sender?, now: Moment) -> Text {
-  listing("", needs.find(state, map, member, now).map(need => describe_need(state, need, now)))
+  all = map.obstacles.map(obstacle => needs.sightings_of(state, obstacle, member))
+  listing("", describe_needs(all, now))
 }
 
-fn describe_need(state: State, need: Need, now: Moment) -> Text {
-  seen: Text = if need.seen is some(minute) { nairobi.local_time(minute).write() } else { "none" }
-  "{describe(state, need.obstacle, now)} seen={seen}"
+fn describe_needs(all: [Sightings], now: Moment) -> List<Text> {
+  needs.find(all, now).map(sightings => describe_need(sightings, now))
+}
+
+fn describe_need(sightings: Sightings, now: Moment) -> Text {
+  seen = sightings.last_seen(now).map(minute => nairobi.local_time(minute).write()) else "none"
+  "{describe_witnesses(sightings.obstacle, sightings.witnesses, now)} seen={seen}"
 }
 
 pub fn offices(state: State, map: SiteMap, now: Moment, when: Moment) -> Text {

@@ -11,6 +11,12 @@ const fresh_for = 12h
 pub data Sightings { obstacle: Obstacle, witnesses: List<Witness>, own: Report? }
 
 pub fn sightings_of(state: State, obstacle: Obstacle, member: Sender?) -> Sightings {
+  claim result.obstacle == obstacle and result.witnesses == state.witnesses(obstacle.name)
+  claim match member {
+    some(sender) => result.own == state.evidence_on(obstacle.name).reports.get(sender)
+    none => result.own is none
+  }
+
   own: Report? = if member is some(sender) {
     state.evidence_on(obstacle.name).reports.get(sender)
   } else {
@@ -22,6 +28,10 @@ pub fn sightings_of(state: State, obstacle: Obstacle, member: Sender?) -> Sighti
 
 // Those that nobody has seen come first, and then the oldest. Ties keep their order.
 pub fn find(all: [Sightings], now: Moment) -> List<Sightings> {
+  // It finds just the obstacles that the rule calls for.
+  claim every sightings in all { result.has(sightings) == sightings.is_needed(now) }
+  claim result.size == all.count(sightings => sightings.is_needed(now))
+
   all.filter(sightings => sightings.needs_look(now)).sorted_by(sightings => {
     seen = sightings.last_seen(now)
     (seen is not none, seen else Moment.epoch())
@@ -29,6 +39,8 @@ pub fn find(all: [Sightings], now: Moment) -> List<Sightings> {
 }
 
 fn Sightings.needs_look(self, now: Moment) -> Bool {
+  claim result == @is_needed(now)
+
   // It takes someone else to settle a doubt.
   if @own is some(report) and is_fresh(report, now) { return false }
 
@@ -46,3 +58,18 @@ pub fn Sightings.last_seen(self, now: Moment) -> Moment? {
   newest = try standing.max_by(witness => witness.report.seen)
   newest.report.seen.round_down(1m)
 }
+
+// ## Terms for the claims
+
+pub spec fn is_in_doubt(witnesses: [Witness], now: Moment) -> Bool {
+  weighing.verdict(witnesses, now) is :disputed | :unknown
+}
+
+spec fn Sightings.is_needed(self, now: Moment) -> Bool {
+  has_just_looked = @own is some(report) and is_recent(report, now)
+  is_stale = every witness in @witnesses { not is_recent(witness.report, now) }
+  not has_just_looked and (is_stale or is_in_doubt(@witnesses, now))
+}
+
+// This states the times again, so that a slip in the constants can't pass the claims.
+spec fn is_recent(report: Report, now: Moment) -> Bool { -72h < now - report.seen < 12h }

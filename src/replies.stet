@@ -53,15 +53,32 @@ fn describe_witnesses(obstacle: Obstacle, witnesses: [Witness], now: Moment) -> 
 }
 
 pub fn needed(state: State, map: SiteMap, member: Sender?, now: Moment) -> Text {
+  // Without a PHONE, the reply has a line for every obstacle that's disputed or unknown.
+  claim any listing(heading, lines) returned reply {
+    reply == result and heading == "" and every obstacle in map.obstacles {
+      if member is none and needs.is_in_doubt(state.witnesses(obstacle.name), now) {
+        lines.any(line => names(line, obstacle))
+      }
+    }
+  }
+
   all = map.obstacles.map(obstacle => needs.sightings_of(state, obstacle, member))
   listing("", describe_needs(all, now))
 }
 
 fn describe_needs(all: [Sightings], now: Moment) -> List<Text> {
+  claim every sightings in all {
+    if sightings.own is none and needs.is_in_doubt(sightings.witnesses, now) {
+      result.any(line => names(line, sightings.obstacle))
+    }
+  }
+
   needs.find(all, now).map(sightings => describe_need(sightings, now))
 }
 
 fn describe_need(sightings: Sightings, now: Moment) -> Text {
+  claim names(result, sightings.obstacle)
+
   seen = sightings.last_seen(now).map(minute => nairobi.local_time(minute).write()) else "none"
   "{describe_witnesses(sightings.obstacle, sightings.witnesses, now)} seen={seen}"
 }
@@ -215,6 +232,10 @@ spec fn describes(line: Str, place: Place, may_be_reachable: Bool) -> Bool {
       or line == "{place.name} locked_out floor={place.floor}"
       or line.starts_with("{place.name} closed floor={place.floor} opens=")
       or line == "{place.name} stairs_only floor={place.floor}")
+}
+
+spec fn names(line: Str, obstacle: Obstacle) -> Bool {
+  line.starts_with("{obstacle.kind.name} {obstacle.name} ")
 }
 
 spec fn name_open_places(lines: [Text], map: SiteMap, legs: [Leg], when: Moment) -> Bool {

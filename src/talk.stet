@@ -169,8 +169,17 @@ fn answer(map: SiteMap, query: Query) -> Text {
     }
   }
 
-  // A reader's question saves nothing, whatever time it's about.
-  claim if query is :offices(_) | :route(_, _) { saved_state.Database.change never called }
+  // So does NEEDED, for the number that was given.
+  claim if succeeds and query is :needed(asked) {
+    any replies.needed(state, used_map, member, now) returned reply {
+      reply == result and member == asked and identical(used_map, map) and is_current(state, now)
+    }
+  }
+
+  // These questions save nothing, whatever time or number they're about.
+  claim if query is :offices(_) | :route(_, _) | :needed(_) {
+    saved_state.Database.change never called
+  }
 
   // The group's figures are up to the minute.
   if not query.is_public() { timekeeper.catch_up(map) }

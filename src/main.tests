@@ -1058,6 +1058,7 @@ test "a reader is told the same, whichever numbers reported" (sightings: Sightin
       replies.push(ask("OBSTACLES\nOFFICES\nROUTE pensions\nSTATUS {obstacle}"))
       replies.push(ask("NEEDED\nNEEDED 0712000000\nNEEDED 0712000001"))
       replies.push(ask("OFFICES 2027-01-05T11:00\nROUTE pensions 2027-01-05T11:00"))
+      wait(2s)  // A reader may only keep up five questions a second.
     }
 
     replies

@@ -571,6 +571,51 @@ test "a repair stops the count, though the reports of the outage outweigh it" {
   })
 }
 
+type Pace = one_write | clock_stands_still | clock_set_back
+
+// Forwards three members' reports with no TIME at 08:00:40 on Friday, and returns the last reply.
+fn forward_three(obstacle: Str, conditions: [Str], pace: Pace) -> Text {
+  lines = List.filled_by(3, at => "REPORT 071200000{at + 1} {obstacle} {conditions[at]}")
+  set_friday_clock("08:00", seconds: 40)
+  if pace is :one_write { return send("gateway", lines.join("\n")).lines()[2] }
+  for line in lines[..2] {
+    _ = send("gateway", line)
+    set_friday_clock("08:00", seconds: 40)
+  }
+
+  if pace is :clock_set_back { move_clock(-30s) }
+  send("gateway", lines[2])
+}
+
+test "a repair that's forwarded straight after an alarm ends the outage" {
+  sim.set_max_delay(0ms)  // No time may pass between the lines.
+  pace = each(Pace.all)
+  with_server(() => {
+    expect forward_three("lift-a", ["broken", "broken", "working"], pace)
+      == "OK elevator lift-a disputed working=1 broken=2"
+    expect forward_three("front-ramp", ["blocked", "clear", "clear"], pace)
+      == "OK ramp front-ramp working working=2 broken=1"
+
+    power_loss()
+    start([])
+    set_friday_clock("12:00")
+    expect ask_as_group("LOST {friday} {friday}") == "OK 0 hours=0.00"
+  })
+}
+
+test "a repair comes after alarms that are dated ahead, unless it has an earlier TIME" {
+  (when, verdict) = each(("", "disputed"), ("{friday}T08:00:00+03:00", "broken"))
+  with_server(() => {
+    set_friday_clock("08:00")
+    for sender in ["0712000001", "0712000002"] {
+      _ = report("{sender} lift-a broken {friday}T08:04:00+03:00")
+    }
+
+    expect report("0712000003 lift-a working {when}")
+      == "OK elevator lift-a {verdict} working=1 broken=2"
+  })
+}
+
 test "a report of broken after a repair starts the count again" {
   with_server(() => {
     report_outage_and_repair()

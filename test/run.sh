@@ -1,6 +1,7 @@
 #!/bin/bash
-# Checks the built server on a real socket and disk: an acknowledged report survives a kill, and
-# SIGTERM stops it cleanly. The test runner sets PROGRAM and PORT.
+# Checks the built server on a real socket, disk and clock: an acknowledged report survives a kill,
+# lines that come in one write keep their order, and SIGTERM stops it cleanly. The test runner sets
+# PROGRAM and PORT.
 set -e
 trap 'kill "$server" 2> /dev/null || true' EXIT
 
@@ -30,6 +31,7 @@ entrance street 0
 office registry 0
 ramp ramp street registry
 END
+printf 'ramp side-%s street registry\n' {1..20} >> site.map
 
 start_server
 ask 'REPORT 0712000001 ramp working' 'OK ramp ramp working working=1 broken=0'
@@ -38,6 +40,14 @@ kill -9 "$server"
 wait "$server" 2> /dev/null || true
 start_server
 ask 'REPORT 0712000002 ramp working' 'OK ramp ramp working working=2 broken=0'
+
+# These are often saved within one tick of the clock, but not always, so it's tried many times.
+for ramp in side-{1..20}; do
+  ask "$(printf "REPORT 071200000%s $ramp %s\n" 1 broken 2 broken 3 working)" \
+    "OK ramp $ramp broken working=0 broken=1" \
+    "OK ramp $ramp broken working=0 broken=2" \
+    "OK ramp $ramp disputed working=1 broken=2"
+done
 
 kill "$server"
 wait "$server"

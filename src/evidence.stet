@@ -75,10 +75,8 @@ pub fn Evidence.date(self, sender: Sender, message: Message, now: Moment) -> Rep
   claim if message.sent is some(sent) {
     result.seen == sent
   } else {
-    now <= result.seen <= now + 5m + 1us and every witness, report in @reports {
-      if (witness == sender or message.condition is :broken) and report.seen <= now + 5m {
-        report.seen < result.seen
-      }
+    now <= result.seen <= now + 5m + 1us and every _, report in @reports {
+      if report.seen <= now + 5m { report.seen < result.seen }
     }
   }
 

@@ -138,6 +138,14 @@ pub fn State.hear(edit self, obstacle: Str, sender: Sender, message: Message, no
         some(seen) => kept == Report { condition: message.condition, seen } or kept.seen >= seen
       }))
 
+  // A report with no time is later than all that were saved before it, unless they're dated over
+  // five minutes ahead.
+  claim if message.sent is none and @evidence_on(obstacle).reports.get(sender) is some(kept) {
+    every _, earlier in (old self).evidence_on(obstacle).reports {
+      earlier.seen < kept.seen or earlier.seen > now + 5m
+    }
+  }
+
   // Whatever the clock has done, an alarm with no time comes after every report of working.
   claim if message.condition is :broken and message.sent is none {
     after = @evidence_on(obstacle).reports

@@ -121,6 +121,22 @@ fn State.tell_without_time(edit self, sender: OneOfThree, condition: Condition, 
   @hear("east", Sender("25471200000{sender}"), Message { condition, sent: none }, clock)
 }
 
+// The clock stands still, so only their dates can keep these in order.
+test "reports with no time are dated in the order that they're saved" (
+  lines: [(OneOfThree, Condition, Pause?)],
+) {
+  var state = State {}
+  for (member, condition, ahead) in lines {
+    earlier = state.evidence_on("east").reports.values().map(report => report.seen)
+    sent = ahead.map(pause => evening + length_of(pause))
+    state.hear("east", phone(member), Message { condition, sent }, evening)
+    if sent is not none { continue }
+    saved = state.evidence_on("east").reports[phone(member)]
+    expect saved.condition == condition and evening <= saved.seen < evening + 41s
+    expect earlier.all(seen => seen < saved.seen or seen > evening + 5m)
+  }
+}
+
 // Each of the story's reports is dated by a clock that's fast by that event's pause.
 test "however fast the clock was, nothing said before an alarm makes an obstacle working after it" (
   story: Story,

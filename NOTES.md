@@ -8,7 +8,7 @@
   fill in the member's own number, as it does for `REPORT`, or members could look each other up.
 
 ## Rules that must always hold
-Rules 1, 4, 5 and 7 to 11 need a right clock. README.md says what a wrong one can cost.
+Rules 1, 4, 5, 7 to 11 and 14 need a right clock. README.md says what a wrong one can cost.
 
 1. I'm told that an office is reachable only if there's a route to it with no stairs, on which
    every elevator and ramp was recently reported working.
@@ -26,6 +26,8 @@ Rules 1, 4, 5 and 7 to 11 need a right clock. README.md says what a wrong one ca
 11. Asking ahead never calls an office reachable on evidence that will be 24 hours old by then.
 12. `NEEDED` without a PHONE lists every obstacle that's `disputed` or `unknown`.
 13. Asking `NEEDED` changes no report, record or figure.
+14. With a right clock, a report with no TIME is later than every report saved before it on that
+    obstacle, unless that one is dated over five minutes ahead.
 
 ## Other rules
 - Readers may learn when an obstacle was last seen, to the minute.
@@ -33,14 +35,16 @@ Rules 1, 4, 5 and 7 to 11 need a right clock. README.md says what a wrong one ca
   from abroad needs its plus sign. One person with two phones is two witnesses.
 - A report is refused if it's 72 hours old, or dated over five minutes ahead. One that's older than
   the same sender's last is acknowledged and changes nothing. In a tie, "broken" wins.
-- A report with no TIME is dated when it's saved, or just after the sender's last if that's dated up
-  to five minutes ahead. If it says "broken", it's dated after everyone else's in the same way.
+- A report with no TIME is dated when it's saved, or a microsecond after the obstacle's newest report
+  if that's later (rule 14). It keeps that date, so it also comes after a report that arrives later
+  with an earlier TIME.
 - When a report of broken forgets one of working that's dated ahead, that sender is no longer a
   witness of the obstacle, and isn't judged for it. A line that changes nothing forgets nothing, and
   a report that its sender had already replaced is still judged.
 - Whether a repair came after an outage goes by the dates of each sender's latest report, and by
   their trust now. A repair that takes several witnesses dates from the first of those it needs. A
-  report of broken may be dated up to five minutes ahead, and a repair in those minutes isn't later.
+  report of broken may be dated up to five minutes ahead, and a repair with a TIME in those minutes
+  isn't later.
 - An obstacle keeps its 100 newest witnesses.
 - If an obstacle would turn broken only because a report expired, or was pushed out by one of working,
   it takes a new report of broken to make it so. A line that's forwarded again isn't new, and a rise

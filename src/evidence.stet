@@ -68,8 +68,8 @@ pub Evidence is store.Row
 pub fn Evidence.new() -> Evidence { Evidence {} }
 
 // A message with no time is the latest word, though what came before it may be dated a little ahead
-// of our clock. So it's dated after the sender's last report, and an alarm after everyone's.
-pub fn Evidence.date(self, sender: Sender, message: Message, now: Moment) -> Report {
+// of our clock. So it's dated after everyone's reports.
+pub fn Evidence.date(self, message: Message, now: Moment) -> Report {
   require now < year_10000  // A Moment can't grow for ever.
   claim result.condition == message.condition
   claim if message.sent is some(sent) {
@@ -83,10 +83,8 @@ pub fn Evidence.date(self, sender: Sender, message: Message, now: Moment) -> Rep
   Message { condition, sent } = message
   if sent is some(seen) { return Report { condition, seen } }
   var seen = now
-  for witness, report in @reports {
-    if (witness == sender or condition is :broken) and not report.is_postdated(now) {
-      seen = max(seen, report.seen + 1us)
-    }
+  for _, report in @reports {
+    if not report.is_postdated(now) { seen = max(seen, report.seen + 1us) }
   }
 
   Report { condition, seen }

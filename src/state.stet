@@ -166,7 +166,7 @@ pub fn State.hear(edit self, obstacle: Str, sender: Sender, message: Message, no
   var heard = @evidence_on(obstacle)
   heard.forget_expired(now)
   last = copy heard.reports.get(sender)
-  report = heard.date(sender, message, now)
+  report = heard.date(message, now)
   heard.hear(sender, report, now)
   is_new = last != report and heard.reports.get(sender) == report
   if is_new and report.condition is :broken {

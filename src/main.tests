@@ -384,6 +384,77 @@ test "one report upholds a sender once, even across a restart" {
   })
 }
 
+// Each letter is a sender, as in "ABC". They report in that order, and the last reply is returned.
+fn report_from(senders: Str, words: Str) -> Text {
+  var reply = ""
+  for letter in senders.bytes { reply = report("{phone_of(letter)} {words}") }
+  reply
+}
+
+fn phone_of(letter: u8) -> Text { "07120001{letter}" }
+
+fn record_of(letter: u8) -> Text { ask_as_group("RECORD {phone_of(letter)}") }
+
+test "being first to report a blockage costs no trust" {
+  with_server(() => {
+    for day in [friday, "2027-03-06"] {
+      set_clock("{day}T08:00")
+      _ = report_from("AB", "front-ramp clear")
+      set_clock("{day}T08:50")
+      _ = report_from("C", "front-ramp blocked")
+    }
+
+    set_clock("2027-03-06T10:00")
+    expect record_of('C') == "OK trust=50 upheld=0 contradicted=0"
+    expect ask("OFFICES").contains("\nenquiries unconfirmed ")
+    expect ask("NEEDED").contains("\nramp front-ramp disputed working=2 broken=1 ")
+  })
+}
+
+test "an alarm is contradicted by those who look in the hour after it, even between their repeats" {
+  (look_at_nine, record) = each(
+    (true, "OK trust=40 upheld=0 contradicted=1"),
+    (false, "OK trust=50 upheld=0 contradicted=0"),
+  )
+
+  with_server(() => {
+    set_friday_clock("08:00")
+    _ = report_from("AB", "front-ramp clear")
+    set_friday_clock("08:30")
+    _ = report_from("C", "front-ramp blocked")
+    set_friday_clock("09:00")
+    if look_at_nine { _ = report_from("AB", "front-ramp clear") }
+    set_friday_clock("09:55")
+    _ = report_from("AB", "front-ramp clear")
+    set_friday_clock("10:00")
+    expect record_of('C') == record
+  })
+}
+
+test "two who find a new blockage uphold each other" {
+  with_server(() => {
+    set_friday_clock("08:00")
+    _ = report_from("AB", "front-ramp clear")
+    set_friday_clock("08:50")
+    _ = report_from("C", "front-ramp blocked")
+    set_friday_clock("08:55")
+    _ = report_from("D", "front-ramp blocked")
+    set_friday_clock("10:00")
+    expect record_of(each('C', 'D')) == "OK trust=60 upheld=1 contradicted=0"
+  })
+}
+
+test "a report of working is contradicted by alarms in the hour before it" {
+  with_server(() => {
+    set_friday_clock("08:00")
+    _ = report_from("AB", "front-ramp blocked")
+    set_friday_clock("08:50")
+    _ = report_from("C", "front-ramp clear")
+    set_friday_clock("10:00")
+    expect record_of('C') == "OK trust=40 upheld=0 contradicted=1"
+  })
+}
+
 // ## Routes
 
 test "an office is reachable only while everything on a route to it is confirmed" {

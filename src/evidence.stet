@@ -281,6 +281,11 @@ pub fn Evidence.judge(edit self, credible: Set<Sender>, now: Moment) -> Map<Send
     }
   }
 
+  // Nobody else is.
+  claim every sender, mark in result {
+    mark is :upheld or was_outvoted(@reports, @repeated, old @replaced, sender, credible)
+  }
+
   var marks = Map<Sender, Mark>()
   for sender, due in @judgments_due {
     invariant keeps_spent(old @marked_until, @marked_until)
@@ -385,6 +390,11 @@ fn finding_on(report: Report, others: [Report]) -> Finding? {
   claim if result is some(found) { others.any(other => other.seen == found.newest) }
   claim (result?.mark == :contradicted) == is_outvoted(report, others)
 
+  // An alarm is never contradicted by what people saw before it.
+  claim if report.condition is :broken and result?.mark == :contradicted {
+    others.count(other => other.condition is :working and other.seen >= report.seen) >= 2
+  }
+
   near = others.filter(other => (other.seen - report.seen).abs() <= judging_window)
   prove near == others.filter(other => -1h <= other.seen - report.seen <= 1h)
   agreeing = near.filter(other => other.condition == report.condition)
@@ -438,9 +448,18 @@ spec fn looked_near(repeated: Repeated, witness: Sender, latest: Report, seen: M
   is_near(latest.seen, seen) or (repeated.get(witness) is some(times) and is_near_any(times, seen))
 }
 
-// Of those who looked within an hour of the report, the ones who disagree lead by two or more.
+// Whether a witness who reported `condition` at that time counts when `report` is judged.
+spec fn has_say(condition: Condition, time: Moment, report: Report) -> Bool {
+  if report.condition is :broken and condition is :working {
+    0s <= time - report.seen <= 1h
+  } else {
+    -1h <= time - report.seen <= 1h
+  }
+}
+
+// Of those who have a say, the ones who disagree lead by two or more.
 spec fn is_outvoted(report: Report, others: [Report]) -> Bool {
-  near = others.filter(other => -1h <= other.seen - report.seen <= 1h)
+  near = others.filter(other => has_say(other.condition, other.seen, report))
   near.count(other => other.condition != report.condition)
     >= near.count(other => other.condition == report.condition) + 2
 }

@@ -172,28 +172,54 @@ type Witness = Int where 1 <= it <= 4
 type Gap = Int where 0 <= it <= 150
 
 // The witnesses never change their minds. The sender's own report may arrive long after theirs.
-test "a sender is judged by everyone who looked within an hour, however often they've repeated it" (
-  agree: [Bool; 4],
+test "a sender is judged by everyone who looked at the time, however often they've repeated it" (
+  conditions: [Condition; 4],
   looks: [(Witness, Gap)],
   position: u8,
 ) {
+  condition = each(Condition.all)
   var evidence = Evidence(), minutes = 0, times = List<(Witness, Int)>()
   for (witness, gap) in looks.first_items(24) {
     minutes += gap
     times.push((witness, minutes))
-    evidence.say(witness, if agree[witness - 1] { :working } else { :broken }, 1m * minutes)
+    evidence.say(witness, conditions[witness - 1], 1m * minutes)
     _ = evidence.judge(phones([1, 2, 3, 4]), noon + 1m * minutes)
   }
 
   seen = minutes * Int(position) / 255
   now = noon + 1m * minutes
   evidence.forget_expired(now)
-  evidence.hear(phone(9), Report { condition: :working, seen: noon + 1m * seen }, now)
+  evidence.hear(phone(9), Report { condition, seen: noon + 1m * seen }, now)
 
-  near = Set.of(times.filter(it => (it.1 - seen).abs() <= 60).map(it => it.0))
-  agreeing = near.count(witness => agree[witness - 1])
+  counted = times.filter(((witness, time)) => {
+    is_against_alarm = condition is :broken and conditions[witness - 1] is :working
+    seen - (if is_against_alarm { 0 } else { 60 }) <= time <= seen + 60
+  })
+
+  near = Set.of(counted.map(it => it.0))
+  agreeing = near.count(witness => conditions[witness - 1] == condition)
   expect evidence.judge(phones([1, 2, 3, 4]), now + 1h).get(phone(9))
     == records.mark_for(agreeing, near.size - agreeing)
+}
+
+// Two witnesses keep finding it working. The alarm is tried on each side of each of their times.
+test "an alarm is contradicted just by looks at its date or up to an hour after" (gaps: [Gap]) {
+  var witnessed = Evidence(), last = 0s, looks = List<Duration>()
+  for gap in gaps.first_items(12) {
+    last += 1m * gap
+    looks.push(last)
+    for number in 1..=2 { witnessed.say(number, :working, last) }
+  }
+
+  for look in looks {
+    for offset in [-1h - 1us, -1h, 0s, 1us] {
+      var evidence = copy witnessed
+      seen = look + offset
+      evidence.hear(phone(9), Report { condition: :broken, seen: noon + seen }, noon + last)
+      mark = evidence.judge(phones([1, 2]), noon + last + 1h).get(phone(9))
+      expect (mark == :contradicted) == looks.any(time => seen <= time <= seen + 1h)
+    }
+  }
 }
 
 test "a witness who has since said the opposite is left out of a judgment" {

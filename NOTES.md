@@ -28,6 +28,7 @@ Rules 1, 4, 5, 7 to 11 and 14 need a right clock. README.md says what a wrong on
 13. Asking `NEEDED` changes no report, record or figure.
 14. With a right clock, a report with no TIME is later than every report saved before it on that
     obstacle, unless that one is dated over five minutes ahead.
+15. An alarm is never contradicted by what people saw before it.
 
 ## Other rules
 - Readers may learn when an obstacle was last seen, to the minute.
@@ -54,8 +55,9 @@ Rules 1, 4, 5, 7 to 11 and 14 need a right clock. README.md says what a wrong on
   each of those meanwhile that said the same (the first in each minute). The worst outcome is their
   mark.
 - A report is compared with what other senders say now, if their trust is 40 or more and they said it
-  within an hour of that report, with no change of mind since. Each counts once. It's upheld if more
-  of them agree than disagree, and contradicted if those who disagree lead by two or more.
+  within an hour of that report, with no change of mind since. Against an alarm, they must have said
+  it at the alarm's date or in the hour after. Each counts once. It's upheld if more of them agree
+  than disagree, and contradicted if those who disagree lead by two or more.
 - A sender who changes sides before being judged answers only for the new side. Two people who keep
   sending new reports may keep upholding each other.
 - A sender gets the same mark again on an obstacle only if the side that calls for it has a report

@@ -39,6 +39,14 @@ fn Report.replaces(self, other: Report, now: Moment) -> Bool {
   @seen == other.seen and @condition is :broken and other.condition is :working
 }
 
+// Whether another sender's report counts when this one is judged. What worked before an alarm may
+// have failed since, so that says nothing against it.
+fn Report.is_judged_by(self, other: Report) -> Bool {
+  is_against_alarm = @condition is :broken and other.condition is :working
+  earliest = if is_against_alarm { 0s } else { -judging_window }
+  earliest <= other.seen - @seen <= judging_window
+}
+
 type MarkedUntil = Map<(Sender, Mark), Moment>
 type Repeated = Map<Sender, List<Moment>>
 
@@ -136,9 +144,9 @@ pub fn Evidence.hear(edit self, sender: Sender, report: Report, now: Moment) {
   claim if (old @reports).get(sender) is some(last)
       and last.condition == report.condition
       and last.seen <= now + 5m {
-    every seen: Moment {
-      if looked_near(old @repeated, sender, last, seen) {
-        @reports.get(sender) is some(latest) and looked_near(@repeated, sender, latest, seen)
+    every judged: Report {
+      if looked_near(old @repeated, sender, last, judged) {
+        @reports.get(sender) is some(latest) and looked_near(@repeated, sender, latest, judged)
       }
     }
   }
@@ -158,7 +166,7 @@ pub fn Evidence.hear(edit self, sender: Sender, report: Report, now: Moment) {
   if earlier is some(other) and not report.replaces(other, now) { return }
   @reports[sender] = report
   if earlier is some(other) and other.condition == report.condition and other.seen < report.seen {
-    keep_time(edit @repeated.get_or_insert(sender, []), other.seen, report.seen)
+    keep_time(edit @repeated.get_or_insert(sender, []), other, report.seen)
   } else {
     @repeated.swap_remove(sender)
   }
@@ -185,19 +193,21 @@ fn keep_for_judgment(edit replaced: List<Report>, report: Report) {
   if not is_covered { replaced.push(report) }
 }
 
-// A time isn't needed if all that's within an hour of it is also within an hour of the one before
-// or the one after. So a sender has about one an hour at most.
-fn keep_time(edit times: List<Moment>, time: Moment, next: Moment) {
-  require time < next
-  claim times == old times or times == (old times) + [time]
-  claim every seen: Moment {
-    if is_near_any(old times, seen) or is_near(time, seen) {
-      is_near_any(times, seen) or is_near(next, seen)
+// A time isn't needed if every report that it would judge is also judged by the one before or the
+// one after. A report of working judges the alarms of just one hour, so more of those are needed.
+fn keep_time(edit times: List<Moment>, said: Report, next: Moment) {
+  require said.seen < next
+  claim times == old times or times == (old times) + [said.seen]
+  claim every judged: Report {
+    if any_has_say(said.condition, old times, judged)
+        or has_say(said.condition, said.seen, judged) {
+      any_has_say(said.condition, times, judged) or has_say(said.condition, next, judged)
     }
   }
 
-  is_covered = times.last() is some(last) and last <= time and next - last <= judging_window * 2
-  if not is_covered { times.push(time) }
+  widest_gap = if said.condition is :working { judging_window } else { judging_window * 2 }
+  is_covered = times.last() is some(last) and last <= said.seen and next - last <= widest_gap
+  if not is_covered { times.push(said.seen) }
 }
 
 // A report that a fast clock dated would overrule an alarm that was really raised after it.
@@ -366,7 +376,7 @@ fn Evidence.compare(self, report: Report, sender: Sender, credible: Set<Sender>)
 
   others = @reports.filter_map((witness, latest) => {
     if witness != sender and credible.has(witness) {
-      some(report_near(@repeated, witness, latest, report.seen))
+      some(report_near(@repeated, witness, latest, report))
     } else {
       none
     }
@@ -375,14 +385,15 @@ fn Evidence.compare(self, report: Report, sender: Sender, credible: Set<Sender>)
   finding_on(report, others)
 }
 
-// The one report that speaks for a witness about a given time.
-fn report_near(repeated: Repeated, witness: Sender, latest: Report, seen: Moment) -> Report {
+// The one report that speaks for a witness when another sender's is judged.
+fn report_near(repeated: Repeated, witness: Sender, latest: Report, judged: Report) -> Report {
   claim result.condition == latest.condition and said_at(repeated, witness, latest, result.seen)
-  claim is_near(result.seen, seen) == looked_near(repeated, witness, latest, seen)
+  claim has_say(result.condition, result.seen, judged)
+    == looked_near(repeated, witness, latest, judged)
 
-  if (latest.seen - seen).abs() <= judging_window { return latest }
+  if judged.is_judged_by(latest) { return latest }
   times = repeated.get(witness) else return latest
-  time = times.last_where(each => (each - seen).abs() <= judging_window) else return latest
+  time = times.last_where(seen => judged.is_judged_by(Report { ..latest, seen })) else return latest
   Report { condition: latest.condition, seen: time }
 }
 
@@ -395,8 +406,8 @@ fn finding_on(report: Report, others: [Report]) -> Finding? {
     others.count(other => other.condition is :working and other.seen >= report.seen) >= 2
   }
 
-  near = others.filter(other => (other.seen - report.seen).abs() <= judging_window)
-  prove near == others.filter(other => -1h <= other.seen - report.seen <= 1h)
+  near = others.filter(other => report.is_judged_by(other))
+  prove near == others.filter(other => has_say(other.condition, other.seen, report))
   agreeing = near.filter(other => other.condition == report.condition)
   disagreeing = near.filter(other => other.condition != report.condition)
   mark = try records.mark_for(agreeing.size, disagreeing.size)
@@ -434,20 +445,6 @@ spec fn Evidence.awaits_judgment(self, sender: Sender, said: Report) -> Bool {
       or (@replaced.get(sender) is some(replaced) and replaced.any(kept => stands_for(kept, said))))
 }
 
-spec fn is_near(time: Moment, seen: Moment) -> Bool { -1h <= time - seen <= 1h }
-
-spec fn is_near_any(times: [Moment], seen: Moment) -> Bool {
-  times.any(time => is_near(time, seen))
-}
-
-spec fn said_at(repeated: Repeated, witness: Sender, latest: Report, seen: Moment) -> Bool {
-  latest.seen == seen or (repeated.get(witness) is some(times) and times.has(seen))
-}
-
-spec fn looked_near(repeated: Repeated, witness: Sender, latest: Report, seen: Moment) -> Bool {
-  is_near(latest.seen, seen) or (repeated.get(witness) is some(times) and is_near_any(times, seen))
-}
-
 // Whether a witness who reported `condition` at that time counts when `report` is judged.
 spec fn has_say(condition: Condition, time: Moment, report: Report) -> Bool {
   if report.condition is :broken and condition is :working {
@@ -455,6 +452,19 @@ spec fn has_say(condition: Condition, time: Moment, report: Report) -> Bool {
   } else {
     -1h <= time - report.seen <= 1h
   }
+}
+
+spec fn any_has_say(condition: Condition, times: [Moment], report: Report) -> Bool {
+  times.any(time => has_say(condition, time, report))
+}
+
+spec fn said_at(repeated: Repeated, witness: Sender, latest: Report, seen: Moment) -> Bool {
+  latest.seen == seen or (repeated.get(witness) is some(times) and times.has(seen))
+}
+
+spec fn looked_near(repeated: Repeated, witness: Sender, latest: Report, judged: Report) -> Bool {
+  has_say(latest.condition, latest.seen, judged)
+    or (repeated.get(witness) is some(times) and any_has_say(latest.condition, times, judged))
 }
 
 // Of those who have a say, the ones who disagree lead by two or more.
@@ -474,7 +484,7 @@ spec fn is_outvoted_among(
   opaque
   others = reports.filter_map((witness, latest) => {
     if witness != sender and credible.has(witness) {
-      some(report_near(repeated, witness, latest, report.seen))
+      some(report_near(repeated, witness, latest, report))
     } else {
       none
     }

@@ -280,12 +280,12 @@ test "senders who aren't believed don't judge others" {
     }
 
     set_clock("{friday}T10:00")
+    _ = report("0712000007 lift-a broken")
     for sender in doubted {
       expect ask_as_group("RECORD {sender}") == "OK trust=33 upheld=0 contradicted=2"
       _ = report("{sender} lift-a working")
     }
 
-    _ = report("0712000007 lift-a broken")
     set_clock("{friday}T12:00")
     expect ask_as_group("RECORD 0712000007") == "OK trust=50 upheld=0 contradicted=0"
   })
@@ -294,8 +294,8 @@ test "senders who aren't believed don't judge others" {
 test "a sender who isn't believed can't bring back an outage that was repaired" {
   with_server(() => {
     for obstacle in ["lift-b", "front-ramp"] {
-      for sender in ["0712000001", "0712000002"] { _ = report("{sender} {obstacle} working") }
       _ = report("0712000666 {obstacle} broken")
+      for sender in ["0712000001", "0712000002"] { _ = report("{sender} {obstacle} working") }
     }
 
     _ = report("0712000003 lift-a broken")

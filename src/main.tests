@@ -53,6 +53,15 @@ fn sign_in_gateway(connection: Str) {
 
 fn report(words: Str, connection: Str = "gateway") -> Text { send(connection, "REPORT {words}") }
 
+// Each letter is a sender, as in "ABC". They report in that order, and the last reply is returned.
+fn report_from(senders: Str, words: Str) -> Text {
+  var reply = ""
+  for letter in senders.bytes { reply = report("{phone_of(letter)} {words}") }
+  reply
+}
+
+fn phone_of(letter: u8) -> Text { "07120001{letter}" }
+
 fn lift_a_broken(witnesses: Int) -> Text {
   "OK elevator lift-a broken working=0 broken={witnesses}"
 }
@@ -206,6 +215,25 @@ test "one sender can't shout down another" {
     }
 
     expect report("0712000003 lift-a working") == "OK elevator lift-a working working=2 broken=1"
+  })
+}
+
+test "one repeat doesn't overrule three newer alarms" {
+  with_server(() => {
+    set_friday_clock("08:00")
+    _ = report_from("A", "front-ramp clear")
+    _ = report_from("ABCDEF", "lift-a working")
+    set_friday_clock("08:30")
+    _ = report_from("GHI", "lift-a broken")
+    set_friday_clock("08:31")
+    for sender in ["A", "B", "C", "D"] {
+      status = "elevator lift-a disputed working=6 broken=3"
+      expect report_from(sender, "lift-a working") == "OK {status}"
+      expect ask("OFFICES").contains("\npensions unconfirmed ")
+      expect ask("NEEDED").contains("\n{status} ")
+    }
+
+    expect report_from("E", "lift-a working") == "OK elevator lift-a working working=6 broken=3"
   })
 }
 
@@ -383,15 +411,6 @@ test "one report upholds a sender once, even across a restart" {
     }
   })
 }
-
-// Each letter is a sender, as in "ABC". They report in that order, and the last reply is returned.
-fn report_from(senders: Str, words: Str) -> Text {
-  var reply = ""
-  for letter in senders.bytes { reply = report("{phone_of(letter)} {words}") }
-  reply
-}
-
-fn phone_of(letter: u8) -> Text { "07120001{letter}" }
 
 fn record_of(letter: u8) -> Text { ask_as_group("RECORD {phone_of(letter)}") }
 

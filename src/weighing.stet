@@ -80,6 +80,12 @@ pub fn verdict_to_charge(witnesses: [Witness], now: Moment) -> Verdict {
   if is_reported { :broken } else { :unknown }
 }
 
+// No report of working from before the last credible alarm helps to make an obstacle working.
+pub proof fn earlier_reports_confirm_nothing(witnesses: [Witness], now: Moment) {
+  spec rest = witnesses.filter(witness => not is_superseded(witness.report, witnesses, now))
+  claim (verdict(witnesses, now) is :working) == (verdict(rest, now) is :working)
+}
+
 // These state the times again, so that a slip in the constants can't pass the claims.
 pub spec fn shows_working(report: Report, now: Moment) -> Bool {
   report.condition is :working and -5m <= now - report.seen < 24h
@@ -96,6 +102,12 @@ pub spec fn shows_broken_by(report: Report, now: Moment) -> Bool {
 spec fn confirms(report: Report, witnesses: [Witness], now: Moment) -> Bool {
   shows_working(report, now) and every alarm in witnesses {
     if shows_broken(alarm.report, now) and alarm.trust >= 40 { alarm.report.seen < report.seen }
+  }
+}
+
+spec fn is_superseded(report: Report, witnesses: [Witness], now: Moment) -> Bool {
+  report.condition is :working and any alarm in witnesses {
+    shows_broken(alarm.report, now) and alarm.trust >= 40 and report.seen <= alarm.report.seen
   }
 }
 

@@ -122,13 +122,26 @@ test "broken takes 60% of the weight, and credible witnesses whom no repair has 
   for _ in 0..5_000 {
     outage = draw_ages_and_trusts(edit rng)
     repair = draw_ages_and_trusts(edit rng)
-    for_broken = outage.sum(((age, trust)) => Int(trust) << (3 - age))
-    for_working = repair.sum(((age, trust)) => Int(trust) << (3 - age))
+    for_broken = weight_of(outage)
+    for_working = weight_of(repair)
     has_weight = 100 * for_broken >= 60 * (for_broken + for_working)
     unrepaired = outage.filter(it => trust_of(repair.filter(other => other.0 < it.0)) < 40)
 
     witnesses = outage.map(it => broke(3h * it.0, it.1)) + repair.map(it => works(3h * it.0, it.1))
     expect (verdict(witnesses, noon) is :broken) == (has_weight and trust_of(unrepaired) >= 40)
+  }
+}
+
+test "working takes 60% of the weight, without those who looked before the last credible alarm" {
+  var rng = random.new(2)
+  for _ in 0..5_000 {
+    outage = draw_ages_and_trusts(edit rng)
+    repair = draw_ages_and_trusts(edit rng)
+    later = repair.filter(it => outage.all(alarm => alarm.1 < 40 or it.0 < alarm.0))
+    has_weight = 100 * weight_of(later) >= 60 * (weight_of(later) + weight_of(outage))
+
+    witnesses = outage.map(it => broke(3h * it.0, it.1)) + repair.map(it => works(3h * it.0, it.1))
+    expect (verdict(witnesses, noon) is :working) == (has_weight and trust_of(later) >= 40)
   }
 }
 
@@ -138,6 +151,8 @@ fn draw_ages_and_trusts(edit rng: random.Rng) -> List<(Int, Trust)> {
 }
 
 fn trust_of(drawn: [(Int, Trust)]) -> Int { drawn.sum(it => Int(it.1)) }
+
+fn weight_of(drawn: [(Int, Trust)]) -> Int { drawn.sum(((age, trust)) => Int(trust) << (3 - age)) }
 
 test "broken needs the weight from before each report expired, and after" {
   expect verdict([works(72h), broke(71h)], noon) == :unknown

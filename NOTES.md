@@ -29,6 +29,7 @@ Rules 1, 4, 5, 7 to 11 and 14 need a right clock. README.md says what a wrong on
 14. With a right clock, a report with no TIME is later than every report saved before it on that
     obstacle, unless that one is dated over five minutes ahead.
 15. An alarm is never contradicted by what people saw before it.
+16. No report of working from before the last credible alarm helps to make an obstacle `working`.
 
 ## Other rules
 - Readers may learn when an obstacle was last seen, to the minute.

@@ -36,9 +36,9 @@ pub fn verdict(witnesses: [Witness], now: Moment) -> Verdict {
 
   standing = witnesses.filter(witness => witness.report.stands(now))
   newest = standing.max_by(witness => witness.report.seen)?.report.seen else return :unknown
+  if is_confirmed(without_superseded(standing), now) { return :working }
   for_working = weight_for(:working, standing, newest)
   for_broken = weight_for(:broken, standing, newest)
-  if outweighs(for_working, for_broken) and is_confirmed(standing, now) { return :working }
   is_outage = outweighs(for_broken, for_working) and is_credibly_broken(witnesses, now)
   if is_outage and not owes_lead_to_forgetting(witnesses, newest, now) { return :broken }
 
@@ -168,20 +168,27 @@ fn freshness(age: Duration) -> Int {
 
 // However many people saw an elevator work, it may have failed since. A wasted trip costs more than
 // a needless doubt, so only those who saw it after the last credible alarm can confirm it.
-fn is_confirmed(witnesses: [Witness], now: Moment) -> Bool {
-  claim if result {
-    witnesses.any(witness => confirms(witness.report, witnesses, now))
-  }
+fn without_superseded(witnesses: [Witness]) -> List<Witness> {
+  alarm = last_alarm(witnesses) else return copy witnesses
+  witnesses.filter(witness => witness.report.condition is :broken or witness.report.seen > alarm)
+}
 
-  last_alarm = witnesses.filter(is_alarm).max_by(witness => witness.report.seen)
+fn is_confirmed(witnesses: [Witness], now: Moment) -> Bool {
+  claim if result { witnesses.any(witness => shows_working(witness.report, now)) }
+
   confirmations = witnesses.filter(witness => {
     report = witness.report
-    is_recent = now - report.seen < recent and not report.is_postdated(now)
-    is_superseded = last_alarm is some(alarm) and alarm.report.seen >= report.seen
-    report.condition is :working and is_recent and not is_superseded
+    report.condition is :working and now - report.seen < recent and not report.is_postdated(now)
   })
 
-  are_credible(confirmations)
+  if not are_credible(confirmations) { return false }
+  newest = witnesses.max_by(witness => witness.report.seen)?.report.seen else return false
+  outweighs(weight_for(:working, witnesses, newest), weight_for(:broken, witnesses, newest))
+}
+
+// The date of the last credible alarm.
+fn last_alarm(witnesses: [Witness]) -> Moment? {
+  witnesses.filter(is_alarm).max_by(witness => witness.report.seen)?.report.seen
 }
 
 fn is_alarm(witness: Witness) -> Bool {

@@ -44,11 +44,12 @@ test "a sender with a poor record settles nothing alone" {
   expect verdict([works(0s, 20), works(0s, 20)], noon) == :working
 }
 
-test "one credible alarm puts a crowd's reports in doubt, until someone looks again" {
+test "one credible alarm puts a crowd's reports in doubt, until enough have looked again" {
   crowd = List.filled(20, works(10m))
   expect verdict(crowd + [broke(10m)], noon) == :disputed
   expect verdict(crowd + [broke(5m), works(0s, 39)], noon) == :disputed
-  expect verdict(crowd + [broke(5m), works(0s)], noon) == :working
+  expect verdict(crowd + [broke(5m), works(0s)], noon) == :disputed
+  expect verdict(crowd + [broke(5m), works(0s), works(0s)], noon) == :working
   expect verdict(crowd + [broke(5m, 39)], noon) == :working
 }
 

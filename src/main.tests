@@ -716,6 +716,34 @@ test "a report of broken after a repair starts the count again" {
   })
 }
 
+fn discredit_x_and_y() {
+  // The simulated server started at noon on this Monday. A report in January makes it go back.
+  _ = report_from("Z", "lift-a working")
+  set_clock("2027-03-01T08:00")
+  for obstacle in ["lift-b", "front-ramp"] { _ = report_from("XY", "{obstacle} broken") }
+  set_clock("2027-03-01T08:10")
+  for obstacle in ["lift-b", "front-ramp"] { _ = report_from("GHI", "{obstacle} working") }
+  set_clock("2027-03-01T10:00")
+  for letter in "XY".bytes {
+    expect record_of(letter) == "OK trust=33 upheld=0 contradicted=2"
+  }
+}
+
+test "a sender who isn't believed doesn't stop the count, but two of them are a repair" {
+  with_server(() => {
+    discredit_x_and_y()
+    set_clock("2027-03-04T20:00")
+    _ = report_from("B", "lift-a working")
+    set_friday_clock("08:00")
+    _ = report_from("A", "lift-a broken")
+    set_friday_clock("09:00")
+    expect report_from("X", "lift-a working") == "OK elevator lift-a broken working=2 broken=1"
+    set_friday_clock("12:00")
+    expect ask_as_group("LOST {friday} {friday}").starts_with("OK 2 hours=4.00\n")
+    expect report_from("Y", "lift-a working") == "OK elevator lift-a working working=3 broken=1"
+  })
+}
+
 // At 09:30, the report of broken outlasts the hourly review that follows the other's end.
 test "an outage doesn't start when the report that disputed it is forgotten" {
   (reported, asked) = each(("09:00", "08:30"), ("09:30", "09:15"))

@@ -124,9 +124,10 @@ test "broken takes 60% of the weight, and credible witnesses whom no repair has 
     outage = draw_ages_and_trusts(edit rng)
     repair = draw_ages_and_trusts(edit rng)
     for_broken = weight_of(outage)
-    for_working = weight_of(repair)
-    has_weight = 100 * for_broken >= 60 * (for_broken + for_working)
     unrepaired = outage.filter(it => trust_of(repair.filter(other => other.0 < it.0)) < 40)
+    has_open_alarm = unrepaired.any(it => it.1 >= 40)
+    for_working = weight_of(repair.filter(it => it.1 >= 40 or not has_open_alarm))
+    has_weight = 100 * for_broken >= 60 * (for_broken + for_working)
 
     witnesses = outage.map(it => broke(3h * it.0, it.1)) + repair.map(it => works(3h * it.0, it.1))
     expect (verdict(witnesses, noon) is :broken) == (has_weight and trust_of(unrepaired) >= 40)
@@ -165,6 +166,48 @@ test "broken needs the weight from before each report expired, and after" {
   // This was broken until the first report expired, and then disputed.
   expect verdict([broke(72h + 1s), works(72h), broke(71h)], noon) == :unknown
   expect verdict([works(24h * 400), broke(0s)], noon) == :broken
+}
+
+// Some are up to two hours past their 72, and the rest are in their last two.
+fn draw_old_witnesses(edit rng: random.Rng) -> List<Witness> {
+  trusts: List<Trust> = [8, 20, 33, 39, 40, 50, 91]
+  List.filled_by(rng.below(8), _ => {
+    (age, trust) = (70h + 5m * rng.below(48), trusts[rng.below(trusts.size)])
+    if rng.below(2) == 0 { works(age, trust) } else { broke(age, trust) }
+  })
+}
+
+// A report that's much newer than the rest mustn't even change how their weights are rounded.
+test "after a credible alarm, a doubted report of working that's no repair changes no outage" {
+  var rng = random.new(3)
+  for _ in 0..20_000 {
+    witnesses = draw_old_witnesses(edit rng)
+    with_doubted = witnesses + [works(1m * rng.below(75 * 60), Trust(8 + rng.below(32)))]
+    has_open_alarm = witnesses.any(alarm => {
+      Report { condition, seen } = alarm.report
+      later = with_doubted.filter(it => it.report.condition is :working and it.report.seen > seen)
+      is_credible_alarm = condition is :broken and alarm.trust >= 40 and noon - seen < 72h
+      is_credible_alarm and later.sum(it => Int(it.trust)) < 40
+    })
+
+    if has_open_alarm {
+      expect (verdict(with_doubted, noon) is :broken) == (verdict(witnesses, noon) is :broken)
+    }
+  }
+}
+
+test "as reports expire, an outage lasts just while those that are left have always shown one" {
+  var rng = random.new(4)
+  for _ in 0..2_000 {
+    witnesses = draw_old_witnesses(edit rng)
+    var has_lasted = true
+    for step in 0..=48 {
+      now = noon - 2h + 5m * step
+      left = witnesses.filter(witness => now - witness.report.seen < 72h)
+      has_lasted = has_lasted and verdict(left, now) is :broken
+      expect (verdict(witnesses, now) is :broken) == has_lasted
+    }
+  }
 }
 
 test "a plan keeps today's verdict, unless a confirmation won't last" {

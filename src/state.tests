@@ -276,6 +276,13 @@ fn State.looks_broken(self, now: Moment) -> Bool {
 
 fn State.is_broken(self, now: Moment) -> Bool { @verdict_on("east", now) is :broken }
 
+// Gives the sender a trust of 33.
+fn State.doubt(edit self, sender: Sender) {
+  var record = Record()
+  for _ in 0..2 { record.add(:contradicted) }
+  @records.put(sender, record)
+}
+
 // Reports are made in the first three hours. Three days later, as those are forgotten, more of them
 // arrive late or are forwarded again.
 test "an outage starts only at a new alarm or a change in trust, and lasts while it looks broken" (
@@ -283,6 +290,7 @@ test "an outage starts only at a new alarm or a change in trust, and lasts while
 ) {
   map = map_file.parse(two_floors)
   var rng = random.new(seed), state = State {}, was_broken = false
+  for number in 0..each(0, 3) { state.doubt(Sender("25471200000{number}")) }
   for step in 0..=76 * 6 {
     if 3 * 6 < step < 71 * 6 { continue }
     now = evening + 10m * step

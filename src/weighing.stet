@@ -35,12 +35,10 @@ pub fn verdict(witnesses: [Witness], now: Moment) -> Verdict {
   claim if result is :broken { is_unrepaired(witnesses, now) }
 
   standing = witnesses.filter(witness => witness.report.stands(now))
-  newest = standing.max_by(witness => witness.report.seen)?.report.seen else return :unknown
+  if standing.is_empty() { return :unknown }
   if is_confirmed(without_superseded(standing), now) { return :working }
-  for_working = weight_for(:working, standing, newest)
-  for_broken = weight_for(:broken, standing, newest)
-  is_outage = outweighs(for_broken, for_working) and is_credibly_broken(witnesses, now)
-  if is_outage and not owes_lead_to_forgetting(witnesses, newest, now) { return :broken }
+  is_outage = weigh(standing).favor_broken() and is_credibly_broken(witnesses, now)
+  if is_outage and not owes_lead_to_forgetting(witnesses, now) { return :broken }
 
   is_unanimous = standing.all(witness => witness.report.condition == standing[0].report.condition)
   if is_unanimous { :unknown } else { :disputed }
@@ -125,35 +123,66 @@ spec fn trust_in_repair(witnesses: [Witness], since: Moment, now: Moment) -> Int
   })
 }
 
-fn outweighs(weight: Int, other: Int) -> Bool { 2 * weight >= 3 * other }
+// Ages are measured from the newest report that's weighed. All reports fade at the same rate, so
+// that gives the same proportions as measuring from now, and rounding can't make a verdict flicker
+// as time passes.
+data Scales { newest: Moment, is_alarm_open: Bool, for_working: Int = 0, for_broken: Int = 0 }
 
-// Ages are measured from the newest report. All reports fade at the same rate, so that gives the
-// same proportions as measuring from now, and rounding can't make a verdict flicker as time passes.
-fn weight_for(condition: Condition, witnesses: [Witness], newest: Moment) -> Int {
-  witnesses.sum(witness => {
-    is_on_this_side = witness.report.condition == condition
-    if is_on_this_side { witness.trust * freshness(newest - witness.report.seen) } else { 0 }
-  })
+fn weigh(witnesses: [Witness]) -> Scales {
+  is_alarm_open = has_open_alarm(witnesses)
+  weighed = witnesses.filter(witness => is_weighed(witness, is_alarm_open))
+  newest = weighed.max_by(witness => witness.report.seen) else panic("a witness is always weighed")
+  var scales = Scales { newest: newest.report.seen, is_alarm_open }
+  for witness in weighed { scales.add(witness) }
+  scales
 }
+
+// Whether there's a credible alarm with no repair after it.
+fn has_open_alarm(witnesses: [Witness]) -> Bool {
+  alarm = last_alarm(witnesses) else return false
+  repairs = witnesses.filter(witness => {
+    witness.report.condition is :working and witness.report.seen > alarm
+  })
+
+  not are_credible(repairs)
+}
+
+// Senders whom we don't believe weigh nothing against such an alarm, until they add up to a repair.
+fn is_weighed(witness: Witness, is_alarm_open: Bool) -> Bool {
+  not is_alarm_open or witness.report.condition is :broken or witness.trust >= credible_trust
+}
+
+fn Scales.add(edit self, witness: Witness) {
+  if not is_weighed(witness, @is_alarm_open) { return }
+  weight = witness.trust * freshness(@newest - witness.report.seen)
+  if witness.report.condition is :working { @for_working += weight } else { @for_broken += weight }
+}
+
+fn Scales.favor_working(self) -> Bool { outweighs(@for_working, @for_broken) }
+
+fn Scales.favor_broken(self) -> Bool { outweighs(@for_broken, @for_working) }
+
+fn outweighs(weight: Int, other: Int) -> Bool { 2 * weight >= 3 * other }
 
 // Forgetting a report mustn't start an outage. So "broken" must also have had the weight before
 // each report expired, whether that one is still saved, or has gone and left the others as
 // leftovers.
-fn owes_lead_to_forgetting(witnesses: [Witness], newest: Moment, now: Moment) -> Bool {
+fn owes_lead_to_forgetting(witnesses: [Witness], now: Moment) -> Bool {
   if witnesses.any(witness => witness.is_leftover) { return true }
   var expired = witnesses.filter(witness => witness.report.has_expired(now))
   if expired.is_empty() { return false }
 
-  standing = witnesses.filter(witness => witness.report.stands(now))
-  var for_working = weight_for(:working, standing, newest)
-  var for_broken = weight_for(:broken, standing, newest)
+  var remembered = witnesses.filter(witness => witness.report.stands(now))
+  var scales = weigh(remembered)
 
   // Reports of the same moment expire together, so those of "broken" are put back first.
   expired.sort_by(witness => (witness.report.seen, witness.report.condition is :broken))
   for witness in reverse expired {
-    for_working += weight_for(:working, [witness], newest)
-    for_broken += weight_for(:broken, [witness], newest)
-    if not outweighs(for_broken, for_working) { return true }
+    // Only the last credible alarm can change who is weighed.
+    is_last_alarm = is_alarm(witness) and not remembered.any(is_alarm)
+    remembered.push(witness)
+    if is_last_alarm { scales = weigh(remembered) } else { scales.add(witness) }
+    if not scales.favor_broken() { return true }
   }
 
   false
@@ -181,9 +210,7 @@ fn is_confirmed(witnesses: [Witness], now: Moment) -> Bool {
     report.condition is :working and now - report.seen < recent and not report.is_postdated(now)
   })
 
-  if not are_credible(confirmations) { return false }
-  newest = witnesses.max_by(witness => witness.report.seen)?.report.seen else return false
-  outweighs(weight_for(:working, witnesses, newest), weight_for(:broken, witnesses, newest))
+  are_credible(confirmations) and weigh(witnesses).favor_working()
 }
 
 // The date of the last credible alarm.

@@ -1079,6 +1079,23 @@ test "a report is fresh by its date and not its arrival, and isn't seen once it 
   })
 }
 
+test "a sender who isn't believed doesn't hide a lift from NEEDED, but two of them are a look" {
+  with_server(() => {
+    discredit_x_and_y()
+    set_friday_clock("09:00")
+    _ = report_from("A", "lift-a working")
+    set_friday_clock("22:00")
+    _ = report_from("X", "lift-a working")
+
+    set_clock("2027-03-06T08:58")
+    lift_a = "elevator lift-a working working=2 broken=0 seen=2027-03-05T22:00"
+    expect ask("NEEDED") == listing([unseen_ramp, unseen_lift_b, lift_a])
+    expect send("gateway", "NEEDED {phone_of('X')}") == listing([unseen_ramp, unseen_lift_b])
+    _ = report_from("Y", "lift-a working")
+    expect ask("NEEDED") == listing([unseen_ramp, unseen_lift_b])
+  })
+}
+
 test "NEEDED takes a phone number or nothing" {
   connection = each("gateway", "reader")
   with_server(() => {

@@ -67,8 +67,16 @@ pub spec fn is_in_doubt(witnesses: [Witness], now: Moment) -> Bool {
 
 spec fn Sightings.is_needed(self, now: Moment) -> Bool {
   has_just_looked = @own is some(report) and is_recent(report, now)
-  is_stale = every witness in @witnesses { not is_recent(witness.report, now) }
-  not has_just_looked and (is_stale or is_in_doubt(@witnesses, now))
+  not has_just_looked and (is_in_doubt(@witnesses, now) or trust_in_verdict(@witnesses, now) < 40)
+}
+
+// The trust behind the fresh reports that agree with the verdict.
+spec fn trust_in_verdict(witnesses: [Witness], now: Moment) -> Int {
+  is_working = weighing.verdict(witnesses, now) is :working
+  witnesses.sum(witness => {
+    agrees = (witness.report.condition is :working) == is_working
+    if agrees and is_recent(witness.report, now) { witness.trust } else { 0 }
+  })
 }
 
 // This states the times again, so that a slip in the constants can't pass the claims.

@@ -375,7 +375,7 @@ type Sightings = List<Sighting> where it.size <= 8
 
 fn phone(member: OneOfThree) -> Sender { Sender("25471200000{member}") }
 
-// Works out the ticket's listing from the lines of OBSTACLES and the dates of the saved reports.
+// Works out the ticket's listing from the lines of OBSTACLES, and the saved reports and records.
 fn plain_listing(state: State, map: SiteMap, member: Sender?, now: Moment) -> List<Text> {
   statuses = replies.obstacles(state, map, now)
   var unseen = List<Text>(), by_minute = Map<Text, List<Text>>()
@@ -383,8 +383,9 @@ fn plain_listing(state: State, map: SiteMap, member: Sender?, now: Moment) -> Li
     reports = state.evidence_on(map.obstacles[at].name).reports.entry_list()
     counted = reports.filter(entry => now - 72h < entry.value.seen < now + 72h)
     fresh = counted.filter(entry => entry.value.seen > now - 12h)
-    is_in_doubt = status.contains(" disputed ") or status.contains(" unknown ")
-    if not (fresh.is_empty() or is_in_doubt) or fresh.any(entry => entry.key == member) { continue }
+    agreeing = fresh.filter(entry => status.contains(" {entry.value.condition.name} "))
+    trust = agreeing.sum(entry => Int(state.record_of(entry.key).trust()))
+    if trust >= 40 or fresh.any(entry => entry.key == member) { continue }
     if counted.map(entry => time.format(entry.value.seen + 3h)).max() is some(newest) {
       minute = newest.first_bytes("2027-03-05T08:00".size)
       by_minute.get_or_insert(minute, []).push("{status} seen={minute}")
@@ -402,6 +403,7 @@ test "NEEDED lists what a plain reading of the rules would" (
 ) {
   map = map_file.parse(three_ramps)
   var state = State {}
+  for member in 0..each(0..=3) { state.doubt(phone(member)) }
   for sighting in sightings {
     seen = midnight - ages[sighting.age]
     message = Message { condition: sighting.condition, sent: seen }

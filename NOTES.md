@@ -66,8 +66,8 @@ Rules 1, 4, 5, 7 to 11 and 14 need a right clock. README.md says what a wrong on
 - Trust is 100 × (upheld + 2) / (marks + 4), over the last 20 marks. A change in it applies to the
   sender's standing reports too.
 - For `NEEDED`, a report that's dated ahead of the clock is fresh, and `seen=` shows its date. A
-  sender's trust doesn't affect whether their report is fresh. A member whose report was pushed out or
-  forgotten may be sent back to that obstacle.
+  PHONE leaves out what that sender has a fresh report on, whatever their trust. A member whose report
+  was pushed out or forgotten may be sent back to that obstacle.
 - A map needs no office, so a file that was cut short can lose the hours from while the server was
   down.
 - An `hours` or `closed` line is refused if it names a place twice, and so is a range like `mon-mon`.

@@ -1,5 +1,5 @@
 // Decides which obstacles need a fresh look, and which come first.
-import ./evidence { Report }
+import ./evidence { Condition, Report }
 import ./senders { Sender }
 import ./site_map { Obstacle }
 import ./state { State }
@@ -44,8 +44,17 @@ fn Sightings.needs_look(self, now: Moment) -> Bool {
   // It takes someone else to settle a doubt.
   if @own is some(report) and is_fresh(report, now) { return false }
 
-  weighing.verdict(@witnesses, now) is :disputed | :unknown
-    or not @witnesses.any(witness => is_fresh(witness.report, now))
+  found: Condition = match weighing.verdict(@witnesses, now) {
+    :working => :working
+    :broken => :broken
+    :disputed | :unknown => return true
+  }
+
+  agreeing = @witnesses.filter(witness => {
+    witness.report.condition == found and is_fresh(witness.report, now)
+  })
+
+  not weighing.are_credible(agreeing)
 }
 
 fn is_fresh(report: Report, now: Moment) -> Bool {

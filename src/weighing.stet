@@ -251,6 +251,6 @@ fn credible_since(witnesses: [Witness]) -> Moment? {
   none
 }
 
-fn are_credible(witnesses: [Witness]) -> Bool {
+pub fn are_credible(witnesses: [Witness]) -> Bool {
   witnesses.sum(witness => Int(witness.trust)) >= credible_trust
 }

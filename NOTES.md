@@ -1,11 +1,7 @@
 # Notes
 
 ## Open questions
-- **May a reader's `NEEDED PHONE` leave out what that number reported?** The ticket lets anyone ask
-  it. But a stranger could then compare it with plain `NEEDED`, and learn which lift a member reported,
-  and so where they've been. That breaks rule 6, so a reader gets the whole listing, whatever the
-  number. On the gateway's connection and the group's, it works as the ticket says. The gateway has to
-  fill in the member's own number, as it does for `REPORT`, or members could look each other up.
+None.
 
 ## Rules that must always hold
 Rules 1, 4, 5, 7 to 11 and 14 need a right clock. README.md says what a wrong one can cost.

@@ -167,7 +167,16 @@ pub fn State.hear(edit self, obstacle: Str, sender: Sender, message: Message, no
   heard.forget_expired(now)
   last = copy heard.reports.get(sender)
   report = heard.date(message, now)
+
+  // These two steps spare the claim on a report with no time a long search.
+  prove if message.sent is none {
+    every _, earlier in (old self).evidence_on(obstacle).reports {
+      earlier.seen < report.seen or earlier.seen > now + 5m
+    }
+  }
+
   heard.hear(sender, report, now)
+  prove if message.sent is none and heard.reports.get(sender) is some(kept) { kept == report }
   is_new = last != report and heard.reports.get(sender) == report
   if is_new and report.condition is :broken {
     heard.is_leftover = false

@@ -80,8 +80,22 @@ pub fn verdict_to_charge(witnesses: [Witness], now: Moment) -> Verdict {
 
 // No report of working from before the last credible alarm helps to make an obstacle working.
 pub proof fn earlier_reports_confirm_nothing(witnesses: [Witness], now: Moment) {
-  spec rest = witnesses.filter(witness => not is_superseded(witness.report, witnesses, now))
-  claim (verdict(witnesses, now) is :working) == (verdict(rest, now) is :working)
+  spec standing = witnesses.filter(witness => witness.report.stands(now))
+  spec rest = witnesses.filter(witness => not is_superseded(witness, standing))
+  claim if verdict(witnesses, now) returns with_them and verdict(rest, now) returns without_them {
+    (with_them is :working) == (without_them is :working)
+  }
+
+  spec left = rest.filter(witness => witness.report.stands(now))
+  filters_commute(witnesses, it => it.report.stands(now), it => not is_superseded(it, standing))
+  prove without_superseded(standing) == left
+  prove without_superseded(left) == left by { filter_all(left, it => not is_superseded(it, left)) }
+}
+
+proof fn filters_commute(all: [Witness], first: fn(Witness) -> Bool, second: fn(Witness) -> Bool) {
+  claim all.filter(first).filter(second) == all.filter(second).filter(first)
+
+  if all.size > 0 { filters_commute(all[..all.size - 1], first, second) }
 }
 
 // These state the times again, so that a slip in the constants can't pass the claims.
@@ -103,9 +117,10 @@ spec fn confirms(report: Report, witnesses: [Witness], now: Moment) -> Bool {
   }
 }
 
-spec fn is_superseded(report: Report, witnesses: [Witness], now: Moment) -> Bool {
+spec fn is_superseded(witness: Witness, witnesses: [Witness]) -> Bool {
+  report = witness.report
   report.condition is :working and any alarm in witnesses {
-    shows_broken(alarm.report, now) and alarm.trust >= 40 and report.seen <= alarm.report.seen
+    alarm.report.condition is :broken and alarm.trust >= 40 and report.seen <= alarm.report.seen
   }
 }
 
@@ -198,6 +213,8 @@ fn freshness(age: Duration) -> Int {
 // However many people saw an elevator work, it may have failed since. A wasted trip costs more than
 // a needless doubt, so only those who saw it after the last credible alarm can confirm it.
 fn without_superseded(witnesses: [Witness]) -> List<Witness> {
+  claim result == witnesses.filter(witness => not is_superseded(witness, witnesses))
+
   alarm = last_alarm(witnesses) else return copy witnesses
   witnesses.filter(witness => witness.report.condition is :broken or witness.report.seen > alarm)
 }

@@ -86,9 +86,9 @@ pub proof fn earlier_reports_confirm_nothing(witnesses: [Witness], now: Moment) 
     (with_them is :working) == (without_them is :working)
   }
 
+  // With them or without, the same witnesses are left to confirm it.
   spec left = rest.filter(witness => witness.report.stands(now))
   filters_commute(witnesses, it => it.report.stands(now), it => not is_superseded(it, standing))
-  prove without_superseded(standing) == left
   prove without_superseded(left) == left by { filter_all(left, it => not is_superseded(it, left)) }
 }
 

@@ -4,7 +4,8 @@
 None.
 
 ## Rules that must always hold
-Rules 1, 4, 5, 7 to 11 and 14 need a right clock. README.md says what a wrong one can cost.
+Rules 1, 4, 5, 7 to 11 and 14 need a right clock. README.md says what a wrong one can cost. In rules
+15 and 16, "before" goes by the reports' dates.
 
 1. I'm told that an office is reachable only if there's a route to it with no stairs, on which
    every elevator and ramp was recently reported working.

@@ -165,6 +165,28 @@ test "an alarm keeps a report of working that's dated just five minutes ahead" {
   })
 }
 
+test "a line with no TIME is dated after one that's ahead, and so after an alarm that's sent next" {
+  (when, verdict) = each(("{friday}T08:04:00+03:00", "working"), ("", "disputed"))
+  with_server(() => {
+    set_friday_clock("08:00")
+    _ = report_from("A", "lift-a working {when}")
+    _ = report_from("B", "lift-a working")
+    set_friday_clock("08:02")
+    expect report_from("C", "lift-a broken {friday}T08:02:00+03:00")
+      == "OK elevator lift-a {verdict} working=2 broken=1"
+  })
+}
+
+test "a new sender's report that's older than all 100 witnesses' is acknowledged and not kept" {
+  with_server(() => {
+    set_friday_clock("08:00")
+    for number in 0..100 { _ = report("0733{number.zero_pad(6)} lift-a working") }
+    expect report_from("A", "lift-a broken {friday}T07:59:00+03:00")
+      == "OK elevator lift-a working working=100 broken=0"
+    expect report_from("A", "lift-a broken") == "OK elevator lift-a disputed working=99 broken=1"
+  })
+}
+
 type Member = Int where 0 <= it < 4
 type SecondsAhead = Int where -240 <= it <= 240
 data Line { member: Member, is_broken: Bool, ahead: SecondsAhead? }
@@ -474,6 +496,24 @@ test "a report of working is contradicted by alarms in the hour before it" {
   })
 }
 
+test "a change of sides is judged when the sender's earlier report is due" {
+  (changes_sides, record) = each(
+    (true, "OK trust=50 upheld=0 contradicted=0"),
+    (false, "OK trust=40 upheld=0 contradicted=1"),
+  )
+
+  with_server(() => {
+    set_friday_clock("07:58")
+    if changes_sides { _ = report_from("A", "lift-a broken") }
+    set_friday_clock("08:58")
+    _ = report_from("A", "lift-a working")
+    set_friday_clock("09:05")
+    _ = report_from("BCD", "lift-a broken")
+    set_friday_clock("12:00")
+    expect record_of('A') == record
+  })
+}
+
 // ## Routes
 
 test "an office is reachable only while everything on a route to it is confirmed" {
@@ -554,6 +594,22 @@ test "overlapping outages cost an office each hour once, and share the charge" {
   })
 }
 
+test "each figure is rounded by itself, so the lines may not add up" {
+  with_server(() => {
+    set_friday_clock("08:00")
+    for obstacle in ["front-ramp", "lift-a", "lift-b"] { _ = report_from("A", "{obstacle} broken") }
+
+    set_friday_clock("09:00")
+    expect ask_as_group("LOST {march} registry") == """
+      OK 4 hours=1.00
+      office registry hours=1.00
+      obstacle front-ramp hours=0.33
+      obstacle lift-a hours=0.33
+      obstacle lift-b hours=0.33
+      """
+  })
+}
+
 test "days are Nairobi's, and an outage goes on counting while the server is down" {
   with_server(() => {
     _ = report("0712000001 lift-a broken")
@@ -563,6 +619,47 @@ test "days are Nairobi's, and an outage goes on counting while the server is dow
     expect ask_as_group("LOST {today}").starts_with("OK 2 hours=16.00\n")
     expect ask_as_group("LOST 2027-01-05 9999-12-31").starts_with("OK 2 hours=4.00\n")
     expect ask_as_group("LOST 0000-01-01 2027-01-03") == "OK 0 hours=0.00"
+  })
+}
+
+test "a restart on a map that lacks a line adds hours for good" {
+  with_server(() => {
+    set_friday_clock("08:00")
+    _ = report_from("A", "lift-a broken")
+    send_sigterm()
+    set_clock("2027-03-08T07:00")
+    whole = example_map.utf8_lossy()
+    for map in [whole.replace("elevator lift-b lobby landing-1\n", ""), whole] {
+      write_file("site.map", map)
+      start([])
+      expect ask_as_group("LOST {march}") == """
+        OK 3 hours=142.00
+        office pensions hours=71.00
+        office registry hours=71.00
+        obstacle lift-a hours=142.00
+        """
+      send_sigterm()
+    }
+  })
+}
+
+test "an office that's renamed keeps its old hours under its old name, which can't be asked about" {
+  with_server(() => {
+    set_friday_clock("08:00")
+    _ = report_from("A", "lift-a broken")
+    set_friday_clock("10:00")
+    _ = ask_as_group("LOST {march}")
+    send_sigterm()
+    write_file("site.map", example_map.utf8_lossy().replace("pensions", "benefits"))
+    start([])
+    set_friday_clock("11:00")
+    expect ask_as_group("LOST {march}") == """
+      OK 3 hours=3.00
+      office pensions hours=2.00
+      office benefits hours=1.00
+      obstacle lift-a hours=3.00
+      """
+    expect ask_as_group("LOST {march} pensions") == "ERR unknown_place"
   })
 }
 
@@ -767,6 +864,22 @@ test "an outage doesn't start when the report that disputed it is forgotten" {
 
     expect ask("STATUS lift-a") == unknown
     expect report("0712000002 lift-a broken") == lift_a_broken(1)
+  })
+}
+
+test "an alarm that's forwarded again starts no outage, once what disputed it is forgotten" {
+  with_server(() => {
+    alarm = "lift-a broken {friday}T09:00:00+03:00"
+    set_friday_clock("08:00")
+    _ = report_from("A", "lift-a working")
+    set_friday_clock("09:00")
+    _ = report_from("B", alarm)
+
+    set_clock("2027-03-08T08:30")
+    expect report_from("B", alarm) == "OK elevator lift-a unknown working=0 broken=1"
+    set_clock("2027-03-08T08:45")
+    expect ask_as_group("LOST {march}") == "OK 0 hours=0.00"
+    expect report_from("B", "lift-a broken") == lift_a_broken(1)
   })
 }
 

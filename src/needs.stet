@@ -3,15 +3,15 @@ import ./evidence { Condition, Report }
 import ./senders { Sender }
 import ./site_map { Obstacle }
 import ./state { State }
-import ./weighing { Witness }
+import ./weighing { Testimony }
 
 const fresh_for = 12h
 
 // What has been reported of one obstacle. `own` is the report of the member who is asking.
-pub data Sightings { obstacle: Obstacle, witnesses: List<Witness>, own: Report? }
+pub data Sightings { obstacle: Obstacle, testimony: Testimony, own: Report? }
 
 pub fn sightings_of(state: State, obstacle: Obstacle, member: Sender?) -> Sightings {
-  claim result.obstacle == obstacle and result.witnesses == state.witnesses(obstacle.name)
+  claim result.obstacle == obstacle and result.testimony == state.testimony_on(obstacle.name)
   claim match member {
     some(sender) => result.own == state.evidence_on(obstacle.name).reports.get(sender)
     none => result.own is none
@@ -23,7 +23,7 @@ pub fn sightings_of(state: State, obstacle: Obstacle, member: Sender?) -> Sighti
     none
   }
 
-  Sightings { obstacle, witnesses: state.witnesses(obstacle.name), own }
+  Sightings { obstacle, testimony: state.testimony_on(obstacle.name), own }
 }
 
 // Those that nobody has seen come first, and then the oldest. Ties keep their order.
@@ -44,13 +44,13 @@ fn Sightings.needs_look(self, now: Moment) -> Bool {
   // It takes someone else to settle a doubt.
   if @own is some(report) and is_fresh(report, now) { return false }
 
-  found: Condition = match weighing.verdict(@witnesses, now) {
+  found: Condition = match weighing.verdict(@testimony, now) {
     :working => :working
     :broken => :broken
     :disputed | :unknown => return true
   }
 
-  agreeing = @witnesses.filter(witness => {
+  agreeing = @testimony.witnesses.filter(witness => {
     witness.report.condition == found and is_fresh(witness.report, now)
   })
 
@@ -63,26 +63,26 @@ fn is_fresh(report: Report, now: Moment) -> Bool {
 
 // The start of the minute of the newest report that still counts.
 pub fn Sightings.last_seen(self, now: Moment) -> Moment? {
-  standing = @witnesses.filter(witness => witness.report.stands(now))
+  standing = @testimony.witnesses.filter(witness => witness.report.stands(now))
   newest = try standing.max_by(witness => witness.report.seen)
   newest.report.seen.round_down(1m)
 }
 
 // ## Terms for the claims
 
-pub spec fn is_in_doubt(witnesses: [Witness], now: Moment) -> Bool {
-  weighing.verdict(witnesses, now) is :disputed | :unknown
+pub spec fn is_in_doubt(testimony: Testimony, now: Moment) -> Bool {
+  weighing.verdict(testimony, now) is :disputed | :unknown
 }
 
 spec fn Sightings.is_needed(self, now: Moment) -> Bool {
   has_just_looked = @own is some(report) and is_recent(report, now)
-  not has_just_looked and (is_in_doubt(@witnesses, now) or trust_in_verdict(@witnesses, now) < 40)
+  not has_just_looked and (is_in_doubt(@testimony, now) or trust_in_verdict(@testimony, now) < 40)
 }
 
 // The trust behind the fresh reports that agree with the verdict.
-spec fn trust_in_verdict(witnesses: [Witness], now: Moment) -> Int {
-  is_working = weighing.verdict(witnesses, now) is :working
-  witnesses.sum(witness => {
+spec fn trust_in_verdict(testimony: Testimony, now: Moment) -> Int {
+  is_working = weighing.verdict(testimony, now) is :working
+  testimony.witnesses.sum(witness => {
     agrees = (witness.report.condition is :working) == is_working
     if agrees and is_recent(witness.report, now) { witness.trust } else { 0 }
   })

@@ -1,4 +1,5 @@
 import ./evidence { Condition }
+import ./weighing { Witness }
 
 const noon = Moment.from_seconds(1_800_000_000)
 
@@ -6,8 +7,8 @@ test "a fresh report from a sender who isn't believed leaves an obstacle in need
   obstacle = Obstacle { name: "lift", kind: :elevator }
   report = Report { condition: each(Condition.all), seen: noon }
   (trust, is_needed) = each((39, true), (40, false))
-  sightings = Sightings { obstacle, witnesses: [Witness { report, trust }], own: none }
-  expect sightings.needs_look(noon) == is_needed
+  testimony = Testimony { witnesses: [Witness { report, trust }] }
+  expect Sightings { obstacle, testimony, own: none }.needs_look(noon) == is_needed
 }
 
 test "only fresh reports that agree with the verdict spare a look, once their trust adds up to 40" {
@@ -20,7 +21,8 @@ test "only fresh reports that agree with the verdict spare a look, once their tr
     Witness { report: Report { condition, seen: noon }, trust },
   ]
 
-  expect weighing.verdict(witnesses, noon).name == condition.name
+  testimony = Testimony { witnesses }
+  expect weighing.verdict(testimony, noon).name == condition.name
   obstacle = Obstacle { name: "lift", kind: :elevator }
-  expect Sightings { obstacle, witnesses, own: none }.needs_look(noon) == is_needed
+  expect Sightings { obstacle, testimony, own: none }.needs_look(noon) == is_needed
 }

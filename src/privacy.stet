@@ -17,7 +17,7 @@ pub fn public_replies_hide_senders(
   if not query.is_public() { return proof_only(true) }
   spec are_alike = state.differs_only_in_senders(other)
   prove if are_alike {
-    every name: Text { state.witnesses(name) == other.witnesses(name) }
+    every name: Text { state.testimony_on(name) == other.testimony_on(name) }
   }
 
   ours = replies.to_query(state, map, query.as_asked_by(:reader), now)

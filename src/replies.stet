@@ -9,7 +9,7 @@ import ./routes { Leg }
 import ./senders { Sender }
 import ./site_map { Obstacle, Place, SiteMap }
 import ./state { State }
-import ./weighing { Verdict, Witness }
+import ./weighing { Testimony, Verdict }
 
 pub fn to_query(state: State, map: SiteMap, query: Query, now: Moment) -> Text {
   match query {
@@ -41,12 +41,12 @@ pub fn status(state: State, obstacle: Obstacle, now: Moment) -> Text {
 }
 
 fn describe(state: State, obstacle: Obstacle, now: Moment) -> Text {
-  describe_witnesses(obstacle, state.witnesses(obstacle.name), now)
+  describe_testimony(obstacle, state.testimony_on(obstacle.name), now)
 }
 
-fn describe_witnesses(obstacle: Obstacle, witnesses: [Witness], now: Moment) -> Text {
-  verdict = weighing.verdict(witnesses, now)
-  reports = witnesses.map(witness => witness.report).filter(report => report.stands(now))
+fn describe_testimony(obstacle: Obstacle, testimony: Testimony, now: Moment) -> Text {
+  verdict = weighing.verdict(testimony, now)
+  reports = testimony.witnesses.map(witness => witness.report).filter(report => report.stands(now))
   working = reports.count(report => report.condition is :working)
   counts = "working={working} broken={reports.size - working}"
   "{describe_verdict(obstacle, verdict)} {counts}"
@@ -56,7 +56,7 @@ pub fn needed(state: State, map: SiteMap, member: Sender?, now: Moment) -> Text 
   // Without a PHONE, the reply has a line for every obstacle that's disputed or unknown.
   claim any listing(heading, lines) returned reply {
     reply == result and heading == "" and every obstacle in map.obstacles {
-      if member is none and needs.is_in_doubt(state.witnesses(obstacle.name), now) {
+      if member is none and needs.is_in_doubt(state.testimony_on(obstacle.name), now) {
         lines.any(line => names(line, obstacle))
       }
     }
@@ -68,7 +68,7 @@ pub fn needed(state: State, map: SiteMap, member: Sender?, now: Moment) -> Text 
 
 fn describe_needs(all: [Sightings], now: Moment) -> List<Text> {
   claim every sightings in all {
-    if sightings.own is none and needs.is_in_doubt(sightings.witnesses, now) {
+    if sightings.own is none and needs.is_in_doubt(sightings.testimony, now) {
       result.any(line => names(line, sightings.obstacle))
     }
   }
@@ -80,7 +80,7 @@ fn describe_need(sightings: Sightings, now: Moment) -> Text {
   claim names(result, sightings.obstacle)
 
   seen = sightings.last_seen(now).map(minute => nairobi.local_time(minute).write()) else "none"
-  "{describe_witnesses(sightings.obstacle, sightings.witnesses, now)} seen={seen}"
+  "{describe_testimony(sightings.obstacle, sightings.testimony, now)} seen={seen}"
 }
 
 pub fn offices(state: State, map: SiteMap, now: Moment, when: Moment) -> Text {

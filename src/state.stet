@@ -8,7 +8,7 @@ import ./records { Mark, Record, credible_trust }
 import ./routes { Leg }
 import ./senders { Sender }
 import ./site_map { SiteMap, Way }
-import ./weighing { Verdict, Witness }
+import ./weighing { Testimony, Verdict, Witness }
 
 pub type State {
   evidence: store.Table<Text, Evidence> = store.Table(),  // by obstacle
@@ -31,17 +31,18 @@ pub fn State.evidence_on(self, obstacle: Str) -> Evidence {
 
 pub fn State.record_of(self, sender: Sender) -> Record { @records.get(sender) else Record() }
 
-pub fn State.witnesses(self, obstacle: Str) -> List<Witness> {
+pub fn State.testimony_on(self, obstacle: Str) -> Testimony {
   // Each sender is one witness.
-  claim result.map(witness => witness.report) == @reports_on(obstacle)
+  claim result.witnesses.map(witness => witness.report) == @reports_on(obstacle)
 
-  @witnesses_in(@evidence_on(obstacle))
+  @testimony_in(@evidence_on(obstacle))
 }
 
-fn State.witnesses_in(self, heard: Evidence) -> List<Witness> {
-  heard.reports.map((sender, report) => {
-    Witness { report, trust: @record_of(sender).trust(), is_leftover: heard.is_leftover }
-  })
+fn State.testimony_in(self, heard: Evidence) -> Testimony {
+  witnesses =
+    heard.reports.map((sender, report) => { Witness { report, trust: @record_of(sender).trust() } })
+
+  Testimony { witnesses, is_leftover: heard.is_leftover }
 }
 
 // Whether each obstacle has the same reports in the same order, from senders who have the same
@@ -61,13 +62,13 @@ pub spec fn State.differs_only_in_senders(self, other: State) -> Bool {
 fn State.verdict_on(self, obstacle: Str, now: Moment) -> Verdict {
   claim if result is :working { @has_recent_evidence(obstacle, now) }
 
-  weighing.verdict(@witnesses(obstacle), now)
+  weighing.verdict(@testimony_on(obstacle), now)
 }
 
 fn State.verdict_to_plan(self, obstacle: Str, now: Moment, when: Moment) -> Verdict {
   claim if result is :working { @has_recent_evidence(obstacle, when) }
 
-  weighing.verdict_to_plan(@witnesses(obstacle), now, when)
+  weighing.verdict_to_plan(@testimony_on(obstacle), now, when)
 }
 
 // Goes by what's known now, for a visit at `when`.
@@ -192,7 +193,7 @@ fn State.save_without_alarm(edit self, obstacle: Str, take heard: Evidence, now:
   claim if @verdict_on(obstacle, now) is :broken { (old self).verdict_on(obstacle, now) is :broken }
 
   heard.is_leftover = false
-  looks_broken = weighing.verdict(@witnesses_in(heard), now) is :broken
+  looks_broken = weighing.verdict(@testimony_in(heard), now) is :broken
   heard.is_leftover = looks_broken and @verdict_on(obstacle, now) is not :broken
   @evidence.put(obstacle, heard)
 }
@@ -250,14 +251,14 @@ fn State.charge_until(edit self, map: SiteMap, end: Moment) {
     identical(charged_map, map) and stays_as_open(map, from, to)
   }
 
-  witnesses = map.obstacles.map(obstacle => @witnesses(obstacle.name))
+  testimonies = map.obstacles.map(obstacle => @testimony_on(obstacle.name))
   while @settled_until < end {
     var until = @settled_until + 1m
-    verdicts = verdicts_at(witnesses, until)
+    verdicts = verdicts_at(testimonies, until)
     open = map.open_places(@settled_until)
     while until < end
         and map.open_places(until) == open
-        and verdicts_at(witnesses, until + 1m) == verdicts {
+        and verdicts_at(testimonies, until + 1m) == verdicts {
       invariant is_whole_minute(until) and @settled_until < until <= end
 
       until += 1m
@@ -268,10 +269,10 @@ fn State.charge_until(edit self, map: SiteMap, end: Moment) {
   }
 }
 
-fn verdicts_at(witnesses: [List<Witness>], now: Moment) -> List<Verdict> {
-  claim have_alarms(witnesses, result, now)
+fn verdicts_at(testimonies: [Testimony], now: Moment) -> List<Verdict> {
+  claim have_alarms(testimonies, result, now)
 
-  witnesses.map(of_one_obstacle => weighing.verdict_to_charge(of_one_obstacle, now))
+  testimonies.map(testimony => weighing.verdict_to_charge(testimony, now))
 }
 
 // Marks the senders' records, and forgets the reports that have expired.
@@ -312,7 +313,7 @@ spec fn State.has_alarms(self, map: SiteMap, verdicts: [Verdict], now: Moment) -
   every number, obstacle in map.obstacles {
     if verdicts.get(number) == :broken {
       @reports_on(obstacle.name).any(report => weighing.shows_broken_by(report, now))
-        and weighing.is_unrepaired(@witnesses(obstacle.name), now)
+        and weighing.is_unrepaired(@testimony_on(obstacle.name).witnesses, now)
     }
   }
 }
@@ -329,11 +330,11 @@ spec fn State.reports_on(self, obstacle: Str) -> [Report] {
   if @evidence.get(obstacle) is some(heard) { heard.reports.values() } else { [] }
 }
 
-spec fn have_alarms(witnesses: [List<Witness>], verdicts: [Verdict], now: Moment) -> Bool {
-  every number, of_one_obstacle in witnesses {
+spec fn have_alarms(testimonies: [Testimony], verdicts: [Verdict], now: Moment) -> Bool {
+  every number, testimony in testimonies {
     if verdicts.get(number) == :broken {
-      of_one_obstacle.any(witness => weighing.shows_broken_by(witness.report, now))
-        and weighing.is_unrepaired(of_one_obstacle, now)
+      testimony.witnesses.any(witness => weighing.shows_broken_by(witness.report, now))
+        and weighing.is_unrepaired(testimony.witnesses, now)
     }
   }
 }

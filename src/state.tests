@@ -271,7 +271,7 @@ test "whatever a sender says, and whenever, one other report upholds them once a
 fn State.looks_broken(self, now: Moment) -> Bool {
   standing = @evidence_on("east").reports.entry_list().filter(entry => entry.value.stands(now))
   witnesses = standing.map(it => Witness { report: it.value, trust: @record_of(it.key).trust() })
-  weighing.verdict(witnesses, now) is :broken
+  weighing.verdict(Testimony { witnesses }, now) is :broken
 }
 
 fn State.is_broken(self, now: Moment) -> Bool { @verdict_on("east", now) is :broken }

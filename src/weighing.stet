@@ -15,11 +15,16 @@ const decay: List<u32> = List.filled_by(half_life_minutes, minutes => {
 
 pub type Verdict = working | broken | disputed | unknown
 
-// One sender's latest report, and how far that sender is trusted. A leftover report has outlasted
-// those that disputed it, which doesn't make it true.
-pub data Witness { report: Report, trust: Trust, is_leftover: Bool = false }
+// One sender's latest report, and how far that sender is trusted.
+pub data Witness { report: Report, trust: Trust }
 
-pub fn verdict(witnesses: [Witness], now: Moment) -> Verdict {
+// Every witness that's saved for one obstacle, including any whose report no longer counts.
+// Leftover testimony has outlasted the reports that disputed it, which doesn't make it true.
+pub data Testimony { witnesses: List<Witness>, is_leftover: Bool = false }
+
+pub fn verdict(testimony: Testimony, now: Moment) -> Verdict {
+  spec witnesses = testimony.witnesses
+
   // Nothing is called working unless someone saw it work in the last 24 hours.
   claim if result is :working { witnesses.any(witness => shows_working(witness.report, now)) }
 
@@ -34,11 +39,11 @@ pub fn verdict(witnesses: [Witness], now: Moment) -> Verdict {
   // Nor if credible witnesses have seen it work since it was last reported broken.
   claim if result is :broken { is_unrepaired(witnesses, now) }
 
-  standing = witnesses.filter(witness => witness.report.stands(now))
+  standing = testimony.witnesses.filter(witness => witness.report.stands(now))
   if standing.is_empty() { return :unknown }
   if is_confirmed(without_superseded(standing), now) { return :working }
-  is_outage = weigh(standing).favor_broken() and is_credibly_broken(witnesses, now)
-  if is_outage and not owes_lead_to_forgetting(witnesses, now) { return :broken }
+  is_outage = weigh(standing).favor_broken() and is_credibly_broken(testimony.witnesses, now)
+  if is_outage and not owes_lead_to_forgetting(testimony, now) { return :broken }
 
   is_unanimous = standing.all(witness => witness.report.condition == standing[0].report.condition)
   if is_unanimous { :unknown } else { :disputed }
@@ -46,31 +51,32 @@ pub fn verdict(witnesses: [Witness], now: Moment) -> Verdict {
 
 // The verdict to go by at `when`, which is now or later. It's the one that holds now, except that a
 // confirmation has to last until then.
-pub fn verdict_to_plan(witnesses: [Witness], now: Moment, when: Moment) -> Verdict {
+pub fn verdict_to_plan(testimony: Testimony, now: Moment, when: Moment) -> Verdict {
   // Nothing is called working on evidence that will be 24 hours old by then.
   claim if result is :working {
-    witnesses.any(witness => shows_working(witness.report, when))
+    testimony.witnesses.any(witness => shows_working(witness.report, when))
   }
 
-  claim match verdict(witnesses, now) {
-    :working => result == if verdict(witnesses, when) is :working { :working } else { :unknown }
+  claim match verdict(testimony, now) {
+    :working => result == if verdict(testimony, when) is :working { :working } else { :unknown }
     other => result == other
   }
 
-  found = verdict(witnesses, now)
-  has_lapsed = found is :working and when != now and verdict(witnesses, when) is not :working
+  found = verdict(testimony, now)
+  has_lapsed = found is :working and when != now and verdict(testimony, when) is not :working
   if has_lapsed { :unknown } else { found }
 }
 
 // Readers are warned by a report of "broken" that's dated after now, but no time is lost to it.
-pub fn verdict_to_charge(witnesses: [Witness], now: Moment) -> Verdict {
+pub fn verdict_to_charge(testimony: Testimony, now: Moment) -> Verdict {
   claim if result is :broken {
-    witnesses.any(witness => shows_broken_by(witness.report, now)) and is_unrepaired(witnesses, now)
+    testimony.witnesses.any(witness => shows_broken_by(witness.report, now))
+      and is_unrepaired(testimony.witnesses, now)
   }
 
-  found = verdict(witnesses, now)
+  found = verdict(testimony, now)
   if found is not :broken { return found }
-  is_reported = witnesses.any(witness => {
+  is_reported = testimony.witnesses.any(witness => {
     report = witness.report
     report.condition is :broken and report.stands(now) and not report.is_postdated(now)
   })
@@ -79,10 +85,12 @@ pub fn verdict_to_charge(witnesses: [Witness], now: Moment) -> Verdict {
 }
 
 // No report of working from before the last credible alarm helps to make an obstacle working.
-pub proof fn earlier_reports_confirm_nothing(witnesses: [Witness], now: Moment) {
+pub proof fn earlier_reports_confirm_nothing(testimony: Testimony, now: Moment) {
+  spec witnesses = testimony.witnesses
   spec standing = witnesses.filter(witness => witness.report.stands(now))
   spec rest = witnesses.filter(witness => not is_superseded(witness, standing))
-  claim if verdict(witnesses, now) returns with_them and verdict(rest, now) returns without_them {
+  claim if verdict(testimony, now) returns with_them
+      and verdict(Testimony { ..testimony, witnesses: rest }, now) returns without_them {
     (with_them is :working) == (without_them is :working)
   }
 
@@ -182,8 +190,9 @@ fn outweighs(weight: Int, other: Int) -> Bool { 2 * weight >= 3 * other }
 // Forgetting a report mustn't start an outage. So "broken" must also have had the weight before
 // each report expired, whether that one is still saved, or has gone and left the others as
 // leftovers.
-fn owes_lead_to_forgetting(witnesses: [Witness], now: Moment) -> Bool {
-  if witnesses.any(witness => witness.is_leftover) { return true }
+fn owes_lead_to_forgetting(testimony: Testimony, now: Moment) -> Bool {
+  Testimony { witnesses, is_leftover } = testimony
+  if is_leftover { return true }
   var expired = witnesses.filter(witness => witness.report.has_expired(now))
   if expired.is_empty() { return false }
 

@@ -13,31 +13,72 @@ const example_map: [u8] = embed "../example.map"
 const gateway_token = "0123456789abcdef-gateway"
 const group_token = "0123456789abcdef-group"
 
+// Unless a test says otherwise, it takes place on this Friday.
 const friday = "2027-03-05"
+const saturday = "2027-03-06"
+const sunday = "2027-03-07"
+const monday = "2027-03-08"
+
+// Periods to ask LOST about.
+const today = "{friday} {friday}"
 const march = "2027-03-01 2027-03-31"
+const this_year = "2027-01-01 2027-12-31"
 
-const settings: List<Text> = [
-  "--listen",
-  "127.0.0.1:8090",
-  "--map",
-  "site.map",
-  "GATEWAY_TOKENS=sms:{gateway_token}",
-  "GROUP_TOKENS=office:{group_token}",
-]
-
-fn with_server(scenario: fn()) { with_map(example_map, scenario) }
-
-// Runs `scenario` against a new server, starting on 4 January 2027 at 08:00 in Nairobi.
-fn with_map(map: [u8], scenario: fn()) {
-  scenarios.run(main, settings: settings.map(it => it[..]), files: [("site.map", map)], () => {
-    set_clock("2027-01-04T08:00")
+// Runs `scene` at 08:00, against a server that started on fresh data at midnight. The gateway is
+// signed in.
+fn with_server(map: [u8] = example_map, day: Str = friday, scene: fn()) {
+  with_no_server_yet(() => {
+    set_clock("00:00", day)
+    start_on(map)
+    set_clock("08:00", day)
     sign_in_gateway("gateway")
-    scenario()
+    scene()
   })
 }
 
-fn set_clock(nairobi_time: Str) {
-  moment = time.parse("{nairobi_time}:00+03:00") else panic("that's a valid time")
+fn with_no_server_yet(scene: fn()) {
+  gateway_tokens = "GATEWAY_TOKENS=sms:{gateway_token}"
+  group_tokens = "GROUP_TOKENS=office:{group_token}"
+  settings: List<Str> = [
+    "--listen",
+    "127.0.0.1:8090",
+    "--map",
+    "site.map",
+    gateway_tokens,
+    group_tokens,
+  ]
+  scenarios.run(main, autostart: false, settings: settings, scene)
+}
+
+fn start_on(map: [u8]) {
+  write_file("site.map", map)
+  start([])
+}
+
+// Starts a server that has stopped, on the data that it left, and signs the gateway in again.
+fn restart_on(map: [u8]) {
+  start_on(map)
+  close("gateway")
+  sign_in_gateway("gateway")
+}
+
+// Cuts the power, and starts again on example.map.
+fn crash_and_restart() {
+  power_loss()
+  restart_on(example_map)
+}
+
+// Expects a server that isn't running to refuse this map, and to log why.
+fn expect_no_start_on(map: [u8], reason: Str) {
+  since = checkpoint()
+  start_on(map)
+  expect since.exit_codes() == [2] and since.was_logged(reason)
+}
+
+// Takes a time in Nairobi, as in 08:00 or 08:00:40.
+fn set_clock(at: Str, day: Str = friday) {
+  seconds = if at.size == "HH:MM".size { ":00" } else { "" }
+  moment = time.parse("{day}T{at}{seconds}+03:00") else panic("that's a valid time")
   move_clock(moment - Moment.from_ms(checkpoint().at))
 }
 
@@ -100,10 +141,10 @@ test "a report that's malformed or badly dated is refused, and isn't kept" {
     expect report("0712000001 lift-z broken") == "ERR unknown_obstacle"
     expect report("0712000001 lift-a slow") == "ERR bad_condition"
     expect report("0712000001 lift-a broken yesterday") == "ERR bad_time"
-    expect report("0712000001 lift-a broken 2027-01-01T08:00:00+03:00") == "ERR too_old"
-    expect report("0712000001 lift-a broken 2027-01-04T08:06:00+03:00") == "ERR in_the_future"
+    expect report("0712000001 lift-a broken 2027-03-02T08:00:00+03:00") == "ERR too_old"
+    expect report("0712000001 lift-a broken {friday}T08:06:00+03:00") == "ERR in_the_future"
     expect report("0712000001 lift-a broken 9999-12-31T23:59:59Z") == "ERR in_the_future"
-    expect report("0712000002 lift-a broken 2027-01-04T08:04:00+03:00") == lift_a_broken(1)
+    expect report("0712000002 lift-a broken {friday}T08:04:00+03:00") == lift_a_broken(1)
   })
 }
 
@@ -119,7 +160,7 @@ test "reports that arrive at once are all kept, and a repeat among them counts o
 
 test "a report with no TIME replaces the sender's last, even if a fast clock dated that one" {
   with_server(() => {
-    _ = report("0712000001 front-ramp clear 2027-01-04T08:04:00+03:00")
+    _ = report("0712000001 front-ramp clear {friday}T08:04:00+03:00")
     expect report("0712000001 front-ramp blocked") == "OK ramp front-ramp broken working=0 broken=1"
 
     _ = report("0712000001 lift-a working")
@@ -131,7 +172,7 @@ test "a report with no TIME replaces the sender's last, even if a fast clock dat
 test "an alarm with no TIME casts doubt on reports that a fast clock dated after it" {
   with_server(() => {
     for sender in ["0712000001", "0712000002"] {
-      _ = report("{sender} lift-a working 2027-01-04T08:04:00+03:00")
+      _ = report("{sender} lift-a working {friday}T08:04:00+03:00")
     }
 
     expect report("0712000003 lift-a broken") == "OK elevator lift-a disputed working=2 broken=1"
@@ -141,25 +182,22 @@ test "an alarm with no TIME casts doubt on reports that a fast clock dated after
 test "an alarm forgets a report of working that's dated over five minutes ahead" {
   restarts = each(false, true)
   with_server(() => {
-    set_clock("{friday}T11:00")
+    set_clock("11:00")
     _ = report("0712000001 front-ramp clear")
-    set_clock("{friday}T08:10")
+    set_clock("08:10")
     expect report("0712000002 front-ramp blocked") == "OK ramp front-ramp broken working=0 broken=1"
-    if restarts {
-      power_loss()
-      start([])
-    }
+    if restarts { crash_and_restart() }
 
-    set_clock("{friday}T11:00")
+    set_clock("11:00")
     expect ask("OFFICES").contains("\nenquiries cut_off ")
   })
 }
 
 test "an alarm keeps a report of working that's dated just five minutes ahead" {
   with_server(() => {
-    set_clock("{friday}T11:00")
+    set_clock("11:00")
     _ = report("0712000001 front-ramp clear")
-    set_clock("{friday}T10:55")
+    set_clock("10:55")
     expect report("0712000002 front-ramp blocked")
       == "OK ramp front-ramp disputed working=1 broken=1"
   })
@@ -168,10 +206,10 @@ test "an alarm keeps a report of working that's dated just five minutes ahead" {
 test "a line with no TIME is dated after one that's ahead, and so after an alarm that's sent next" {
   (when, verdict) = each(("{friday}T08:04:00+03:00", "working"), ("", "disputed"))
   with_server(() => {
-    set_friday_clock("08:00")
+    set_clock("08:00")
     _ = report_from("A", "lift-a working {when}")
     _ = report_from("B", "lift-a working")
-    set_friday_clock("08:02")
+    set_clock("08:02")
     expect report_from("C", "lift-a broken {friday}T08:02:00+03:00")
       == "OK elevator lift-a {verdict} working=2 broken=1"
   })
@@ -179,7 +217,7 @@ test "a line with no TIME is dated after one that's ahead, and so after an alarm
 
 test "a new sender's report that's older than all 100 witnesses' is acknowledged and not kept" {
   with_server(() => {
-    set_friday_clock("08:00")
+    set_clock("08:00")
     for number in 0..100 { _ = report("0733{number.zero_pad(6)} lift-a working") }
     expect report_from("A", "lift-a broken {friday}T07:59:00+03:00")
       == "OK elevator lift-a working working=100 broken=0"
@@ -242,12 +280,12 @@ test "one sender can't shout down another" {
 
 test "one repeat doesn't overrule three newer alarms" {
   with_server(() => {
-    set_friday_clock("08:00")
+    set_clock("08:00")
     _ = report_from("A", "front-ramp clear")
     _ = report_from("ABCDEF", "lift-a working")
-    set_friday_clock("08:30")
+    set_clock("08:30")
     _ = report_from("GHI", "lift-a broken")
-    set_friday_clock("08:31")
+    set_clock("08:31")
     for sender in ["A", "B", "C", "D"] {
       status = "elevator lift-a disputed working=6 broken=3"
       expect report_from(sender, "lift-a working") == "OK {status}"
@@ -261,7 +299,7 @@ test "one repeat doesn't overrule three newer alarms" {
 
 test "a report is as old as the gateway says, and forwarding it again doesn't renew it" {
   with_server(() => {
-    line = "0712000001 front-ramp clear 2027-01-03T09:00:00+03:00"
+    line = "0712000001 front-ramp clear 2027-03-04T09:00:00+03:00"
     expect report(line) == "OK ramp front-ramp working working=1 broken=0"
     move_clock(1h)
     expect report(line) == "OK ramp front-ramp unknown working=1 broken=0"
@@ -305,15 +343,15 @@ test "a sender whom others keep contradicting stops being believed" {
 
 test "a sender with trust of exactly 40 raises a credible alarm" {
   with_server(() => {
-    set_clock("{friday}T08:00")
+    set_clock("08:00")
     _ = report("0712000001 lift-b broken")
     for sender in ["0712000002", "0712000003"] { _ = report("{sender} lift-b working") }
 
-    set_clock("{friday}T10:00")
+    set_clock("10:00")
     expect ask_as_group("RECORD 0712000001") == "OK trust=40 upheld=0 contradicted=1"
     for sender in ["0712000004", "0712000005"] { _ = report("{sender} front-ramp clear") }
 
-    set_clock("{friday}T10:10")
+    set_clock("10:10")
     expect report("0712000001 front-ramp blocked")
       == "OK ramp front-ramp disputed working=2 broken=1"
     expect ask("OFFICES").contains("\nenquiries unconfirmed ")
@@ -323,20 +361,20 @@ test "a sender with trust of exactly 40 raises a credible alarm" {
 test "senders who aren't believed don't judge others" {
   with_server(() => {
     doubted = ["0712000001", "0712000002"]
-    set_clock("{friday}T08:00")
+    set_clock("08:00")
     for obstacle in ["lift-b", "front-ramp"] {
       for sender in doubted { _ = report("{sender} {obstacle} working") }
       for number in 3..=6 { _ = report("071200000{number} {obstacle} broken") }
     }
 
-    set_clock("{friday}T10:00")
+    set_clock("10:00")
     _ = report("0712000007 lift-a broken")
     for sender in doubted {
       expect ask_as_group("RECORD {sender}") == "OK trust=33 upheld=0 contradicted=2"
       _ = report("{sender} lift-a working")
     }
 
-    set_clock("{friday}T12:00")
+    set_clock("12:00")
     expect ask_as_group("RECORD 0712000007") == "OK trust=50 upheld=0 contradicted=0"
   })
 }
@@ -385,13 +423,12 @@ test "a repeat doesn't save a sender from being contradicted" {
       _ = report("{sender} lift-a broken")
     }
 
-    set_clock("2027-01-04T08:10")
+    set_clock("08:10")
     _ = report("0712000666 lift-a working")
-    set_clock("2027-01-04T09:30")
+    set_clock("09:30")
     if repeats { _ = report("0712000666 lift-a working") }
-    power_loss()
-    start([])
-    set_clock("2027-01-04T13:00")
+    crash_and_restart()
+    set_clock("13:00")
     expect ask_as_group("RECORD 0712000666") == "OK trust=40 upheld=0 contradicted=1"
   })
 }
@@ -399,21 +436,20 @@ test "a repeat doesn't save a sender from being contradicted" {
 test "a witness who repeats a report still counts for the time of the first" {
   repeats = each(false, true)
   with_server(() => {
-    set_clock("2027-01-04T08:05")
+    set_clock("08:05")
     for sender in ["0712000001", "0712000002"] {
       for obstacle in ["lift-a", "lift-b"] { _ = report("{sender} {obstacle} broken") }
     }
 
     for sender in ["0712000003", "0712000004"] { _ = report("{sender} lift-a working") }
     _ = report("0712000666 lift-b working")
-    set_clock("2027-01-04T09:30")
+    set_clock("09:30")
     if repeats {
       for obstacle in ["lift-a", "lift-b"] { _ = report("0712000002 {obstacle} broken") }
     }
 
-    power_loss()
-    start([])
-    set_clock("2027-01-04T13:00")
+    crash_and_restart()
+    set_clock("13:00")
     expect ask_as_group("RECORD 0712000001") == "OK trust=50 upheld=0 contradicted=0"
     expect ask_as_group("RECORD 0712000666") == "OK trust=40 upheld=0 contradicted=1"
   })
@@ -423,13 +459,10 @@ test "one report upholds a sender once, even across a restart" {
   with_server(() => {
     _ = report("0712000002 lift-a working")
     for hours in 1..=4 {
-      _ = report("0712000001 lift-a working 2027-01-04T08:00:0{hours}+03:00")
+      _ = report("0712000001 lift-a working {friday}T08:00:0{hours}+03:00")
       move_clock(2h)
       expect ask_as_group("RECORD 0712000001") == "OK trust=60 upheld=1 contradicted=0"
-      power_loss()
-      start([])
-      close("gateway")
-      sign_in_gateway("gateway")
+      crash_and_restart()
     }
   })
 }
@@ -438,14 +471,14 @@ fn record_of(letter: u8) -> Text { ask_as_group("RECORD {phone_of(letter)}") }
 
 test "being first to report a blockage costs no trust" {
   with_server(() => {
-    for day in [friday, "2027-03-06"] {
-      set_clock("{day}T08:00")
+    for day in [friday, saturday] {
+      set_clock("08:00", day)
       _ = report_from("AB", "front-ramp clear")
-      set_clock("{day}T08:50")
+      set_clock("08:50", day)
       _ = report_from("C", "front-ramp blocked")
     }
 
-    set_clock("2027-03-06T10:00")
+    set_clock("10:00", saturday)
     expect record_of('C') == "OK trust=50 upheld=0 contradicted=0"
     expect ask("OFFICES").contains("\nenquiries unconfirmed ")
     expect ask("NEEDED").contains("\nramp front-ramp disputed working=2 broken=1 ")
@@ -459,39 +492,39 @@ test "an alarm is contradicted by those who look in the hour after it, even betw
   )
 
   with_server(() => {
-    set_friday_clock("08:00")
+    set_clock("08:00")
     _ = report_from("AB", "front-ramp clear")
-    set_friday_clock("08:30")
+    set_clock("08:30")
     _ = report_from("C", "front-ramp blocked")
-    set_friday_clock("09:00")
+    set_clock("09:00")
     if look_at_nine { _ = report_from("AB", "front-ramp clear") }
-    set_friday_clock("09:55")
+    set_clock("09:55")
     _ = report_from("AB", "front-ramp clear")
-    set_friday_clock("10:00")
+    set_clock("10:00")
     expect record_of('C') == record
   })
 }
 
 test "two who find a new blockage uphold each other" {
   with_server(() => {
-    set_friday_clock("08:00")
+    set_clock("08:00")
     _ = report_from("AB", "front-ramp clear")
-    set_friday_clock("08:50")
+    set_clock("08:50")
     _ = report_from("C", "front-ramp blocked")
-    set_friday_clock("08:55")
+    set_clock("08:55")
     _ = report_from("D", "front-ramp blocked")
-    set_friday_clock("10:00")
+    set_clock("10:00")
     expect record_of(each('C', 'D')) == "OK trust=60 upheld=1 contradicted=0"
   })
 }
 
 test "a report of working is contradicted by alarms in the hour before it" {
   with_server(() => {
-    set_friday_clock("08:00")
+    set_clock("08:00")
     _ = report_from("AB", "front-ramp blocked")
-    set_friday_clock("08:50")
+    set_clock("08:50")
     _ = report_from("C", "front-ramp clear")
-    set_friday_clock("10:00")
+    set_clock("10:00")
     expect record_of('C') == "OK trust=40 upheld=0 contradicted=1"
   })
 }
@@ -503,13 +536,13 @@ test "a change of sides is judged when the sender's earlier report is due" {
   )
 
   with_server(() => {
-    set_friday_clock("07:58")
+    set_clock("07:58")
     if changes_sides { _ = report_from("A", "lift-a broken") }
-    set_friday_clock("08:58")
+    set_clock("08:58")
     _ = report_from("A", "lift-a working")
-    set_friday_clock("09:05")
+    set_clock("09:05")
     _ = report_from("BCD", "lift-a broken")
-    set_friday_clock("12:00")
+    set_clock("12:00")
     expect record_of('A') == record
   })
 }
@@ -562,8 +595,6 @@ test "a reader is told what has cut an office off" {
 
 // ## Lost hours
 
-const today = "2027-01-04 2027-01-04"
-
 test "overlapping outages cost an office each hour once, and share the charge" {
   with_server(() => {
     _ = report("0712000001 lift-a broken")
@@ -596,10 +627,10 @@ test "overlapping outages cost an office each hour once, and share the charge" {
 
 test "each figure is rounded by itself, so the lines may not add up" {
   with_server(() => {
-    set_friday_clock("08:00")
+    set_clock("08:00")
     for obstacle in ["front-ramp", "lift-a", "lift-b"] { _ = report_from("A", "{obstacle} broken") }
 
-    set_friday_clock("09:00")
+    set_clock("09:00")
     expect ask_as_group("LOST {march} registry") == """
       OK 4 hours=1.00
       office registry hours=1.00
@@ -615,23 +646,22 @@ test "days are Nairobi's, and an outage goes on counting while the server is dow
     _ = report("0712000001 lift-a broken")
     power_loss()
     move_clock(20h)
-    start([])
+    restart_on(example_map)
     expect ask_as_group("LOST {today}").starts_with("OK 2 hours=16.00\n")
-    expect ask_as_group("LOST 2027-01-05 9999-12-31").starts_with("OK 2 hours=4.00\n")
-    expect ask_as_group("LOST 0000-01-01 2027-01-03") == "OK 0 hours=0.00"
+    expect ask_as_group("LOST 2027-03-06 9999-12-31").starts_with("OK 2 hours=4.00\n")
+    expect ask_as_group("LOST 0000-01-01 2027-03-04") == "OK 0 hours=0.00"
   })
 }
 
 test "a restart on a map that lacks a line adds hours for good" {
   with_server(() => {
-    set_friday_clock("08:00")
+    set_clock("08:00")
     _ = report_from("A", "lift-a broken")
     send_sigterm()
-    set_clock("2027-03-08T07:00")
+    set_clock("07:00", monday)
     whole = example_map.utf8_lossy()
     for map in [whole.replace("elevator lift-b lobby landing-1\n", ""), whole] {
-      write_file("site.map", map)
-      start([])
+      restart_on(map)
       expect ask_as_group("LOST {march}") == """
         OK 3 hours=142.00
         office pensions hours=71.00
@@ -645,14 +675,13 @@ test "a restart on a map that lacks a line adds hours for good" {
 
 test "an office that's renamed keeps its old hours under its old name, which can't be asked about" {
   with_server(() => {
-    set_friday_clock("08:00")
+    set_clock("08:00")
     _ = report_from("A", "lift-a broken")
-    set_friday_clock("10:00")
+    set_clock("10:00")
     _ = ask_as_group("LOST {march}")
     send_sigterm()
-    write_file("site.map", example_map.utf8_lossy().replace("pensions", "benefits"))
-    start([])
-    set_friday_clock("11:00")
+    restart_on(example_map.utf8_lossy().replace("pensions", "benefits"))
+    set_clock("11:00")
     expect ask_as_group("LOST {march}") == """
       OK 3 hours=3.00
       office pensions hours=2.00
@@ -675,22 +704,26 @@ test "an hour isn't lost twice when the clock is set back" {
   })
 }
 
-const this_year = "2027-01-01 2027-12-31"
-
 test "nothing is charged for the days before a report, when the clock goes back and is put right" {
-  wrong_time = each("2027-03-03T08:00", "2027-03-02T09:30", "2027-02-01T08:00", "2000-01-01T00:00")
+  (wrong_time, wrong_day) = each(
+    ("08:00", "2027-03-03"),
+    ("09:30", "2027-03-02"),
+    ("08:00", "2027-02-01"),
+    ("00:00", "2000-01-01"),
+  )
+
   with_server(() => {
-    set_clock("2027-03-05T08:00")
+    set_clock("08:00")
     _ = report("0712000001 lift-a broken")
-    set_clock("2027-03-05T10:00")
+    set_clock("10:00")
     expect ask_as_group("LOST {this_year}").starts_with("OK 2 hours=2.00\n")
-    set_clock(wrong_time)
+    set_clock(wrong_time, wrong_day)
     expect ask_as_group("LOST {this_year}").starts_with("OK 2 hours=2.00\n")
-    set_clock("2027-03-05T10:00")
+    set_clock("10:00")
     expect ask_as_group("LOST {this_year}").starts_with("OK 2 hours=2.00\n")
 
     // The report is still there, and its outage goes on counting.
-    set_clock("2027-03-05T11:00")
+    set_clock("11:00")
     expect ask_as_group("LOST 0000-01-01 9999-12-31").starts_with("OK 2 hours=3.00\n")
   })
 }
@@ -698,20 +731,20 @@ test "nothing is charged for the days before a report, when the clock goes back 
 test "a report that arrives while the clock is set back isn't charged for the time between" {
   with_server(() => {
     _ = report("0712000001 lift-b working")
-    set_clock("2027-01-02T08:00")
+    set_clock("08:00", "2027-03-03")
     expect report("0712000001 lift-a broken") == lift_a_broken(1)
-    set_clock("2027-01-04T09:00")
+    set_clock("09:00")
     expect ask_as_group("LOST {this_year}").starts_with("OK 2 hours=1.00\n")
   })
 }
 
 test "a clock that ran a year fast doesn't stop the count once it's put right" {
   with_server(() => {
-    set_clock("2028-01-04T08:00")
+    set_clock("08:00", "2028-03-05")
     _ = report("0712000001 front-ramp blocked")
-    set_clock("2027-01-04T09:00")
+    set_clock("09:00")
     _ = report("0712000002 lift-a broken")
-    set_clock("2027-01-04T11:00")
+    set_clock("11:00")
     expect ask_as_group("LOST {this_year}")
       == "OK 2 hours=2.00\noffice pensions hours=2.00\nobstacle lift-a hours=2.00"
   })
@@ -731,9 +764,9 @@ test "clients that find the same backlog at once settle it once" {
 
 test "a period or an office that makes no sense is refused" {
   with_server(() => {
-    expect ask_as_group("LOST 2027-01-04") == "ERR bad_arguments"
+    expect ask_as_group("LOST 2027-03-05") == "ERR bad_arguments"
     expect ask_as_group("LOST 2027-02-30 2027-03-01") == "ERR bad_date"
-    expect ask_as_group("LOST 2027-01-05 2027-01-04") == "ERR bad_date"
+    expect ask_as_group("LOST 2027-03-06 2027-03-05") == "ERR bad_date"
     expect ask_as_group("LOST {today} moon") == "ERR unknown_place"
     expect ask_as_group("LOST {today} lobby") == "ERR not_an_office"
   })
@@ -742,9 +775,9 @@ test "a period or an office that makes no sense is refused" {
 // ## The start and end of an outage
 
 fn report_outage_and_repair() {
-  set_clock("{friday}T08:00")
+  set_clock("08:00")
   for sender in ["0712000001", "0712000002"] { _ = report("{sender} lift-a broken") }
-  set_clock("{friday}T09:30")
+  set_clock("09:30")
   expect report("0712000003 lift-a working") == "OK elevator lift-a disputed working=1 broken=2"
 }
 
@@ -752,7 +785,7 @@ test "a repair stops the count, though the reports of the outage outweigh it" {
   with_server(() => {
     report_outage_and_repair()
     expect ask("OFFICES").contains("\npensions unconfirmed ")
-    set_clock("2027-03-10T08:00")
+    set_clock("08:00", "2027-03-10")
     expect ask_as_group("LOST {march}")
       == "OK 2 hours=1.50\noffice pensions hours=1.50\nobstacle lift-a hours=1.50"
   })
@@ -763,11 +796,11 @@ type Pace = one_write | clock_stands_still | clock_set_back
 // Forwards three members' reports with no TIME at 08:00:40 on Friday, and returns the last reply.
 fn forward_three(obstacle: Str, conditions: [Str], pace: Pace) -> Text {
   lines = List.filled_by(3, at => "REPORT 071200000{at + 1} {obstacle} {conditions[at]}")
-  set_friday_clock("08:00", seconds: 40)
+  set_clock("08:00:40")
   if pace is :one_write { return send("gateway", lines.join("\n")).lines()[2] }
   for line in lines[..2] {
     _ = send("gateway", line)
-    set_friday_clock("08:00", seconds: 40)
+    set_clock("08:00:40")
   }
 
   if pace is :clock_set_back { move_clock(-30s) }
@@ -783,17 +816,16 @@ test "a repair that's forwarded straight after an alarm ends the outage" {
     expect forward_three("front-ramp", ["blocked", "clear", "clear"], pace)
       == "OK ramp front-ramp working working=2 broken=1"
 
-    power_loss()
-    start([])
-    set_friday_clock("12:00")
-    expect ask_as_group("LOST {friday} {friday}") == "OK 0 hours=0.00"
+    crash_and_restart()
+    set_clock("12:00")
+    expect ask_as_group("LOST {today}") == "OK 0 hours=0.00"
   })
 }
 
 test "a repair comes after alarms that are dated ahead, unless it has an earlier TIME" {
   (when, verdict) = each(("", "disputed"), ("{friday}T08:00:00+03:00", "broken"))
   with_server(() => {
-    set_friday_clock("08:00")
+    set_clock("08:00")
     for sender in ["0712000001", "0712000002"] {
       _ = report("{sender} lift-a broken {friday}T08:04:00+03:00")
     }
@@ -806,37 +838,35 @@ test "a repair comes after alarms that are dated ahead, unless it has an earlier
 test "a report of broken after a repair starts the count again" {
   with_server(() => {
     report_outage_and_repair()
-    set_clock("{friday}T11:30")
+    set_clock("11:30")
     expect report("0712000001 lift-a broken") == "OK elevator lift-a broken working=1 broken=2"
-    set_clock("{friday}T12:30")
+    set_clock("12:30")
     expect ask_as_group("LOST {march}").starts_with("OK 2 hours=2.50\n")
   })
 }
 
 fn discredit_x_and_y() {
-  // The simulated server started at noon on this Monday. A report in January makes it go back.
-  _ = report_from("Z", "lift-a working")
-  set_clock("2027-03-01T08:00")
+  set_clock("08:00", "2027-03-01")
   for obstacle in ["lift-b", "front-ramp"] { _ = report_from("XY", "{obstacle} broken") }
-  set_clock("2027-03-01T08:10")
+  set_clock("08:10", "2027-03-01")
   for obstacle in ["lift-b", "front-ramp"] { _ = report_from("GHI", "{obstacle} working") }
-  set_clock("2027-03-01T10:00")
+  set_clock("10:00", "2027-03-01")
   for letter in "XY".bytes {
     expect record_of(letter) == "OK trust=33 upheld=0 contradicted=2"
   }
 }
 
 test "a sender who isn't believed doesn't stop the count, but two of them are a repair" {
-  with_server(() => {
+  with_server(day: "2027-03-01", () => {
     discredit_x_and_y()
-    set_clock("2027-03-04T20:00")
+    set_clock("20:00", "2027-03-04")
     _ = report_from("B", "lift-a working")
-    set_friday_clock("08:00")
+    set_clock("08:00")
     _ = report_from("A", "lift-a broken")
-    set_friday_clock("09:00")
+    set_clock("09:00")
     expect report_from("X", "lift-a working") == "OK elevator lift-a broken working=2 broken=1"
-    set_friday_clock("12:00")
-    expect ask_as_group("LOST {friday} {friday}").starts_with("OK 2 hours=4.00\n")
+    set_clock("12:00")
+    expect ask_as_group("LOST {today}").starts_with("OK 2 hours=4.00\n")
     expect report_from("Y", "lift-a working") == "OK elevator lift-a working working=3 broken=1"
   })
 }
@@ -846,21 +876,16 @@ test "an outage doesn't start when the report that disputed it is forgotten" {
   (reported, asked) = each(("09:00", "08:30"), ("09:30", "09:15"))
   restarts = each(false, true)
   with_server(() => {
-    set_clock("{friday}T08:00")
+    set_clock("08:00")
     _ = report("0712000001 lift-a working")
-    set_clock("{friday}T{reported}")
+    set_clock(reported)
     expect report("0712000002 lift-a broken") == "OK elevator lift-a disputed working=1 broken=1"
 
-    set_clock("2027-03-08T{asked}")
+    set_clock(asked, monday)
     unknown = "OK elevator lift-a unknown working=0 broken=1"
     expect ask("STATUS lift-a") == unknown
     expect ask_as_group("LOST {march}") == "OK 0 hours=0.00"
-    if restarts {
-      power_loss()
-      start([])
-      close("gateway")
-      sign_in_gateway("gateway")
-    }
+    if restarts { crash_and_restart() }
 
     expect ask("STATUS lift-a") == unknown
     expect report("0712000002 lift-a broken") == lift_a_broken(1)
@@ -870,14 +895,14 @@ test "an outage doesn't start when the report that disputed it is forgotten" {
 test "an alarm that's forwarded again starts no outage, once what disputed it is forgotten" {
   with_server(() => {
     alarm = "lift-a broken {friday}T09:00:00+03:00"
-    set_friday_clock("08:00")
+    set_clock("08:00")
     _ = report_from("A", "lift-a working")
-    set_friday_clock("09:00")
+    set_clock("09:00")
     _ = report_from("B", alarm)
 
-    set_clock("2027-03-08T08:30")
+    set_clock("08:30", monday)
     expect report_from("B", alarm) == "OK elevator lift-a unknown working=0 broken=1"
-    set_clock("2027-03-08T08:45")
+    set_clock("08:45", monday)
     expect ask_as_group("LOST {march}") == "OK 0 hours=0.00"
     expect report_from("B", "lift-a broken") == lift_a_broken(1)
   })
@@ -911,32 +936,27 @@ test "the server doesn't start on a mistake in the opening hours, and names its 
     )
   )
 
-  files: List<(Str, [u8])> = [("site.map", map.bytes)]
-  scenarios.run(main, autostart: false, settings: settings.map(it => it[..]), files: files, () => {
-    since = checkpoint()
-    start([])
-    expect since.exit_codes() == [2] and since.was_logged("line {map.lines().size} of the map")
-  })
+  with_no_server_yet(() => expect_no_start_on(map, "line {map.lines().size} of the map"))
 }
 
 test "a route goes by what's open, to the minute" {
-  with_map(map_with_hours(), () => {
-    set_clock("{friday}T08:00")
+  with_server(map_with_hours(), () => {
+    set_clock("08:00")
     _ = report("0712000001 front-ramp blocked")
-    set_clock("{friday}T12:59")
+    set_clock("12:59")
     expect ask("ROUTE enquiries")
       == "OK 2 reachable\nside-gate to lobby by corridor\nlobby to enquiries by corridor"
-    set_clock("{friday}T13:00")
+    set_clock("13:00")
     expect ask("ROUTE enquiries") == "OK 0 closed opens=2027-03-05T14:00"
     expect ask("ROUTE side-gate") == "OK 0 closed opens=2027-03-08T08:00"
-    set_clock("{friday}T14:00")
+    set_clock("14:00")
     expect ask("ROUTE enquiries") == "OK 1 cut_off\nramp front-ramp broken"
   })
 }
 
 test "a reader is told when a closed office next opens" {
-  with_map(map_with_hours(), () => {
-    set_clock("{friday}T17:00")
+  with_server(map_with_hours(), () => {
+    set_clock("17:00")
     expect ask("OFFICES") == """
       OK 4
       enquiries closed floor=0 opens=2027-03-08T08:00
@@ -945,16 +965,16 @@ test "a reader is told when a closed office next opens" {
       archive stairs_only floor=3
       """
 
-    set_clock("2027-03-09T17:00")
+    set_clock("17:00", "2027-03-09")
     expect ask("ROUTE pensions") == "OK 0 closed opens=2027-03-11T08:00"
   })
 }
 
 test "an outage over a weekend costs only the hours when the office was open" {
-  with_map(map_with_hours(), () => {
-    set_clock("{friday}T16:00")
+  with_server(map_with_hours(), () => {
+    set_clock("16:00")
     _ = report("0712000001 lift-a broken")
-    set_clock("2027-03-08T08:30")
+    set_clock("08:30", monday)
     _ = report("0712000002 lift-a working")
     expect ask_as_group("LOST {march}")
       == "OK 2 hours=1.50\noffice pensions hours=1.50\nobstacle lift-a hours=1.50"
@@ -962,10 +982,10 @@ test "an outage over a weekend costs only the hours when the office was open" {
 }
 
 test "a blocked ramp costs nothing until the way round it is locked" {
-  with_map(map_with_hours(), () => {
-    set_clock("{friday}T08:00")
+  with_server(map_with_hours(), () => {
+    set_clock("08:00")
     _ = report("0712000001 front-ramp blocked")
-    set_clock("2027-03-07T12:00")
+    set_clock("12:00", sunday)
     expect ask_as_group("LOST {march}") == """
       OK 4 hours=12.00
       office registry hours=6.00
@@ -977,8 +997,8 @@ test "a blocked ramp costs nothing until the way round it is locked" {
 }
 
 test "an office behind a closed landing loses nothing, and an elevator goes past the landing" {
-  with_map(map_with_hours(), () => {
-    set_clock("2027-03-11T08:00")
+  with_server(map_with_hours(), () => {
+    set_clock("08:00", "2027-03-11")
     _ = report("0712000001 lift-a working")
     expect ask("ROUTE registry") == "OK 0 locked_out"
     expect ask("OFFICES").contains("\nregistry locked_out floor=1\n")
@@ -990,12 +1010,12 @@ test "an office behind a closed landing loses nothing, and an elevator goes past
       landing-2 to pensions by corridor
       """
 
-    set_clock("2027-03-11T09:00")
+    set_clock("09:00", "2027-03-11")
     for sender in ["0712000002", "0712000003"] {
       for obstacle in ["lift-a", "lift-b"] { _ = report("{sender} {obstacle} broken") }
     }
 
-    set_clock("2027-03-11T18:00")
+    set_clock("18:00", "2027-03-11")
     expect ask_as_group("LOST {march}")
       == "OK 2 hours=7.00\noffice pensions hours=7.00\nobstacle lift-a hours=7.00"
   })
@@ -1003,34 +1023,33 @@ test "an office behind a closed landing loses nothing, and an elevator goes past
 
 test "new opening hours apply to the time that's still to be counted, and no other" {
   with_server(() => {
-    set_clock("{friday}T08:00")
+    set_clock("08:00")
     _ = report("0712000001 lift-a broken")
-    set_clock("{friday}T14:00")
+    set_clock("14:00")
     expect ask_as_group("LOST {march}").starts_with("OK 2 hours=6.00\n")
     send_sigterm()
-    set_clock("2027-03-06T12:00")
-    write_file("site.map", map_with_hours())
-    start([])
+    set_clock("12:00", saturday)
+    restart_on(map_with_hours())
     expect ask_as_group("LOST {march}").starts_with("OK 2 hours=9.00\n")
   })
 }
 
 test "hours that overlap count once, and those around midnight go to their own days" {
   more = "hours fri 12:00-24:00 pensions\nhours sat 00:00-01:00 pensions"
-  with_map(map_with_hours(more), () => {
-    set_clock("{friday}T08:00")
+  with_server(map_with_hours(more), () => {
+    set_clock("08:00")
     _ = report("0712000001 lift-a broken")
-    set_clock("2027-03-07T12:00")
-    expect ask_as_group("LOST {friday} {friday}").starts_with("OK 2 hours=16.00\n")
-    expect ask_as_group("LOST 2027-03-06 2027-03-06").starts_with("OK 2 hours=1.00\n")
+    set_clock("12:00", sunday)
+    expect ask_as_group("LOST {today}").starts_with("OK 2 hours=16.00\n")
+    expect ask_as_group("LOST {saturday} {saturday}").starts_with("OK 2 hours=1.00\n")
   })
 }
 
 // ## Asking ahead
 
 test "a reader can ask up to 30 days ahead, which changes nothing" {
-  with_map(map_with_hours(), () => {
-    set_clock("{friday}T18:00")
+  with_server(map_with_hours(), () => {
+    set_clock("18:00")
     for words in ["front-ramp clear", "lift-b working", "lift-a broken"] {
       _ = report("0712000001 {words}")
     }
@@ -1062,8 +1081,8 @@ test "a reader can ask up to 30 days ahead, which changes nothing" {
 }
 
 test "a plan's route is one that's open then, on evidence that's still recent then" {
-  with_map(map_with_hours(), () => {
-    set_clock("2027-03-08T14:30")
+  with_server(map_with_hours(), () => {
+    set_clock("14:30", monday)
     _ = report("0712000001 front-ramp clear 2027-03-08T14:30:00+03:00")
     expect ask("ROUTE enquiries 2027-03-09T14:29").starts_with("OK 2 reachable\nstreet to ")
     expect ask("ROUTE enquiries 2027-03-09T14:30") == """
@@ -1080,8 +1099,8 @@ test "a plan's route is one that's open then, on evidence that's still recent th
 }
 
 test "readers who ask ahead while reports arrive cost no report and no hour" {
-  with_map(map_with_hours(), () => {
-    set_clock("{friday}T16:00")
+  with_server(map_with_hours(), () => {
+    set_clock("16:00")
     _ = report("0712000001 lift-a broken")
     for i in 0..2 { sign_in_gateway("gateway-{i}") }
     simulate(only: [], () => {
@@ -1094,7 +1113,7 @@ test "readers who ask ahead while reports arrive cost no report and no hour" {
         }
       })
 
-      set_clock("{friday}T18:00")
+      set_clock("18:00")
       expect ask("STATUS lift-a") == lift_a_broken(3)
       expect ask_as_group("LOST {march}").starts_with("OK 2 hours=1.00\n")
     })
@@ -1109,11 +1128,6 @@ const unseen_lift_b = "elevator lift-b unknown working=0 broken=0 seen=none"
 
 fn listing(lines: [Str]) -> Text { "OK {lines.size}" + lines.map(line => "\n{line}").join("") }
 
-fn set_friday_clock(hours_and_minutes: Str, seconds: Int = 0) {
-  set_clock("{friday}T{hours_and_minutes}")
-  move_clock(1s * seconds)
-}
-
 test "with no reports, every obstacle needs a look" {
   with_server(() => {
     expect ask("NEEDED") == listing([unseen_ramp, unseen_lift_a, unseen_lift_b])
@@ -1121,21 +1135,21 @@ test "with no reports, every obstacle needs a look" {
 }
 
 test "an obstacle needs a look once its newest report is 12 hours old, and the oldest come first" {
-  sim.set_max_delay(0ms)  // A report has to be dated exactly 08:00:00.
+  sim.set_max_delay(0ms)  // A question has to be answered within its second.
   with_server(() => {
-    set_friday_clock("08:00")
-    _ = report("0712000001 lift-b working")
-    set_friday_clock("09:00", seconds: 30)
+    set_clock("08:00")
+    _ = report("0712000001 lift-b working {friday}T08:00:00+03:00")
+    set_clock("09:00:30")
     _ = report("0712000002 lift-a broken")
-    set_friday_clock("10:00")
+    set_clock("10:00")
     _ = report("0712000003 front-ramp clear")
 
-    set_friday_clock("19:59", seconds: 59)
+    set_clock("19:59:59")
     expect send("gateway", "NEEDED") == "OK 0"
-    set_friday_clock("20:00")
+    set_clock("20:00")
     expect send("gateway", "NEEDED")
       == "OK 1\nelevator lift-b working working=1 broken=0 seen=2027-03-05T08:00"
-    set_friday_clock("22:00")
+    set_clock("22:00")
     expect send("gateway", "NEEDED") == """
       OK 3
       elevator lift-b working working=1 broken=0 seen=2027-03-05T08:00
@@ -1148,11 +1162,11 @@ test "an obstacle needs a look once its newest report is 12 hours old, and the o
 const disputed_lift_a = "elevator lift-a disputed working=1 broken=1 seen=2027-03-05T09:00"
 
 fn dispute_lift_a() {
-  set_friday_clock("08:00")
-  _ = report("0712000001 lift-a working")
-  set_friday_clock("09:00")
+  set_clock("08:00")
+  _ = report("0712000001 lift-a working {friday}T08:00:00+03:00")
+  set_clock("09:00")
   _ = report("0712000002 lift-a broken")
-  set_friday_clock("10:00")
+  set_clock("10:00")
 }
 
 test "a disputed obstacle needs a look, however fresh its reports are" {
@@ -1163,7 +1177,6 @@ test "a disputed obstacle needs a look, however fresh its reports are" {
 }
 
 test "a member isn't sent back to what they've seen in the last 12 hours" {
-  sim.set_max_delay(0ms)  // A report has to be dated exactly 08:00:00.
   with_server(() => {
     dispute_lift_a()
     whole = listing([unseen_ramp, unseen_lift_b, disputed_lift_a])
@@ -1174,7 +1187,7 @@ test "a member isn't sent back to what they've seen in the last 12 hours" {
       expect ask_as_group("needed {phone}") == without_lift_a
     }
 
-    set_friday_clock("20:00")
+    set_clock("20:00")
     expect send("gateway", "NEEDED 0712000001") == whole
     expect send("gateway", "NEEDED 0712000002") == without_lift_a
   })
@@ -1182,25 +1195,25 @@ test "a member isn't sent back to what they've seen in the last 12 hours" {
 
 test "a report is fresh by its date and not its arrival, and isn't seen once it has expired" {
   with_server(() => {
-    set_friday_clock("14:00")
+    set_clock("14:00")
     _ = report("0712000001 lift-a broken 2027-03-04T22:00:00Z")
     stale = "elevator lift-a broken working=0 broken=1 seen=2027-03-05T01:00"
     expect send("gateway", "NEEDED 0712000001") == listing([unseen_ramp, unseen_lift_b, stale])
-    set_clock("2027-03-08T01:00")
+    set_clock("01:00", monday)
     expect send("gateway", "NEEDED 0712000001")
       == listing([unseen_ramp, unseen_lift_a, unseen_lift_b])
   })
 }
 
 test "a sender who isn't believed doesn't hide a lift from NEEDED, but two of them are a look" {
-  with_server(() => {
+  with_server(day: "2027-03-01", () => {
     discredit_x_and_y()
-    set_friday_clock("09:00")
+    set_clock("09:00")
     _ = report_from("A", "lift-a working")
-    set_friday_clock("22:00")
+    set_clock("22:00")
     _ = report_from("X", "lift-a working")
 
-    set_clock("2027-03-06T08:58")
+    set_clock("08:58", saturday)
     lift_a = "elevator lift-a working working=2 broken=0 seen=2027-03-05T22:00"
     expect ask("NEEDED") == listing([unseen_ramp, unseen_lift_b, lift_a])
     expect send("gateway", "NEEDED {phone_of('X')}") == listing([unseen_ramp, unseen_lift_b])
@@ -1219,11 +1232,11 @@ test "NEEDED takes a phone number or nothing" {
 
 test "obstacles that were seen in the same minute keep the map's order, whatever is closed" {
   with_server(() => {
-    set_friday_clock("08:00", seconds: 10)
+    set_clock("08:00:10")
     _ = report("0712000001 lift-b working")
-    set_friday_clock("08:00", seconds: 50)
+    set_clock("08:00:50")
     _ = report("0712000001 lift-a working")
-    set_friday_clock("21:00")
+    set_clock("21:00")
     expected = """
       OK 3
       {unseen_ramp}
@@ -1233,17 +1246,15 @@ test "obstacles that were seen in the same minute keep the map's order, whatever
     expect send("gateway", "NEEDED") == expected
 
     send_sigterm()
-    write_file("site.map", "{example_map.utf8_lossy()}closed {friday} lobby\n")
-    start([])
-    sign_in_gateway("after")
-    expect send("after", "ROUTE registry") == "OK 0 locked_out"
-    expect send("after", "NEEDED") == expected
+    restart_on("{example_map.utf8_lossy()}closed {friday} lobby\n")
+    expect send("gateway", "ROUTE registry") == "OK 0 locked_out"
+    expect send("gateway", "NEEDED") == expected
   })
 }
 
 test "members who ask what's needed while reports arrive change no report, record or figure" {
   with_server(() => {
-    set_friday_clock("08:00")
+    set_clock("08:00")
     _ = report("0712000001 lift-a broken")
     for i in 0..4 { sign_in_gateway("gateway-{i}") }
     simulate(only: [], () => {
@@ -1255,7 +1266,7 @@ test "members who ask what's needed while reports arrive change no report, recor
         }
       })
 
-      set_friday_clock("11:00")
+      set_clock("11:00")
       expect ask("STATUS lift-a") == lift_a_broken(3)
       expect ask_as_group("RECORD 0712000002") == "OK trust=60 upheld=1 contradicted=0"
       expect ask_as_group("LOST {march}").starts_with("OK 2 hours=3.00\n")
@@ -1350,7 +1361,7 @@ test "a reader is told the same, whichever numbers reported" (sightings: Sightin
       replies.push(report("{phone(sighting.member)} {obstacle} {condition}"))
       replies.push(ask("OBSTACLES\nOFFICES\nROUTE pensions\nSTATUS {obstacle}"))
       replies.push(ask("NEEDED\nNEEDED 0712000000\nNEEDED 0712000001"))
-      replies.push(ask("OFFICES 2027-01-05T11:00\nROUTE pensions 2027-01-05T11:00"))
+      replies.push(ask("OFFICES 2027-03-06T11:00\nROUTE pensions 2027-03-06T11:00"))
       wait(2s)  // A reader may only keep up five questions a second.
     }
 
@@ -1362,7 +1373,7 @@ test "a number doesn't decide who makes way when an obstacle has too many witnes
   expect_same_with_other_phones(phone => {
     List.filled_by(110, number => {
       condition = if number < 30 { "broken" } else { "working" }
-      report("{phone(number)} lift-a {condition} 2027-01-04T07:00:00+03:00")
+      report("{phone(number)} lift-a {condition} 2027-03-05T07:00:00+03:00")
     })
   })
 }
@@ -1388,30 +1399,22 @@ test "a reader's refusal is the same for a number that has reported as for one t
 // ## Failures
 
 test "the server doesn't start on a map with a mistake" {
-  files: List<(Str, [u8])> = [("site.map", "entrance door 0\ncorridor door hall\n".bytes)]
-  scenarios.run(main, autostart: false, settings: settings.map(it => it[..]), files: files, () => {
-    since = checkpoint()
-    start([])
-    expect since.exit_codes() == [2] and since.was_logged("line 2 of the map")
-  })
+  map = "entrance door 0\ncorridor door hall\n"
+  with_no_server_yet(() => expect_no_start_on(map, "line 2 of the map"))
 }
 
 test "a map with no entrance is refused, and costs no hours" {
   with_server(() => {
-    set_clock("{friday}T08:00")
+    set_clock("08:00")
     _ = report("0712000001 lift-a broken")
-    set_clock("{friday}T09:00")
+    set_clock("09:00")
     send_sigterm()
-    set_clock("{friday}T13:00")
+    set_clock("13:00")
     for map in ["", example_map.utf8_lossy().replace("entrance street 0", "place street 0")] {
-      write_file("site.map", map)
-      since = checkpoint()
-      start([])
-      expect since.exit_codes() == [2] and since.was_logged("the map has no entrance")
+      expect_no_start_on(map, "the map has no entrance")
     }
 
-    write_file("site.map", example_map)
-    start([])
+    restart_on(example_map)
     expect ask_as_group("LOST {march}").starts_with("OK 2 hours=5.00\n")
   })
 }
@@ -1424,10 +1427,7 @@ test "reports are still taken after an outage whose charges run to 75 MB" {
     + names.map(name => "ramp {name} street yard\n").join("")
     + List.filled_by(9_000, number => "office o{number} 0\ncorridor yard o{number}\n").join("")
 
-  files: List<(Str, [u8])> = [("site.map", map.bytes)]
-  scenarios.run(main, settings: settings.map(it => it[..]), files: files, () => {
-    set_clock("2027-01-04T08:00")
-    sign_in_gateway("gateway")
+  with_server(map, () => {
     for name in names { _ = report("0712000001 {name} blocked") }
     move_clock(1m)
     expect report("0712000001 {names[0]} clear") == "OK ramp {names[0]} working working=1 broken=0"
@@ -1448,10 +1448,8 @@ test "a report that can't be saved isn't acknowledged" {
 test "whatever fails, an acknowledged report is kept" {
   with_server(() => {
     reply = simulate(() => report("0712000001 lift-a broken"))
-    power_loss()
-    start([])
-    sign_in_gateway("after")
-    later = report("0712000002 lift-a broken", "after")
+    crash_and_restart()
+    later = report("0712000002 lift-a broken")
     expect later == lift_a_broken(2) or (later == lift_a_broken(1) and not reply.starts_with("OK"))
   })
 }
@@ -1465,7 +1463,7 @@ test "whatever fails while a backlog is settled, no hour is lost twice or left o
 
     // The faults took some time, so the question is about a day that has ended.
     move_clock(16h)
-    start([])
+    restart_on(example_map)
     expect ask_as_group("LOST {today}")
       == "OK 2 hours=16.00\noffice pensions hours=16.00\nobstacle lift-a hours=16.00"
   })

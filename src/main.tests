@@ -92,16 +92,26 @@ fn sign_in_gateway(connection: Str) {
   expect send(connection, "AUTH gateway {gateway_token}") == "OK"
 }
 
-fn report(words: Str, connection: Str = "gateway") -> Text { send(connection, "REPORT {words}") }
+// A sender is a capital letter. A's number is 0712000001, B's is 0712000002, and so on.
+fn phone(sender: Str) -> Text { "0712{(Int(sender.bytes[0] - 'A') + 1).zero_pad(6)}" }
 
-// Each letter is a sender, as in "ABC". They report in that order, and the last reply is returned.
-fn report_from(senders: Str, words: Str) -> Text {
+// The sender at this place in the alphabet, counting from 0.
+fn letter(at: Int) -> Text { "{Char(u8('A' + at))}" }
+
+// The senders, as in "ABC", each report the same in that order. Returns the last reply.
+fn report(senders: Str, words: Str, connection: Str = "gateway") -> Text {
   var reply = ""
-  for letter in senders.bytes { reply = report("{phone_of(letter)} {words}") }
+  for sender in senders.chars {
+    reply = report_by_phone(phone("{sender}"), words, connection)
+  }
+
   reply
 }
 
-fn phone_of(letter: u8) -> Text { "07120001{letter}" }
+// This is for tests of the numbers themselves, and for crowds.
+fn report_by_phone(number: Str, words: Str, connection: Str = "gateway") -> Text {
+  send(connection, "REPORT {number} {words}")
+}
 
 fn lift_a_broken(witnesses: Int) -> Text {
   "OK elevator lift-a broken working=0 broken={witnesses}"
@@ -121,30 +131,46 @@ fn ask_as_group(request: Str) -> Text {
   reply
 }
 
+fn record_of(sender: Str) -> Text { ask_as_group("RECORD {phone(sender)}") }
+
+// Leaves one or two senders with a trust of 33, which takes two hours. They raise false alarms on
+// lift-b and front-ramp, which P, Q and R then find working.
+fn discredit(senders: Str) {
+  for obstacle in ["lift-b", "front-ramp"] {
+    _ = report(senders, "{obstacle} broken")
+    _ = report("PQR", "{obstacle} working")
+  }
+
+  move_clock(2h)
+  for sender in senders.chars {
+    expect record_of("{sender}") == "OK trust=33 upheld=0 contradicted=2"
+  }
+}
+
 // ## Reports
 
 test "a sender is one witness, however they repeat themselves" {
   with_server(() => {
-    for sender in ["0712000001", "0712000001", "+254712000001", "254712000001"] {
-      expect report("{sender} lift-a broken") == lift_a_broken(1)
+    for number in ["0712000001", "0712000001", "+254712000001", "254712000001"] {
+      expect report_by_phone(number, "lift-a broken") == lift_a_broken(1)
     }
 
-    expect report("0712000001  LIFT-A Blocked") == lift_a_broken(1)
-    expect report("0712000002 lift-a broken") == lift_a_broken(2)
+    expect report("A", " LIFT-A Blocked") == lift_a_broken(1)
+    expect report("B", "lift-a broken") == lift_a_broken(2)
   })
 }
 
 test "a report that's malformed or badly dated is refused, and isn't kept" {
   with_server(() => {
-    expect report("0712000001 lift-a") == "ERR bad_arguments"
-    expect report("wanjiku lift-a broken") == "ERR bad_sender"
-    expect report("0712000001 lift-z broken") == "ERR unknown_obstacle"
-    expect report("0712000001 lift-a slow") == "ERR bad_condition"
-    expect report("0712000001 lift-a broken yesterday") == "ERR bad_time"
-    expect report("0712000001 lift-a broken 2027-03-02T08:00:00+03:00") == "ERR too_old"
-    expect report("0712000001 lift-a broken {friday}T08:06:00+03:00") == "ERR in_the_future"
-    expect report("0712000001 lift-a broken 9999-12-31T23:59:59Z") == "ERR in_the_future"
-    expect report("0712000002 lift-a broken {friday}T08:04:00+03:00") == lift_a_broken(1)
+    expect report("A", "lift-a") == "ERR bad_arguments"
+    expect report_by_phone("wanjiku", "lift-a broken") == "ERR bad_sender"
+    expect report("A", "lift-z broken") == "ERR unknown_obstacle"
+    expect report("A", "lift-a slow") == "ERR bad_condition"
+    expect report("A", "lift-a broken yesterday") == "ERR bad_time"
+    expect report("A", "lift-a broken 2027-03-02T08:00:00+03:00") == "ERR too_old"
+    expect report("A", "lift-a broken {friday}T08:06:00+03:00") == "ERR in_the_future"
+    expect report("A", "lift-a broken 9999-12-31T23:59:59Z") == "ERR in_the_future"
+    expect report("B", "lift-a broken {friday}T08:04:00+03:00") == lift_a_broken(1)
   })
 }
 
@@ -152,30 +178,28 @@ test "reports that arrive at once are all kept, and a repeat among them counts o
   with_server(() => {
     for i in 0..4 { sign_in_gateway("gateway-{i}") }
     simulate(only: [], () => {
-      _ = tasks.map_index(4, i => report("071200000{i % 3} lift-a broken", "gateway-{i}"))
-      expect report("0712000009 lift-a broken") == lift_a_broken(4)
+      _ = tasks.map_index(4, i => report(letter(i % 3), "lift-a broken", "gateway-{i}"))
+      expect report("I", "lift-a broken") == lift_a_broken(4)
     })
   })
 }
 
 test "a report with no TIME replaces the sender's last, even if a fast clock dated that one" {
   with_server(() => {
-    _ = report("0712000001 front-ramp clear {friday}T08:04:00+03:00")
-    expect report("0712000001 front-ramp blocked") == "OK ramp front-ramp broken working=0 broken=1"
+    _ = report("A", "front-ramp clear {friday}T08:04:00+03:00")
+    expect report("A", "front-ramp blocked") == "OK ramp front-ramp broken working=0 broken=1"
 
-    _ = report("0712000001 lift-a working")
+    _ = report("A", "lift-a working")
     move_clock(-30s)
-    expect report("0712000001 lift-a broken") == lift_a_broken(1)
+    expect report("A", "lift-a broken") == lift_a_broken(1)
   })
 }
 
 test "an alarm with no TIME casts doubt on reports that a fast clock dated after it" {
   with_server(() => {
-    for sender in ["0712000001", "0712000002"] {
-      _ = report("{sender} lift-a working {friday}T08:04:00+03:00")
-    }
+    _ = report("AB", "lift-a working {friday}T08:04:00+03:00")
 
-    expect report("0712000003 lift-a broken") == "OK elevator lift-a disputed working=2 broken=1"
+    expect report("C", "lift-a broken") == "OK elevator lift-a disputed working=2 broken=1"
   })
 }
 
@@ -183,9 +207,9 @@ test "an alarm forgets a report of working that's dated over five minutes ahead"
   restarts = each(false, true)
   with_server(() => {
     set_clock("11:00")
-    _ = report("0712000001 front-ramp clear")
+    _ = report("A", "front-ramp clear")
     set_clock("08:10")
-    expect report("0712000002 front-ramp blocked") == "OK ramp front-ramp broken working=0 broken=1"
+    expect report("B", "front-ramp blocked") == "OK ramp front-ramp broken working=0 broken=1"
     if restarts { crash_and_restart() }
 
     set_clock("11:00")
@@ -196,10 +220,9 @@ test "an alarm forgets a report of working that's dated over five minutes ahead"
 test "an alarm keeps a report of working that's dated just five minutes ahead" {
   with_server(() => {
     set_clock("11:00")
-    _ = report("0712000001 front-ramp clear")
+    _ = report("A", "front-ramp clear")
     set_clock("10:55")
-    expect report("0712000002 front-ramp blocked")
-      == "OK ramp front-ramp disputed working=1 broken=1"
+    expect report("B", "front-ramp blocked") == "OK ramp front-ramp disputed working=1 broken=1"
   })
 }
 
@@ -207,10 +230,10 @@ test "a line with no TIME is dated after one that's ahead, and so after an alarm
   (when, verdict) = each(("{friday}T08:04:00+03:00", "working"), ("", "disputed"))
   with_server(() => {
     set_clock("08:00")
-    _ = report_from("A", "lift-a working {when}")
-    _ = report_from("B", "lift-a working")
+    _ = report("A", "lift-a working {when}")
+    _ = report("B", "lift-a working")
     set_clock("08:02")
-    expect report_from("C", "lift-a broken {friday}T08:02:00+03:00")
+    expect report("C", "lift-a broken {friday}T08:02:00+03:00")
       == "OK elevator lift-a {verdict} working=2 broken=1"
   })
 }
@@ -218,10 +241,13 @@ test "a line with no TIME is dated after one that's ahead, and so after an alarm
 test "a new sender's report that's older than all 100 witnesses' is acknowledged and not kept" {
   with_server(() => {
     set_clock("08:00")
-    for number in 0..100 { _ = report("0733{number.zero_pad(6)} lift-a working") }
-    expect report_from("A", "lift-a broken {friday}T07:59:00+03:00")
+    for number in 0..100 {
+      _ = report_by_phone("0733{number.zero_pad(6)}", "lift-a working")
+    }
+
+    expect report("A", "lift-a broken {friday}T07:59:00+03:00")
       == "OK elevator lift-a working working=100 broken=0"
-    expect report_from("A", "lift-a broken") == "OK elevator lift-a disputed working=99 broken=1"
+    expect report("A", "lift-a broken") == "OK elevator lift-a disputed working=99 broken=1"
   })
 }
 
@@ -242,7 +268,7 @@ test "however earlier lines were dated, one with no TIME is the latest word" (
       when = if line.ahead is some(seconds) { time.format(now + 1s * seconds) } else { "" }
       condition = if line.is_broken { "broken" } else { "working" }
       for obstacle in ["lift-a", "lift-b"] {
-        expect report("071200000{line.member} {obstacle} {condition} {when}").starts_with("OK")
+        expect report(letter(line.member), "{obstacle} {condition} {when}").starts_with("OK")
       }
     }
 
@@ -250,14 +276,14 @@ test "however earlier lines were dated, one with no TIME is the latest word" (
 
     // Each member is counted for what they said last.
     for member, is_broken in find_it_broken {
-      _ = report("071200000{member} lift-a {if is_broken { "broken" } else { "working" }}")
+      _ = report(letter(member), "lift-a {if is_broken { "broken" } else { "working" }}")
     }
 
     broken = find_it_broken.count(it => it)
     expect ask("STATUS lift-a").ends_with(" working={4 - broken} broken={broken}")
 
     // Nobody is sent to an elevator that hasn't been seen to work since the last alarm.
-    _ = report("0712000009 lift-b broken")
+    _ = report("I", "lift-b broken")
     for _ in 0..2 {
       expect not ask("STATUS lift-b").starts_with("OK elevator lift-b working")
       move_clock(10m)
@@ -269,40 +295,40 @@ test "however earlier lines were dated, one with no TIME is the latest word" (
 
 test "one sender can't shout down another" {
   with_server(() => {
-    _ = report("0712000001 lift-a broken")
+    _ = report("A", "lift-a broken")
     for _ in 0..10 {
-      expect report("0712000002 lift-a working") == "OK elevator lift-a disputed working=1 broken=1"
+      expect report("B", "lift-a working") == "OK elevator lift-a disputed working=1 broken=1"
     }
 
-    expect report("0712000003 lift-a working") == "OK elevator lift-a working working=2 broken=1"
+    expect report("C", "lift-a working") == "OK elevator lift-a working working=2 broken=1"
   })
 }
 
 test "one repeat doesn't overrule three newer alarms" {
   with_server(() => {
     set_clock("08:00")
-    _ = report_from("A", "front-ramp clear")
-    _ = report_from("ABCDEF", "lift-a working")
+    _ = report("A", "front-ramp clear")
+    _ = report("ABCDEF", "lift-a working")
     set_clock("08:30")
-    _ = report_from("GHI", "lift-a broken")
+    _ = report("GHI", "lift-a broken")
     set_clock("08:31")
     for sender in ["A", "B", "C", "D"] {
       status = "elevator lift-a disputed working=6 broken=3"
-      expect report_from(sender, "lift-a working") == "OK {status}"
+      expect report(sender, "lift-a working") == "OK {status}"
       expect ask("OFFICES").contains("\npensions unconfirmed ")
       expect ask("NEEDED").contains("\n{status} ")
     }
 
-    expect report_from("E", "lift-a working") == "OK elevator lift-a working working=6 broken=3"
+    expect report("E", "lift-a working") == "OK elevator lift-a working working=6 broken=3"
   })
 }
 
 test "a report is as old as the gateway says, and forwarding it again doesn't renew it" {
   with_server(() => {
-    line = "0712000001 front-ramp clear 2027-03-04T09:00:00+03:00"
-    expect report(line) == "OK ramp front-ramp working working=1 broken=0"
+    line = "front-ramp clear 2027-03-04T09:00:00+03:00"
+    expect report("A", line) == "OK ramp front-ramp working working=1 broken=0"
     move_clock(1h)
-    expect report(line) == "OK ramp front-ramp unknown working=1 broken=0"
+    expect report("A", line) == "OK ramp front-ramp unknown working=1 broken=0"
     move_clock(48h)
     expect ask("STATUS front-ramp") == "OK ramp front-ramp unknown working=0 broken=0"
   })
@@ -310,7 +336,7 @@ test "a report is as old as the gateway says, and forwarding it again doesn't re
 
 test "anyone can list the obstacles" {
   with_server(() => {
-    _ = report("0712000001 lift-b broken")
+    _ = report("A", "lift-b broken")
     expect ask("obstacles") == """
       OK 3
       ramp front-ramp unknown working=0 broken=0
@@ -327,72 +353,57 @@ test "anyone can list the obstacles" {
 test "a sender whom others keep contradicting stops being believed" {
   with_server(() => {
     for obstacle in ["lift-a", "lift-b"] {
-      for sender in ["0712000001", "0712000002"] { _ = report("{sender} {obstacle} broken") }
-      _ = report("0712000666 {obstacle} working")
+      _ = report("AB", "{obstacle} broken")
+      _ = report("X", "{obstacle} working")
     }
 
-    expect report("0712000666 front-ramp clear") == "OK ramp front-ramp working working=1 broken=0"
+    expect report("X", "front-ramp clear") == "OK ramp front-ramp working working=1 broken=0"
 
     // Nobody asks for anything here, so it's the server's own clock that marks the records.
     move_clock(2h)
     wait(1m)
     expect ask("STATUS front-ramp") == "OK ramp front-ramp unknown working=1 broken=0"
-    expect ask_as_group("RECORD 0712000666") == "OK trust=33 upheld=0 contradicted=2"
+    expect record_of("X") == "OK trust=33 upheld=0 contradicted=2"
   })
 }
 
 test "a sender with trust of exactly 40 raises a credible alarm" {
   with_server(() => {
     set_clock("08:00")
-    _ = report("0712000001 lift-b broken")
-    for sender in ["0712000002", "0712000003"] { _ = report("{sender} lift-b working") }
+    _ = report("A", "lift-b broken")
+    _ = report("BC", "lift-b working")
 
     set_clock("10:00")
-    expect ask_as_group("RECORD 0712000001") == "OK trust=40 upheld=0 contradicted=1"
-    for sender in ["0712000004", "0712000005"] { _ = report("{sender} front-ramp clear") }
+    expect record_of("A") == "OK trust=40 upheld=0 contradicted=1"
+    _ = report("DE", "front-ramp clear")
 
     set_clock("10:10")
-    expect report("0712000001 front-ramp blocked")
-      == "OK ramp front-ramp disputed working=2 broken=1"
+    expect report("A", "front-ramp blocked") == "OK ramp front-ramp disputed working=2 broken=1"
     expect ask("OFFICES").contains("\nenquiries unconfirmed ")
   })
 }
 
 test "senders who aren't believed don't judge others" {
   with_server(() => {
-    doubted = ["0712000001", "0712000002"]
-    set_clock("08:00")
-    for obstacle in ["lift-b", "front-ramp"] {
-      for sender in doubted { _ = report("{sender} {obstacle} working") }
-      for number in 3..=6 { _ = report("071200000{number} {obstacle} broken") }
-    }
-
+    discredit("XY")
     set_clock("10:00")
-    _ = report("0712000007 lift-a broken")
-    for sender in doubted {
-      expect ask_as_group("RECORD {sender}") == "OK trust=33 upheld=0 contradicted=2"
-      _ = report("{sender} lift-a working")
-    }
-
+    _ = report("A", "lift-a broken")
+    _ = report("XY", "lift-a working")
     set_clock("12:00")
-    expect ask_as_group("RECORD 0712000007") == "OK trust=50 upheld=0 contradicted=0"
+    expect record_of("A") == "OK trust=50 upheld=0 contradicted=0"
   })
 }
 
 test "a sender who isn't believed can't bring back an outage that was repaired" {
   with_server(() => {
-    for obstacle in ["lift-b", "front-ramp"] {
-      _ = report("0712000666 {obstacle} broken")
-      for sender in ["0712000001", "0712000002"] { _ = report("{sender} {obstacle} working") }
-    }
-
-    _ = report("0712000003 lift-a broken")
-    move_clock(4h)
-    expect report("0712000004 lift-a working") == "OK elevator lift-a working working=1 broken=1"
-    expect ask_as_group("RECORD 0712000666") == "OK trust=33 upheld=0 contradicted=2"
+    _ = report("C", "lift-a broken")
+    discredit("X")
+    move_clock(2h)
+    expect report("D", "lift-a working") == "OK elevator lift-a working working=1 broken=1"
+    expect record_of("X") == "OK trust=33 upheld=0 contradicted=2"
 
     move_clock(6h)
-    expect report("0712000666 lift-a broken") == "OK elevator lift-a disputed working=1 broken=2"
+    expect report("X", "lift-a broken") == "OK elevator lift-a disputed working=1 broken=2"
     move_clock(80h)
     expect ask_as_group("LOST {this_year}").starts_with("OK 2 hours=4.00\n")
   })
@@ -400,36 +411,31 @@ test "a sender who isn't believed can't bring back an outage that was repaired" 
 
 test "repeating a report earns no more marks, and doesn't put off its judgment" {
   with_server(() => {
-    for sender in ["0712000001", "0712000002", "0712000003"] {
-      for _ in 0..3 { _ = report("{sender} lift-a broken") }
-    }
-
+    _ = report("AAABBBCCC", "lift-a broken")
     for _ in 0..12 {
-      _ = report("0712000666 lift-a working")
+      _ = report("X", "lift-a working")
       move_clock(5m)
     }
 
     move_clock(1h)
-    expect ask_as_group("RECORD 0712000666") == "OK trust=40 upheld=0 contradicted=1"
+    expect record_of("X") == "OK trust=40 upheld=0 contradicted=1"
     move_clock(5h)
-    expect ask_as_group("RECORD 0712000001") == "OK trust=60 upheld=1 contradicted=0"
+    expect record_of("A") == "OK trust=60 upheld=1 contradicted=0"
   })
 }
 
 test "a repeat doesn't save a sender from being contradicted" {
   repeats = each(false, true)
   with_server(() => {
-    for sender in ["0712000001", "0712000002", "0712000003"] {
-      _ = report("{sender} lift-a broken")
-    }
+    _ = report("ABC", "lift-a broken")
 
     set_clock("08:10")
-    _ = report("0712000666 lift-a working")
+    _ = report("X", "lift-a working")
     set_clock("09:30")
-    if repeats { _ = report("0712000666 lift-a working") }
+    if repeats { _ = report("X", "lift-a working") }
     crash_and_restart()
     set_clock("13:00")
-    expect ask_as_group("RECORD 0712000666") == "OK trust=40 upheld=0 contradicted=1"
+    expect record_of("X") == "OK trust=40 upheld=0 contradicted=1"
   })
 }
 
@@ -437,49 +443,45 @@ test "a witness who repeats a report still counts for the time of the first" {
   repeats = each(false, true)
   with_server(() => {
     set_clock("08:05")
-    for sender in ["0712000001", "0712000002"] {
-      for obstacle in ["lift-a", "lift-b"] { _ = report("{sender} {obstacle} broken") }
-    }
+    for obstacle in ["lift-a", "lift-b"] { _ = report("AB", "{obstacle} broken") }
 
-    for sender in ["0712000003", "0712000004"] { _ = report("{sender} lift-a working") }
-    _ = report("0712000666 lift-b working")
+    _ = report("CD", "lift-a working")
+    _ = report("X", "lift-b working")
     set_clock("09:30")
     if repeats {
-      for obstacle in ["lift-a", "lift-b"] { _ = report("0712000002 {obstacle} broken") }
+      for obstacle in ["lift-a", "lift-b"] { _ = report("B", "{obstacle} broken") }
     }
 
     crash_and_restart()
     set_clock("13:00")
-    expect ask_as_group("RECORD 0712000001") == "OK trust=50 upheld=0 contradicted=0"
-    expect ask_as_group("RECORD 0712000666") == "OK trust=40 upheld=0 contradicted=1"
+    expect record_of("A") == "OK trust=50 upheld=0 contradicted=0"
+    expect record_of("X") == "OK trust=40 upheld=0 contradicted=1"
   })
 }
 
 test "one report upholds a sender once, even across a restart" {
   with_server(() => {
-    _ = report("0712000002 lift-a working")
+    _ = report("B", "lift-a working")
     for hours in 1..=4 {
-      _ = report("0712000001 lift-a working {friday}T08:00:0{hours}+03:00")
+      _ = report("A", "lift-a working {friday}T08:00:0{hours}+03:00")
       move_clock(2h)
-      expect ask_as_group("RECORD 0712000001") == "OK trust=60 upheld=1 contradicted=0"
+      expect record_of("A") == "OK trust=60 upheld=1 contradicted=0"
       crash_and_restart()
     }
   })
 }
 
-fn record_of(letter: u8) -> Text { ask_as_group("RECORD {phone_of(letter)}") }
-
 test "being first to report a blockage costs no trust" {
   with_server(() => {
     for day in [friday, saturday] {
       set_clock("08:00", day)
-      _ = report_from("AB", "front-ramp clear")
+      _ = report("AB", "front-ramp clear")
       set_clock("08:50", day)
-      _ = report_from("C", "front-ramp blocked")
+      _ = report("C", "front-ramp blocked")
     }
 
     set_clock("10:00", saturday)
-    expect record_of('C') == "OK trust=50 upheld=0 contradicted=0"
+    expect record_of("C") == "OK trust=50 upheld=0 contradicted=0"
     expect ask("OFFICES").contains("\nenquiries unconfirmed ")
     expect ask("NEEDED").contains("\nramp front-ramp disputed working=2 broken=1 ")
   })
@@ -493,39 +495,39 @@ test "an alarm is contradicted by those who look in the hour after it, even betw
 
   with_server(() => {
     set_clock("08:00")
-    _ = report_from("AB", "front-ramp clear")
+    _ = report("AB", "front-ramp clear")
     set_clock("08:30")
-    _ = report_from("C", "front-ramp blocked")
+    _ = report("C", "front-ramp blocked")
     set_clock("09:00")
-    if look_at_nine { _ = report_from("AB", "front-ramp clear") }
+    if look_at_nine { _ = report("AB", "front-ramp clear") }
     set_clock("09:55")
-    _ = report_from("AB", "front-ramp clear")
+    _ = report("AB", "front-ramp clear")
     set_clock("10:00")
-    expect record_of('C') == record
+    expect record_of("C") == record
   })
 }
 
 test "two who find a new blockage uphold each other" {
   with_server(() => {
     set_clock("08:00")
-    _ = report_from("AB", "front-ramp clear")
+    _ = report("AB", "front-ramp clear")
     set_clock("08:50")
-    _ = report_from("C", "front-ramp blocked")
+    _ = report("C", "front-ramp blocked")
     set_clock("08:55")
-    _ = report_from("D", "front-ramp blocked")
+    _ = report("D", "front-ramp blocked")
     set_clock("10:00")
-    expect record_of(each('C', 'D')) == "OK trust=60 upheld=1 contradicted=0"
+    expect record_of(each("C", "D")) == "OK trust=60 upheld=1 contradicted=0"
   })
 }
 
 test "a report of working is contradicted by alarms in the hour before it" {
   with_server(() => {
     set_clock("08:00")
-    _ = report_from("AB", "front-ramp blocked")
+    _ = report("AB", "front-ramp blocked")
     set_clock("08:50")
-    _ = report_from("C", "front-ramp clear")
+    _ = report("C", "front-ramp clear")
     set_clock("10:00")
-    expect record_of('C') == "OK trust=40 upheld=0 contradicted=1"
+    expect record_of("C") == "OK trust=40 upheld=0 contradicted=1"
   })
 }
 
@@ -537,13 +539,13 @@ test "a change of sides is judged when the sender's earlier report is due" {
 
   with_server(() => {
     set_clock("07:58")
-    if changes_sides { _ = report_from("A", "lift-a broken") }
+    if changes_sides { _ = report("A", "lift-a broken") }
     set_clock("08:58")
-    _ = report_from("A", "lift-a working")
+    _ = report("A", "lift-a working")
     set_clock("09:05")
-    _ = report_from("BCD", "lift-a broken")
+    _ = report("BCD", "lift-a broken")
     set_clock("12:00")
-    expect record_of('A') == record
+    expect record_of("A") == record
   })
 }
 
@@ -551,7 +553,7 @@ test "a change of sides is judged when the sender's earlier report is due" {
 
 test "an office is reachable only while everything on a route to it is confirmed" {
   with_server(() => {
-    _ = report("0712000001 lift-b working")
+    _ = report("A", "lift-b working")
     expect ask("ROUTE registry") == """
       OK 3 unconfirmed
       street to lobby by ramp front-ramp unknown
@@ -559,7 +561,7 @@ test "an office is reachable only while everything on a route to it is confirmed
       landing-1 to registry by corridor
       """
 
-    _ = report("0712000001 front-ramp clear")
+    _ = report("A", "front-ramp clear")
     expect ask("ROUTE registry") == """
       OK 3 reachable
       street to lobby by ramp front-ramp working
@@ -567,7 +569,7 @@ test "an office is reachable only while everything on a route to it is confirmed
       landing-1 to registry by corridor
       """
 
-    _ = report("0712000001 lift-a broken")
+    _ = report("A", "lift-a broken")
     expect ask("OFFICES") == """
       OK 4
       enquiries reachable floor=0
@@ -585,9 +587,7 @@ test "an office is reachable only while everything on a route to it is confirmed
 
 test "a reader is told what has cut an office off" {
   with_server(() => {
-    for obstacle in ["lift-a", "lift-b", "front-ramp"] {
-      _ = report("0712000001 {obstacle} broken")
-    }
+    for obstacle in ["lift-a", "lift-b", "front-ramp"] { _ = report("A", "{obstacle} broken") }
 
     expect ask("ROUTE pensions") == "OK 2 cut_off\nramp front-ramp broken\nelevator lift-a broken"
   })
@@ -597,13 +597,13 @@ test "a reader is told what has cut an office off" {
 
 test "overlapping outages cost an office each hour once, and share the charge" {
   with_server(() => {
-    _ = report("0712000001 lift-a broken")
+    _ = report("A", "lift-a broken")
     move_clock(1h)
-    _ = report("0712000001 front-ramp blocked")
+    _ = report("A", "front-ramp blocked")
     move_clock(2h)
-    _ = report("0712000001 lift-a working")
+    _ = report("A", "lift-a working")
     move_clock(30m)
-    _ = report("0712000001 front-ramp clear")
+    _ = report("A", "front-ramp clear")
     move_clock(3h)
 
     expect ask_as_group("LOST {today} pensions") == """
@@ -628,7 +628,7 @@ test "overlapping outages cost an office each hour once, and share the charge" {
 test "each figure is rounded by itself, so the lines may not add up" {
   with_server(() => {
     set_clock("08:00")
-    for obstacle in ["front-ramp", "lift-a", "lift-b"] { _ = report_from("A", "{obstacle} broken") }
+    for obstacle in ["front-ramp", "lift-a", "lift-b"] { _ = report("A", "{obstacle} broken") }
 
     set_clock("09:00")
     expect ask_as_group("LOST {march} registry") == """
@@ -643,7 +643,7 @@ test "each figure is rounded by itself, so the lines may not add up" {
 
 test "days are Nairobi's, and an outage goes on counting while the server is down" {
   with_server(() => {
-    _ = report("0712000001 lift-a broken")
+    _ = report("A", "lift-a broken")
     power_loss()
     move_clock(20h)
     restart_on(example_map)
@@ -656,7 +656,7 @@ test "days are Nairobi's, and an outage goes on counting while the server is dow
 test "a restart on a map that lacks a line adds hours for good" {
   with_server(() => {
     set_clock("08:00")
-    _ = report_from("A", "lift-a broken")
+    _ = report("A", "lift-a broken")
     send_sigterm()
     set_clock("07:00", monday)
     whole = example_map.utf8_lossy()
@@ -676,7 +676,7 @@ test "a restart on a map that lacks a line adds hours for good" {
 test "an office that's renamed keeps its old hours under its old name, which can't be asked about" {
   with_server(() => {
     set_clock("08:00")
-    _ = report_from("A", "lift-a broken")
+    _ = report("A", "lift-a broken")
     set_clock("10:00")
     _ = ask_as_group("LOST {march}")
     send_sigterm()
@@ -694,7 +694,7 @@ test "an office that's renamed keeps its old hours under its old name, which can
 
 test "an hour isn't lost twice when the clock is set back" {
   with_server(() => {
-    _ = report("0712000001 lift-a broken")
+    _ = report("A", "lift-a broken")
     move_clock(3h)
     expect ask_as_group("LOST {today}").starts_with("OK 2 hours=3.00\n")
     move_clock(-2h)
@@ -714,7 +714,7 @@ test "nothing is charged for the days before a report, when the clock goes back 
 
   with_server(() => {
     set_clock("08:00")
-    _ = report("0712000001 lift-a broken")
+    _ = report("A", "lift-a broken")
     set_clock("10:00")
     expect ask_as_group("LOST {this_year}").starts_with("OK 2 hours=2.00\n")
     set_clock(wrong_time, wrong_day)
@@ -730,9 +730,9 @@ test "nothing is charged for the days before a report, when the clock goes back 
 
 test "a report that arrives while the clock is set back isn't charged for the time between" {
   with_server(() => {
-    _ = report("0712000001 lift-b working")
+    _ = report("A", "lift-b working")
     set_clock("08:00", "2027-03-03")
-    expect report("0712000001 lift-a broken") == lift_a_broken(1)
+    expect report("A", "lift-a broken") == lift_a_broken(1)
     set_clock("09:00")
     expect ask_as_group("LOST {this_year}").starts_with("OK 2 hours=1.00\n")
   })
@@ -741,9 +741,9 @@ test "a report that arrives while the clock is set back isn't charged for the ti
 test "a clock that ran a year fast doesn't stop the count once it's put right" {
   with_server(() => {
     set_clock("08:00", "2028-03-05")
-    _ = report("0712000001 front-ramp blocked")
+    _ = report("A", "front-ramp blocked")
     set_clock("09:00")
-    _ = report("0712000002 lift-a broken")
+    _ = report("B", "lift-a broken")
     set_clock("11:00")
     expect ask_as_group("LOST {this_year}")
       == "OK 2 hours=2.00\noffice pensions hours=2.00\nobstacle lift-a hours=2.00"
@@ -752,11 +752,11 @@ test "a clock that ran a year fast doesn't stop the count once it's put right" {
 
 test "clients that find the same backlog at once settle it once" {
   with_server(() => {
-    _ = report("0712000001 lift-a broken")
+    _ = report("A", "lift-a broken")
     for i in 0..3 { sign_in_gateway("gateway-{i}") }
     simulate(only: [], () => {
       move_clock(3h)
-      _ = tasks.map_index(3, i => report("0712000001 lift-a working", "gateway-{i}"))
+      _ = tasks.map_index(3, i => report("A", "lift-a working", "gateway-{i}"))
       expect ask_as_group("LOST {today}").starts_with("OK 2 hours=3.00\n")
     })
   })
@@ -776,9 +776,9 @@ test "a period or an office that makes no sense is refused" {
 
 fn report_outage_and_repair() {
   set_clock("08:00")
-  for sender in ["0712000001", "0712000002"] { _ = report("{sender} lift-a broken") }
+  _ = report("AB", "lift-a broken")
   set_clock("09:30")
-  expect report("0712000003 lift-a working") == "OK elevator lift-a disputed working=1 broken=2"
+  expect report("C", "lift-a working") == "OK elevator lift-a disputed working=1 broken=2"
 }
 
 test "a repair stops the count, though the reports of the outage outweigh it" {
@@ -795,7 +795,7 @@ type Pace = one_write | clock_stands_still | clock_set_back
 
 // Forwards three members' reports with no TIME at 08:00:40 on Friday, and returns the last reply.
 fn forward_three(obstacle: Str, conditions: [Str], pace: Pace) -> Text {
-  lines = List.filled_by(3, at => "REPORT 071200000{at + 1} {obstacle} {conditions[at]}")
+  lines = List.filled_by(3, at => "REPORT {phone(letter(at))} {obstacle} {conditions[at]}")
   set_clock("08:00:40")
   if pace is :one_write { return send("gateway", lines.join("\n")).lines()[2] }
   for line in lines[..2] {
@@ -826,12 +826,9 @@ test "a repair comes after alarms that are dated ahead, unless it has an earlier
   (when, verdict) = each(("", "disputed"), ("{friday}T08:00:00+03:00", "broken"))
   with_server(() => {
     set_clock("08:00")
-    for sender in ["0712000001", "0712000002"] {
-      _ = report("{sender} lift-a broken {friday}T08:04:00+03:00")
-    }
+    _ = report("AB", "lift-a broken {friday}T08:04:00+03:00")
 
-    expect report("0712000003 lift-a working {when}")
-      == "OK elevator lift-a {verdict} working=1 broken=2"
+    expect report("C", "lift-a working {when}") == "OK elevator lift-a {verdict} working=1 broken=2"
   })
 }
 
@@ -839,35 +836,24 @@ test "a report of broken after a repair starts the count again" {
   with_server(() => {
     report_outage_and_repair()
     set_clock("11:30")
-    expect report("0712000001 lift-a broken") == "OK elevator lift-a broken working=1 broken=2"
+    expect report("A", "lift-a broken") == "OK elevator lift-a broken working=1 broken=2"
     set_clock("12:30")
     expect ask_as_group("LOST {march}").starts_with("OK 2 hours=2.50\n")
   })
 }
 
-fn discredit_x_and_y() {
-  set_clock("08:00", "2027-03-01")
-  for obstacle in ["lift-b", "front-ramp"] { _ = report_from("XY", "{obstacle} broken") }
-  set_clock("08:10", "2027-03-01")
-  for obstacle in ["lift-b", "front-ramp"] { _ = report_from("GHI", "{obstacle} working") }
-  set_clock("10:00", "2027-03-01")
-  for letter in "XY".bytes {
-    expect record_of(letter) == "OK trust=33 upheld=0 contradicted=2"
-  }
-}
-
 test "a sender who isn't believed doesn't stop the count, but two of them are a repair" {
   with_server(day: "2027-03-01", () => {
-    discredit_x_and_y()
+    discredit("XY")
     set_clock("20:00", "2027-03-04")
-    _ = report_from("B", "lift-a working")
+    _ = report("B", "lift-a working")
     set_clock("08:00")
-    _ = report_from("A", "lift-a broken")
+    _ = report("A", "lift-a broken")
     set_clock("09:00")
-    expect report_from("X", "lift-a working") == "OK elevator lift-a broken working=2 broken=1"
+    expect report("X", "lift-a working") == "OK elevator lift-a broken working=2 broken=1"
     set_clock("12:00")
     expect ask_as_group("LOST {today}").starts_with("OK 2 hours=4.00\n")
-    expect report_from("Y", "lift-a working") == "OK elevator lift-a working working=3 broken=1"
+    expect report("Y", "lift-a working") == "OK elevator lift-a working working=3 broken=1"
   })
 }
 
@@ -877,9 +863,9 @@ test "an outage doesn't start when the report that disputed it is forgotten" {
   restarts = each(false, true)
   with_server(() => {
     set_clock("08:00")
-    _ = report("0712000001 lift-a working")
+    _ = report("A", "lift-a working")
     set_clock(reported)
-    expect report("0712000002 lift-a broken") == "OK elevator lift-a disputed working=1 broken=1"
+    expect report("B", "lift-a broken") == "OK elevator lift-a disputed working=1 broken=1"
 
     set_clock(asked, monday)
     unknown = "OK elevator lift-a unknown working=0 broken=1"
@@ -888,7 +874,7 @@ test "an outage doesn't start when the report that disputed it is forgotten" {
     if restarts { crash_and_restart() }
 
     expect ask("STATUS lift-a") == unknown
-    expect report("0712000002 lift-a broken") == lift_a_broken(1)
+    expect report("B", "lift-a broken") == lift_a_broken(1)
   })
 }
 
@@ -896,15 +882,15 @@ test "an alarm that's forwarded again starts no outage, once what disputed it is
   with_server(() => {
     alarm = "lift-a broken {friday}T09:00:00+03:00"
     set_clock("08:00")
-    _ = report_from("A", "lift-a working")
+    _ = report("A", "lift-a working")
     set_clock("09:00")
-    _ = report_from("B", alarm)
+    _ = report("B", alarm)
 
     set_clock("08:30", monday)
-    expect report_from("B", alarm) == "OK elevator lift-a unknown working=0 broken=1"
+    expect report("B", alarm) == "OK elevator lift-a unknown working=0 broken=1"
     set_clock("08:45", monday)
     expect ask_as_group("LOST {march}") == "OK 0 hours=0.00"
-    expect report_from("B", "lift-a broken") == lift_a_broken(1)
+    expect report("B", "lift-a broken") == lift_a_broken(1)
   })
 }
 
@@ -942,7 +928,7 @@ test "the server doesn't start on a mistake in the opening hours, and names its 
 test "a route goes by what's open, to the minute" {
   with_server(map_with_hours(), () => {
     set_clock("08:00")
-    _ = report("0712000001 front-ramp blocked")
+    _ = report("A", "front-ramp blocked")
     set_clock("12:59")
     expect ask("ROUTE enquiries")
       == "OK 2 reachable\nside-gate to lobby by corridor\nlobby to enquiries by corridor"
@@ -973,9 +959,9 @@ test "a reader is told when a closed office next opens" {
 test "an outage over a weekend costs only the hours when the office was open" {
   with_server(map_with_hours(), () => {
     set_clock("16:00")
-    _ = report("0712000001 lift-a broken")
+    _ = report("A", "lift-a broken")
     set_clock("08:30", monday)
-    _ = report("0712000002 lift-a working")
+    _ = report("B", "lift-a working")
     expect ask_as_group("LOST {march}")
       == "OK 2 hours=1.50\noffice pensions hours=1.50\nobstacle lift-a hours=1.50"
   })
@@ -984,7 +970,7 @@ test "an outage over a weekend costs only the hours when the office was open" {
 test "a blocked ramp costs nothing until the way round it is locked" {
   with_server(map_with_hours(), () => {
     set_clock("08:00")
-    _ = report("0712000001 front-ramp blocked")
+    _ = report("A", "front-ramp blocked")
     set_clock("12:00", sunday)
     expect ask_as_group("LOST {march}") == """
       OK 4 hours=12.00
@@ -999,7 +985,7 @@ test "a blocked ramp costs nothing until the way round it is locked" {
 test "an office behind a closed landing loses nothing, and an elevator goes past the landing" {
   with_server(map_with_hours(), () => {
     set_clock("08:00", "2027-03-11")
-    _ = report("0712000001 lift-a working")
+    _ = report("A", "lift-a working")
     expect ask("ROUTE registry") == "OK 0 locked_out"
     expect ask("OFFICES").contains("\nregistry locked_out floor=1\n")
     expect ask("ROUTE landing-1") == "OK 0 closed opens=2027-03-12T00:00"
@@ -1011,9 +997,7 @@ test "an office behind a closed landing loses nothing, and an elevator goes past
       """
 
     set_clock("09:00", "2027-03-11")
-    for sender in ["0712000002", "0712000003"] {
-      for obstacle in ["lift-a", "lift-b"] { _ = report("{sender} {obstacle} broken") }
-    }
+    for obstacle in ["lift-a", "lift-b"] { _ = report("BC", "{obstacle} broken") }
 
     set_clock("18:00", "2027-03-11")
     expect ask_as_group("LOST {march}")
@@ -1024,7 +1008,7 @@ test "an office behind a closed landing loses nothing, and an elevator goes past
 test "new opening hours apply to the time that's still to be counted, and no other" {
   with_server(() => {
     set_clock("08:00")
-    _ = report("0712000001 lift-a broken")
+    _ = report("A", "lift-a broken")
     set_clock("14:00")
     expect ask_as_group("LOST {march}").starts_with("OK 2 hours=6.00\n")
     send_sigterm()
@@ -1038,7 +1022,7 @@ test "hours that overlap count once, and those around midnight go to their own d
   more = "hours fri 12:00-24:00 pensions\nhours sat 00:00-01:00 pensions"
   with_server(map_with_hours(more), () => {
     set_clock("08:00")
-    _ = report("0712000001 lift-a broken")
+    _ = report("A", "lift-a broken")
     set_clock("12:00", sunday)
     expect ask_as_group("LOST {today}").starts_with("OK 2 hours=16.00\n")
     expect ask_as_group("LOST {saturday} {saturday}").starts_with("OK 2 hours=1.00\n")
@@ -1051,7 +1035,7 @@ test "a reader can ask up to 30 days ahead, which changes nothing" {
   with_server(map_with_hours(), () => {
     set_clock("18:00")
     for words in ["front-ramp clear", "lift-b working", "lift-a broken"] {
-      _ = report("0712000001 {words}")
+      _ = report("A", "{words}")
     }
 
     obstacles = ask("OBSTACLES")
@@ -1083,7 +1067,7 @@ test "a reader can ask up to 30 days ahead, which changes nothing" {
 test "a plan's route is one that's open then, on evidence that's still recent then" {
   with_server(map_with_hours(), () => {
     set_clock("14:30", monday)
-    _ = report("0712000001 front-ramp clear 2027-03-08T14:30:00+03:00")
+    _ = report("A", "front-ramp clear 2027-03-08T14:30:00+03:00")
     expect ask("ROUTE enquiries 2027-03-09T14:29").starts_with("OK 2 reachable\nstreet to ")
     expect ask("ROUTE enquiries 2027-03-09T14:30") == """
       OK 2 unconfirmed
@@ -1101,12 +1085,12 @@ test "a plan's route is one that's open then, on evidence that's still recent th
 test "readers who ask ahead while reports arrive cost no report and no hour" {
   with_server(map_with_hours(), () => {
     set_clock("16:00")
-    _ = report("0712000001 lift-a broken")
+    _ = report("A", "lift-a broken")
     for i in 0..2 { sign_in_gateway("gateway-{i}") }
     simulate(only: [], () => {
       _ = tasks.map_index(4, i => {
         if i < 2 {
-          expect report("071200000{i + 2} lift-a broken", "gateway-{i}").starts_with("OK")
+          expect report(letter(i + 1), "lift-a broken", "gateway-{i}").starts_with("OK")
         } else {
           expect send("reader-{i}", "ROUTE pensions 2027-03-19T09:00")
             == "OK 1 cut_off\nelevator lift-a broken"
@@ -1138,11 +1122,11 @@ test "an obstacle needs a look once its newest report is 12 hours old, and the o
   sim.set_max_delay(0ms)  // A question has to be answered within its second.
   with_server(() => {
     set_clock("08:00")
-    _ = report("0712000001 lift-b working {friday}T08:00:00+03:00")
+    _ = report("A", "lift-b working {friday}T08:00:00+03:00")
     set_clock("09:00:30")
-    _ = report("0712000002 lift-a broken")
+    _ = report("B", "lift-a broken")
     set_clock("10:00")
-    _ = report("0712000003 front-ramp clear")
+    _ = report("C", "front-ramp clear")
 
     set_clock("19:59:59")
     expect send("gateway", "NEEDED") == "OK 0"
@@ -1163,9 +1147,9 @@ const disputed_lift_a = "elevator lift-a disputed working=1 broken=1 seen=2027-0
 
 fn dispute_lift_a() {
   set_clock("08:00")
-  _ = report("0712000001 lift-a working {friday}T08:00:00+03:00")
+  _ = report("A", "lift-a working {friday}T08:00:00+03:00")
   set_clock("09:00")
-  _ = report("0712000002 lift-a broken")
+  _ = report("B", "lift-a broken")
   set_clock("10:00")
 }
 
@@ -1181,43 +1165,43 @@ test "a member isn't sent back to what they've seen in the last 12 hours" {
     dispute_lift_a()
     whole = listing([unseen_ramp, unseen_lift_b, disputed_lift_a])
     without_lift_a = listing([unseen_ramp, unseen_lift_b])
-    expect send("gateway", "NEEDED 0712000003") == whole
-    for phone in ["+254712000001", "254712000001", "0712000002"] {
-      expect send("gateway", "NEEDED {phone}") == without_lift_a
-      expect ask_as_group("needed {phone}") == without_lift_a
+    expect send("gateway", "NEEDED {phone("C")}") == whole
+    for number in ["+254712000001", "254712000001", "0712000002"] {
+      expect send("gateway", "NEEDED {number}") == without_lift_a
+      expect ask_as_group("needed {number}") == without_lift_a
     }
 
     set_clock("20:00")
-    expect send("gateway", "NEEDED 0712000001") == whole
-    expect send("gateway", "NEEDED 0712000002") == without_lift_a
+    expect send("gateway", "NEEDED {phone("A")}") == whole
+    expect send("gateway", "NEEDED {phone("B")}") == without_lift_a
   })
 }
 
 test "a report is fresh by its date and not its arrival, and isn't seen once it has expired" {
   with_server(() => {
     set_clock("14:00")
-    _ = report("0712000001 lift-a broken 2027-03-04T22:00:00Z")
+    _ = report("A", "lift-a broken 2027-03-04T22:00:00Z")
     stale = "elevator lift-a broken working=0 broken=1 seen=2027-03-05T01:00"
-    expect send("gateway", "NEEDED 0712000001") == listing([unseen_ramp, unseen_lift_b, stale])
+    expect send("gateway", "NEEDED {phone("A")}") == listing([unseen_ramp, unseen_lift_b, stale])
     set_clock("01:00", monday)
-    expect send("gateway", "NEEDED 0712000001")
+    expect send("gateway", "NEEDED {phone("A")}")
       == listing([unseen_ramp, unseen_lift_a, unseen_lift_b])
   })
 }
 
 test "a sender who isn't believed doesn't hide a lift from NEEDED, but two of them are a look" {
   with_server(day: "2027-03-01", () => {
-    discredit_x_and_y()
+    discredit("XY")
     set_clock("09:00")
-    _ = report_from("A", "lift-a working")
+    _ = report("A", "lift-a working")
     set_clock("22:00")
-    _ = report_from("X", "lift-a working")
+    _ = report("X", "lift-a working")
 
     set_clock("08:58", saturday)
     lift_a = "elevator lift-a working working=2 broken=0 seen=2027-03-05T22:00"
     expect ask("NEEDED") == listing([unseen_ramp, unseen_lift_b, lift_a])
-    expect send("gateway", "NEEDED {phone_of('X')}") == listing([unseen_ramp, unseen_lift_b])
-    _ = report_from("Y", "lift-a working")
+    expect send("gateway", "NEEDED {phone("X")}") == listing([unseen_ramp, unseen_lift_b])
+    _ = report("Y", "lift-a working")
     expect ask("NEEDED") == listing([unseen_ramp, unseen_lift_b])
   })
 }
@@ -1226,16 +1210,16 @@ test "NEEDED takes a phone number or nothing" {
   connection = each("gateway", "reader")
   with_server(() => {
     expect send(connection, "NEEDED lift-a") == "ERR bad_sender"
-    expect send(connection, "NEEDED 0712000001 lift-a") == "ERR bad_arguments"
+    expect send(connection, "NEEDED {phone("A")} lift-a") == "ERR bad_arguments"
   })
 }
 
 test "obstacles that were seen in the same minute keep the map's order, whatever is closed" {
   with_server(() => {
     set_clock("08:00:10")
-    _ = report("0712000001 lift-b working")
+    _ = report("A", "lift-b working")
     set_clock("08:00:50")
-    _ = report("0712000001 lift-a working")
+    _ = report("A", "lift-a working")
     set_clock("21:00")
     expected = """
       OK 3
@@ -1255,20 +1239,21 @@ test "obstacles that were seen in the same minute keep the map's order, whatever
 test "members who ask what's needed while reports arrive change no report, record or figure" {
   with_server(() => {
     set_clock("08:00")
-    _ = report("0712000001 lift-a broken")
+    _ = report("A", "lift-a broken")
     for i in 0..4 { sign_in_gateway("gateway-{i}") }
     simulate(only: [], () => {
       _ = tasks.map_index(4, i => {
         if i < 2 {
-          expect report("071200000{i + 2} lift-a broken", "gateway-{i}").starts_with("OK")
+          expect report(letter(i + 1), "lift-a broken", "gateway-{i}").starts_with("OK")
         } else {
-          expect send("gateway-{i}", "NEEDED 071200000{i}") == listing([unseen_ramp, unseen_lift_b])
+          expect send("gateway-{i}", "NEEDED {phone(letter(i - 1))}")
+            == listing([unseen_ramp, unseen_lift_b])
         }
       })
 
       set_clock("11:00")
       expect ask("STATUS lift-a") == lift_a_broken(3)
-      expect ask_as_group("RECORD 0712000002") == "OK trust=60 upheld=1 contradicted=0"
+      expect record_of("B") == "OK trust=60 upheld=1 contradicted=0"
       expect ask_as_group("LOST {march}").starts_with("OK 2 hours=3.00\n")
     })
   })
@@ -1278,19 +1263,19 @@ test "members who ask what's needed while reports arrive change no report, recor
 
 test "only the gateway can report" {
   with_server(() => {
-    expect report("0712000001 lift-a broken", "stranger") == "ERR not_allowed"
+    expect report("A", "lift-a broken", "stranger") == "ERR not_allowed"
     expect send("group", "AUTH group {group_token}") == "OK"
-    expect report("0712000002 lift-a broken", "group") == "ERR not_allowed"
-    expect report("0712000003 lift-a broken") == lift_a_broken(1)
+    expect report("B", "lift-a broken", "group") == "ERR not_allowed"
+    expect report("C", "lift-a broken") == lift_a_broken(1)
   })
 }
 
 test "only the group can see lost hours or a sender's record" {
   with_server(() => {
     expect ask("LOST {today}") == "ERR not_allowed"
-    expect ask("RECORD 0712000001") == "ERR not_allowed"
-    expect send("gateway", "RECORD 0712000001") == "ERR not_allowed"
-    expect ask_as_group("RECORD 0712000001") == "OK trust=50 upheld=0 contradicted=0"
+    expect ask("RECORD {phone("A")}") == "ERR not_allowed"
+    expect send("gateway", "RECORD {phone("A")}") == "ERR not_allowed"
+    expect record_of("A") == "OK trust=50 upheld=0 contradicted=0"
   })
 }
 
@@ -1307,7 +1292,7 @@ test "a stranger's flood of questions is slowed, and the gateway's isn't" {
 test "a wrong token, or another role's, closes the connection" {
   with_server(() => {
     for token in ["guess", group_token] {
-      reply = write_bytes(token, "AUTH gateway {token}\nREPORT 0712000001 lift-a broken\n", 1s)
+      reply = write_bytes(token, "AUTH gateway {token}\nREPORT {phone("A")} lift-a broken\n", 1s)
       expect reply.bytes() == "ERR bad_token\n" and reply.is_closed()
     }
   })
@@ -1319,7 +1304,7 @@ test "the gateway keeps its connection through junk and a quiet night" {
     expect send("gateway", "AUTH group guess") == "ERR not_allowed"
     expect send("gateway", "x".repeat(5_000)) == "ERR too_long"
     wait(12h, jumps: 10)
-    expect report("0712000001 lift-a broken") == lift_a_broken(1)
+    expect report("A", "lift-a broken") == lift_a_broken(1)
   })
 }
 
@@ -1332,7 +1317,7 @@ test "a stranger's long line closes the connection" {
 
 test "a stranger's line that isn't a command closes the connection" {
   with_server(() => {
-    reply = write_bytes("stranger", "HELLO\nREPORT 0712000001 lift-a broken\n", 1s)
+    reply = write_bytes("stranger", "HELLO\nREPORT {phone("A")} lift-a broken\n", 1s)
     expect reply.bytes() == "ERR unknown_command\n" and reply.is_closed()
   })
 }
@@ -1352,13 +1337,13 @@ type Sightings = List<Sighting> where it.size <= 8
 
 test "a reader is told the same, whichever numbers reported" (sightings: Sightings) {
   set_time_limit(120s)
-  expect_same_with_other_phones(phone => {
+  expect_same_with_other_phones(number_of => {
     var replies = List<Text>()
     for sighting in sightings {
       if sighting.is_later { move_clock(2h) }
       obstacle = if sighting.is_ramp { "front-ramp" } else { "lift-a" }
       condition = if sighting.is_broken { "broken" } else { "working" }
-      replies.push(report("{phone(sighting.member)} {obstacle} {condition}"))
+      replies.push(report_by_phone(number_of(sighting.member), "{obstacle} {condition}"))
       replies.push(ask("OBSTACLES\nOFFICES\nROUTE pensions\nSTATUS {obstacle}"))
       replies.push(ask("NEEDED\nNEEDED 0712000000\nNEEDED 0712000001"))
       replies.push(ask("OFFICES 2027-03-06T11:00\nROUTE pensions 2027-03-06T11:00"))
@@ -1370,10 +1355,10 @@ test "a reader is told the same, whichever numbers reported" (sightings: Sightin
 }
 
 test "a number doesn't decide who makes way when an obstacle has too many witnesses" {
-  expect_same_with_other_phones(phone => {
-    List.filled_by(110, number => {
-      condition = if number < 30 { "broken" } else { "working" }
-      report("{phone(number)} lift-a {condition} 2027-03-05T07:00:00+03:00")
+  expect_same_with_other_phones(number_of => {
+    List.filled_by(110, at => {
+      condition = if at < 30 { "broken" } else { "working" }
+      report_by_phone(number_of(at), "lift-a {condition} 2027-03-05T07:00:00+03:00")
     })
   })
 }
@@ -1381,8 +1366,8 @@ test "a number doesn't decide who makes way when an obstacle has too many witnes
 test "a reader can't find out what a number reported by giving it to NEEDED" {
   with_server(() => {
     dispute_lift_a()
-    for phone in ["0712000001", "+254712000002", "0712000003"] {
-      expect ask("NEEDED {phone}") == listing([unseen_ramp, unseen_lift_b, disputed_lift_a])
+    for number in ["0712000001", "+254712000002", "0712000003"] {
+      expect ask("NEEDED {number}") == listing([unseen_ramp, unseen_lift_b, disputed_lift_a])
     }
   })
 }
@@ -1390,9 +1375,9 @@ test "a reader can't find out what a number reported by giving it to NEEDED" {
 test "a reader's refusal is the same for a number that has reported as for one that hasn't" {
   request = each("RECORD PHONE", "REPORT PHONE lift-a broken", "STATUS PHONE", "ROUTE PHONE")
   with_server(() => {
-    _ = report("0712000001 lift-a broken")
-    refusal = ask(request.replace("PHONE", "0712000001"))
-    expect refusal.starts_with("ERR") and refusal == ask(request.replace("PHONE", "0712000002"))
+    _ = report("A", "lift-a broken")
+    refusal = ask(request.replace("PHONE", phone("A")))
+    expect refusal.starts_with("ERR") and refusal == ask(request.replace("PHONE", phone("B")))
   })
 }
 
@@ -1406,7 +1391,7 @@ test "the server doesn't start on a map with a mistake" {
 test "a map with no entrance is refused, and costs no hours" {
   with_server(() => {
     set_clock("08:00")
-    _ = report("0712000001 lift-a broken")
+    _ = report("A", "lift-a broken")
     set_clock("09:00")
     send_sigterm()
     set_clock("13:00")
@@ -1428,37 +1413,37 @@ test "reports are still taken after an outage whose charges run to 75 MB" {
     + List.filled_by(9_000, number => "office o{number} 0\ncorridor yard o{number}\n").join("")
 
   with_server(map, () => {
-    for name in names { _ = report("0712000001 {name} blocked") }
+    for name in names { _ = report("A", "{name} blocked") }
     move_clock(1m)
-    expect report("0712000001 {names[0]} clear") == "OK ramp {names[0]} working working=1 broken=0"
+    expect report("A", "{names[0]} clear") == "OK ramp {names[0]} working working=1 broken=0"
     expect ask_as_group("LOST {today} o0").starts_with("OK 121 hours=0.02\n")
   })
 }
 
 test "a report that can't be saved isn't acknowledged" {
   with_server(() => {
-    expect report("0712000001 lift-a broken") == lift_a_broken(1)
+    expect report("A", "lift-a broken") == lift_a_broken(1)
     set_disk_fault(:full)
-    expect report("0712000002 lift-a broken") == "ERR try_later"
+    expect report("B", "lift-a broken") == "ERR try_later"
     set_disk_fault(:ok)
-    expect report("0712000003 lift-a broken") == lift_a_broken(2)
+    expect report("C", "lift-a broken") == lift_a_broken(2)
   })
 }
 
 test "whatever fails, an acknowledged report is kept" {
   with_server(() => {
-    reply = simulate(() => report("0712000001 lift-a broken"))
+    reply = simulate(() => report("A", "lift-a broken"))
     crash_and_restart()
-    later = report("0712000002 lift-a broken")
+    later = report("B", "lift-a broken")
     expect later == lift_a_broken(2) or (later == lift_a_broken(1) and not reply.starts_with("OK"))
   })
 }
 
 test "whatever fails while a backlog is settled, no hour is lost twice or left out" {
   with_server(() => {
-    _ = report("0712000001 lift-a broken")
+    _ = report("A", "lift-a broken")
     move_clock(2h)
-    _ = simulate(() => report("0712000002 lift-a broken"))
+    _ = simulate(() => report("B", "lift-a broken"))
     power_loss()
 
     // The faults took some time, so the question is about a day that has ended.

@@ -16,11 +16,13 @@ const two_floors = """
   elevator west lobby upstairs
   """
 
+const building = map_file.parse(two_floors) catch _ { panic("the map is sound") }
+
 const evening = Moment.from_seconds(1_800_043_200)  // 23:00 in Nairobi
 
 type OneOfThree = Int where 0 <= it < 3
 type Pause = none_at_all | seconds | minutes | hours | day
-data Event { pause: Pause, sender: OneOfThree, obstacle: OneOfThree, condition: Condition }
+data Event { pause: Pause, member: OneOfThree, obstacle: OneOfThree, condition: Condition }
 type Story = List<Event> where it.size <= 10
 
 table length_of(pause: Pause) -> Duration {
@@ -31,20 +33,41 @@ table length_of(pause: Pause) -> Duration {
   :day         => 25h
 }
 
-fn State.settle(edit self, map: SiteMap, now: Moment) {
+// Senders are numbered members, and this is a member's phone number.
+fn phone(member: Int) -> Sender { Sender("254712{member.zero_pad(6)}") }
+
+fn State.settle(edit self, now: Moment, map: SiteMap = building) {
   while not @settle_toward(map, now) {}
 }
 
-fn State.tell(edit self, map: SiteMap, event: Event, now: Moment) {
-  @settle(map, now)
-  message = Message { condition: event.condition, sent: now }
-  @hear(map.obstacles[event.obstacle].name, Sender("25471200000{event.sender}"), message, now)
+// A member's report arrives at `now`, with `sent` as its TIME. The time before that is settled
+// first, as in the server, unless there's no map to settle it on.
+fn State.tell(
+  edit self,
+  member: Int,
+  condition: Condition,
+  sent: Moment?,
+  now: Moment,
+  obstacle: Str = "east",
+  settle_on: SiteMap? = building,
+) {
+  if settle_on is some(map) { @settle(now, map) }
+  @hear(obstacle, phone(member), Message { condition, sent }, now)
+}
+
+// Gives the member a trust of 33.
+fn State.doubt(edit self, member: Int) {
+  var record = Record()
+  for _ in 0..2 { record.add(:contradicted) }
+  @records.put(phone(member), record)
 }
 
 fn State.all_losses(self) -> Summary {
   first = time.Date { year: 2027, month: 1, day: 1 }
   @ledger.summary(first, time.Date { year: 2027, month: 12, day: 31 }, none)
 }
+
+// ## Lost time
 
 // The story starts on Friday the 15th. The ramp is only in the way while the side door is locked.
 const some_hours = """
@@ -58,16 +81,6 @@ const some_hours = """
   closed 2027-01-17 desk
   closed 2027-01-18
   """
-
-test "an office loses just the minutes in which readers were told it was cut off" (story: Story) {
-  set_time_limit(120s)
-  expect_losses_to_match_a_count(map_file.parse(two_floors), story)
-}
-
-test "with opening hours, an office loses just the minutes in which it's cut off" (story: Story) {
-  set_time_limit(120s)
-  expect_losses_to_match_a_count(map_file.parse("{two_floors}\n{some_hours}"), story)
-}
 
 // One server is awake throughout, and a reader counts the minutes in which it calls each office cut
 // off. The other only wakes for each report.
@@ -86,11 +99,12 @@ fn expect_losses_to_match_a_count(map: SiteMap, story: Story) {
         }
       }
 
-      awake.settle(map, minute)
+      awake.settle(minute, map)
     }
 
-    awake.tell(map, event, now)
-    sleepy.tell(map, event, now)
+    obstacle = map.obstacles[event.obstacle].name
+    awake.tell(event.member, event.condition, now, now, obstacle, map)
+    sleepy.tell(event.member, event.condition, now, now, obstacle, map)
   }
 
   summary = sleepy.all_losses()
@@ -99,27 +113,77 @@ fn expect_losses_to_match_a_count(map: SiteMap, story: Story) {
   expect counted.values().sum() == summary.total
 }
 
+test "an office loses just the minutes in which readers were told it was cut off" (story: Story) {
+  set_time_limit(120s)
+  expect_losses_to_match_a_count(building, story)
+}
+
+test "with opening hours, an office loses just the minutes in which it's cut off" (story: Story) {
+  set_time_limit(120s)
+  expect_losses_to_match_a_count(map_file.parse("{two_floors}\n{some_hours}"), story)
+}
+
 // In a replay of the past, a report that has been replaced since would be missing, and a sender's
 // trust might have changed.
 test "setting the clock back and putting it right changes nothing" (story: Story, back: [Pause]) {
-  map = map_file.parse(two_floors)
   var steady = State {}, upset = State {}, now = evening
   for at, event in story {
     now += length_of(event.pause)
-    steady.tell(map, event, now)
-    upset.tell(map, event, now)
-    if back.get(at) is some(pause) { upset.settle(map, now - length_of(pause) * 2) }
+    obstacle = building.obstacles[event.obstacle].name
+    steady.tell(event.member, event.condition, now, now, obstacle)
+    upset.tell(event.member, event.condition, now, now, obstacle)
+    if back.get(at) is some(pause) { upset.settle(now - length_of(pause) * 2) }
   }
 
-  steady.settle(map, now + 2h)
-  upset.settle(map, now + 2h)
+  steady.settle(now + 2h)
+  upset.settle(now + 2h)
   expect upset.all_losses() == steady.all_losses()
   expect upset.records.all().to_list() == steady.records.all().to_list()
 }
 
-fn State.tell_without_time(edit self, sender: OneOfThree, condition: Condition, clock: Moment) {
-  @hear("east", Sender("25471200000{sender}"), Message { condition, sent: none }, clock)
+test "a report isn't charged for time before it was made, even if that time is still unsettled" {
+  var state = State {}
+  state.tell(0, :broken, evening, evening, "ramp")
+
+  // An earlier version followed the clock back, and saved this.
+  state.settled_until = evening - 48h
+  state.settle(evening + 2h)
+
+  // A report may be dated five minutes ahead, and a minute is judged at its end.
+  expect state.all_losses().by_office["desk"] == (2h + 6m).ms()
 }
+
+test "an outage that nobody reports again is charged for 72 hours, and then forgotten" {
+  var state = State {}
+  state.tell(0, :broken, evening + 1s, evening + 1s, "ramp")
+  state.settle(evening + 24h * 300)
+  expect state.all_losses().by_office["desk"] == 72h.ms()
+  expect state.evidence.size() == 0
+}
+
+test "a minute goes by what's open during it, and by the verdicts at its end" {
+  map = map_file.parse("{two_floors}\nhours fri 23:10-23:20 desk\nhours fri 23:15-23:16 upstairs")
+  var state = State {}
+  alarm = evening + 12m + 30s
+  state.tell(0, :broken, alarm, alarm, "ramp", map)
+  state.settle(evening + 2h, map)
+  expect state.all_losses().by_office == Map.of_pairs([("desk", 8m.ms()), ("upstairs", 1m.ms())])
+}
+
+test "a new map changes nothing that was lost under the old one" {
+  var state = State {}
+  state.tell(0, :broken, evening, evening, "ramp")
+  state.settle(evening + 2h)
+  before = state.all_losses()
+  expect before.by_obstacle["ramp"] == 4h.ms()
+
+  new_map = map_file.parse("entrance street 0\noffice desk 0\ncorridor street desk")
+  state.settle(evening + 80h, new_map)
+  expect state.all_losses() == before
+  expect state.evidence.size() == 0
+}
+
+// ## Dating
 
 // The clock stands still, so only their dates can keep these in order.
 test "reports with no time are dated in the order that they're saved" (
@@ -129,7 +193,7 @@ test "reports with no time are dated in the order that they're saved" (
   for (member, condition, ahead) in lines {
     earlier = state.evidence_on("east").reports.values().map(report => report.seen)
     sent = ahead.map(pause => evening + length_of(pause))
-    state.hear("east", phone(member), Message { condition, sent }, evening)
+    state.tell(member, condition, sent, evening, settle_on: none)
     if sent is not none { continue }
     saved = state.evidence_on("east").reports[phone(member)]
     expect saved.condition == condition and evening <= saved.seen < evening + 41s
@@ -144,124 +208,76 @@ test "however fast the clock was, nothing said before an alarm makes an obstacle
 ) {
   var state = State {}
   for event in story {
-    state.tell_without_time(event.sender, event.condition, evening + length_of(event.pause))
+    clock = evening + length_of(event.pause)
+    state.tell(event.member, event.condition, none, clock, settle_on: none)
   }
 
-  state.tell_without_time(alarmed, :broken, evening)
+  state.tell(alarmed, :broken, none, evening, settle_on: none)
   for pause in Pause.all {
     expect state.verdict_on("east", evening + length_of(pause)) is not :working
   }
 }
 
-test "a report isn't charged for time before it was made, even if that time is still unsettled" {
-  map = map_file.parse(two_floors)
-  var state = State {}
-  state.tell(map, Event { pause: :day, sender: 0, obstacle: 0, condition: :broken }, evening)
-
-  // An earlier version followed the clock back, and saved this.
-  state.settled_until = evening - 48h
-  state.settle(map, evening + 2h)
-
-  // A report may be dated five minutes ahead, and a minute is judged at its end.
-  expect state.all_losses().by_office["desk"] == (2h + 6m).ms()
-}
-
-test "an outage that nobody reports again is charged for 72 hours, and then forgotten" {
-  map = map_file.parse(two_floors)
-  var state = State {}
-  state.tell(map, Event { pause: :day, sender: 0, obstacle: 0, condition: :broken }, evening + 1s)
-  state.settle(map, evening + 24h * 300)
-  expect state.all_losses().by_office["desk"] == 72h.ms()
-  expect state.evidence.size() == 0
-}
-
-test "a minute goes by what's open during it, and by the verdicts at its end" {
-  map = map_file.parse("{two_floors}\nhours fri 23:10-23:20 desk\nhours fri 23:15-23:16 upstairs")
-  var state = State {}
-  alarm = Event { pause: :day, sender: 0, obstacle: 0, condition: :broken }
-  state.tell(map, alarm, evening + 12m + 30s)
-  state.settle(map, evening + 2h)
-  expect state.all_losses().by_office == Map.of_pairs([("desk", 8m.ms()), ("upstairs", 1m.ms())])
-}
-
-test "a new map changes nothing that was lost under the old one" {
-  old_map = map_file.parse(two_floors)
-  var state = State {}
-  state.tell(old_map, Event { pause: :day, sender: 0, obstacle: 0, condition: :broken }, evening)
-  state.settle(old_map, evening + 2h)
-  before = state.all_losses()
-  expect before.by_obstacle["ramp"] == 4h.ms()
-
-  state.settle(
-    map_file.parse("entrance street 0\noffice desk 0\ncorridor street desk"),
-    evening + 80h,
-  )
-  expect state.all_losses() == before
-  expect state.evidence.size() == 0
-}
-
 // ## Repeats
-
-const ann = Sender("254712000001")
-const bo = Sender("254712000002")
-const cy = Sender("254712000003")
-
-// Reports on the east elevator. Both times are counted from `evening`.
-fn State.say(edit self, sender: Sender, condition: Condition, seen: Duration, arrives: Duration) {
-  @settle(map_file.parse(two_floors), evening + arrives)
-  @hear("east", sender, Message { condition, sent: evening + seen }, evening + arrives)
-}
-
-fn State.marks_of(edit self, sender: Sender, after: Duration) -> (Size, Size) {
-  @settle(map_file.parse(two_floors), evening + after)
-  (@record_of(sender).count(:upheld), @record_of(sender).count(:contradicted))
-}
-
-test "a repeat isn't upheld by a report that has upheld the sender already, but is by a new one" {
-  var state = State {}
-  state.say(ann, :working, 0s, 0s)
-  state.say(bo, :working, 30m, 30m)
-  state.say(ann, :working, 65m, 65m)
-  expect state.marks_of(ann, 4h) == (1, 0)
-
-  state.say(ann, :working, 24h, 24h)
-  state.say(bo, :working, 24h, 24h)
-  expect state.marks_of(ann, 26h) == (2, 0)
-}
-
-test "hourly repeats that are dated just after the first earn no more trust" {
-  var state = State {}
-  state.say(ann, :working, 0s, 0s)
-  state.say(bo, :working, 30m, 30m)
-  for hours in 1..72 { state.say(ann, :working, 1s * hours, 1h * hours) }
-  expect state.marks_of(ann, 80h) == (1, 0) and state.record_of(ann).trust() == 60
-}
-
-test "two reports contradict a sender once, and an earlier good mark is no shield" {
-  var state = State {}
-  state.say(ann, :broken, 0s, 0s)
-  for sender in [bo, cy] { state.say(sender, :broken, 30m, 30m) }
-  expect state.marks_of(ann, 1h) == (1, 0)
-  for hours in 1..5 { state.say(ann, :working, 1h + 1s * hours, 1h * hours + 1m) }
-  expect state.marks_of(ann, 8h) == (1, 1)
-}
 
 type NearTheFirst = Int where -90 <= it <= 90
 data Repeat { pause: Pause, minutes: NearTheFirst, condition: Condition }
 type Repeats = List<Repeat> where it.size <= 12
 
+// How often the member has been upheld and contradicted by then.
+fn State.marks_of(edit self, member: Int, now: Moment) -> (Size, Size) {
+  @settle(now)
+  record = @record_of(phone(member))
+  (record.count(:upheld), record.count(:contradicted))
+}
+
+test "a repeat isn't upheld by a report that has upheld the sender already, but is by a new one" {
+  var state = State {}
+  state.tell(1, :working, evening, evening)
+  state.tell(2, :working, evening + 30m, evening + 30m)
+  state.tell(1, :working, evening + 65m, evening + 65m)
+  expect state.marks_of(1, evening + 4h) == (1, 0)
+
+  state.tell(1, :working, evening + 24h, evening + 24h)
+  state.tell(2, :working, evening + 24h, evening + 24h)
+  expect state.marks_of(1, evening + 26h) == (2, 0)
+}
+
+test "hourly repeats that are dated just after the first earn no more trust" {
+  var state = State {}
+  state.tell(1, :working, evening, evening)
+  state.tell(2, :working, evening + 30m, evening + 30m)
+  for hours in 1..72 {
+    state.tell(1, :working, evening + 1s * hours, evening + 1h * hours)
+  }
+
+  expect state.marks_of(1, evening + 80h) == (1, 0) and state.record_of(phone(1)).trust() == 60
+}
+
+test "two reports contradict a sender once, and an earlier good mark is no shield" {
+  var state = State {}
+  state.tell(1, :broken, evening, evening)
+  for member in [2, 3] { state.tell(member, :broken, evening + 30m, evening + 30m) }
+  expect state.marks_of(1, evening + 1h) == (1, 0)
+  for hours in 1..5 {
+    state.tell(1, :working, evening + 1h + 1s * hours, evening + 1h * hours + 1m)
+  }
+
+  expect state.marks_of(1, evening + 8h) == (1, 1)
+}
+
 test "whatever a sender says, and whenever, one other report upholds them once at most" (
   repeats: Repeats,
 ) {
   var state = State {}, arrives = 90m
-  state.say(bo, :working, 0s, arrives)
+  state.tell(2, :working, evening, evening + arrives)
   for repeat in repeats {
     arrives += length_of(repeat.pause)
     if arrives - 1m * repeat.minutes >= 72h { continue }  // The server refuses it as too old.
-    state.say(ann, repeat.condition, 1m * repeat.minutes, arrives)
+    state.tell(1, repeat.condition, evening + 1m * repeat.minutes, evening + arrives)
   }
 
-  (upheld, contradicted) = state.marks_of(ann, arrives + 2h)
+  (upheld, contradicted) = state.marks_of(1, evening + arrives + 2h)
   expect upheld <= 1 and contradicted == 0
 }
 
@@ -276,27 +292,19 @@ fn State.looks_broken(self, now: Moment) -> Bool {
 
 fn State.is_broken(self, now: Moment) -> Bool { @verdict_on("east", now) is :broken }
 
-// Gives the sender a trust of 33.
-fn State.doubt(edit self, sender: Sender) {
-  var record = Record()
-  for _ in 0..2 { record.add(:contradicted) }
-  @records.put(sender, record)
-}
-
 // Reports are made in the first three hours. Three days later, as those are forgotten, more of them
 // arrive late or are forwarded again.
 test "an outage starts only at a new alarm or a change in trust, and lasts while it looks broken" (
   seed: u32,
 ) {
-  map = map_file.parse(two_floors)
   var rng = random.new(seed), state = State {}, was_broken = false
-  for number in 0..each(0, 3) { state.doubt(Sender("25471200000{number}")) }
+  for member in 0..each(0, 3) { state.doubt(member) }
   for step in 0..=76 * 6 {
     if 3 * 6 < step < 71 * 6 { continue }
     now = evening + 10m * step
     records = state.records.all().to_list()
     is_broken_unsettled = state.is_broken(now)
-    state.settle(map, now)
+    state.settle(now)
     if state.records.all().to_list() == records {
       expect state.is_broken(now) == (was_broken and state.looks_broken(now))
       expect state.is_broken(now) == is_broken_unsettled
@@ -305,10 +313,10 @@ test "an outage starts only at a new alarm or a change in trust, and lasts while
     was_broken = state.is_broken(now)
     seen = evening + 10m * rng.below(min(step, 18) + 1)
     if now - seen >= 72h or rng.below(2) == 0 { continue }
-    sender = Sender("25471200000{rng.below(6)}")
+    member = rng.below(6)
     report = Report { condition: Condition.all[rng.below(2)], seen }
-    last = state.evidence_on("east").reports.get(sender)
-    state.hear("east", sender, Message { condition: report.condition, sent: seen }, now)
+    last = state.evidence_on("east").reports.get(phone(member))
+    state.tell(member, report.condition, seen, now)
     is_old_news = last is some(kept) and (kept.seen > seen or kept == report)
     is_new_alarm = report.condition is :broken and not is_old_news
     expect state.is_broken(now) == ((was_broken or is_new_alarm) and state.looks_broken(now))
@@ -323,16 +331,15 @@ test "a report of working doesn't start an outage by pushing out a weightier one
     doubted.add(:contradicted)
   }
 
-  state.records.put(ann, trusted)
-  state.records.put(bo, doubted)
-  state.say(ann, :working, -1s, 0s)
+  state.records.put(phone(1), trusted)
+  state.records.put(phone(2), doubted)
+  state.tell(1, :working, evening - 1s, evening)
   for number in 0..99 {
-    sender = Sender("2547000000{number.zero_pad(2)}")
-    state.say(sender, if number < 39 { :working } else { :broken }, 0s, 0s)
+    state.tell(100 + number, if number < 39 { :working } else { :broken }, evening, evening)
   }
 
   expect state.verdict_on("east", evening) == :disputed
-  state.say(bo, :working, 0s, 0s)
+  state.tell(2, :working, evening, evening)
   expect state.looks_broken(evening) and state.verdict_on("east", evening) == :disputed
 }
 
@@ -373,9 +380,7 @@ type Age = Int where 0 <= it < 15
 data Sighting { member: OneOfThree, obstacle: OneOfThree, condition: Condition, age: Age }
 type Sightings = List<Sighting> where it.size <= 8
 
-fn phone(member: OneOfThree) -> Sender { Sender("25471200000{member}") }
-
-// Works out the ticket's listing from the lines of OBSTACLES, and the saved reports and records.
+// Works out NEEDED's listing from the lines of OBSTACLES, and the saved reports and records.
 fn plain_listing(state: State, map: SiteMap, member: Sender?, now: Moment) -> List<Text> {
   statuses = replies.obstacles(state, map, now)
   var unseen = List<Text>(), by_minute = Map<Text, List<Text>>()
@@ -403,14 +408,14 @@ test "NEEDED lists what a plain reading of the rules would" (
 ) {
   map = map_file.parse(three_ramps)
   var state = State {}
-  for member in 0..each(0..=3) { state.doubt(phone(member)) }
+  for member in 0..each(0..=3) { state.doubt(member) }
   for sighting in sightings {
     seen = midnight - ages[sighting.age]
-    message = Message { condition: sighting.condition, sent: seen }
-    state.hear(map.obstacles[sighting.obstacle].name, phone(sighting.member), message, seen)
+    obstacle = map.obstacles[sighting.obstacle].name
+    state.tell(sighting.member, sighting.condition, seen, seen, obstacle, settle_on: none)
   }
 
-  member = asker.map(phone)
+  member = asker.map(number => phone(number))
   lines = plain_listing(state, map, member, midnight)
   expect replies.needed(state, map, member, midnight) == (["OK {lines.size}"] + lines).join("\n")
 }

@@ -66,81 +66,83 @@ fn keep_time(edit times: List<Moment>, said: Report, next: Moment) {
 
 // ## Giving marks
 
+// A mark, and the time of the newest report on the side that calls for it.
+data Finding { mark: Mark, newest: Moment }
+
 // Gives at most one mark to each sender who is due, by what the other credible senders have said.
 pub fn Evidence.judge(edit self, credible: Set<Sender>, now: Moment) -> Map<Sender, Mark> {
   // Each mark spends a report of someone else's, which has never earned the sender that mark
   // before.
-  claim every sender, mark in result {
-    spends_a_report(@reports, @repeated, old @marked_until, @marked_until, sender, mark)
-  }
-
-  claim keeps_spent(old @marked_until, @marked_until) and identical(@reports, old @reports)
-  claim identical(@repeated, old @repeated)
+  claim every sender, mark in result { spends_a_report(old self, self, sender, mark) }
+  claim keeps_spent(old self, self)
+  claim identical(@reports, old @reports) and identical(@repeated, old @repeated)
 
   // A sender who is due and was outvoted is contradicted, unless they already were on this
   // obstacle.
   claim every sender, due in old @judgments_due {
-    if due <= now and was_outvoted(@reports, @repeated, old @replaced, sender, credible) {
+    if due <= now and (old self).was_outvoted(sender, credible) {
       result.get(sender) == :contradicted or (old @marked_until).has((sender, :contradicted))
     }
   }
 
   // Nobody else is.
   claim every sender, mark in result {
-    mark is :upheld or was_outvoted(@reports, @repeated, old @replaced, sender, credible)
+    mark is :upheld or (old self).was_outvoted(sender, credible)
   }
 
-  var marks = Map<Sender, Mark>()
-  for sender, due in @judgments_due {
-    invariant keeps_spent(old @marked_until, @marked_until)
-    invariant every marked, mark in marks {
-      spends_a_report(@reports, @repeated, old @marked_until, @marked_until, marked, mark)
-    }
-
-    invariant every waiting, _ in @judgments_due {
-      if _rest.has(waiting) {
-        @marked_until.get((waiting, :contradicted))
-          == (old @marked_until).get((waiting, :contradicted))
-      }
-    }
-
-    invariant every judged, when in @judgments_due {
-      if not _rest.has(judged)
-          and when <= now
-          and was_outvoted(@reports, @repeated, @replaced, judged, credible) {
-        marks.get(judged) == :contradicted or (old @marked_until).has((judged, :contradicted))
-      }
-    }
-
-    if due > now { continue }
-    Finding { mark, newest } = @finding_for(sender, credible) else continue
-    if @marked_until.get((sender, mark)) is some(used) and newest <= used { continue }
-    spec before = @marked_until
-    @marked_until[(sender, mark)] = newest
-    prove keeps_spent(before, @marked_until)
-    prove is_anothers_time(@reports, @repeated, sender, newest)
-    prove spends_a_report(@reports, @repeated, old @marked_until, @marked_until, sender, mark)
-    prove every marked, given in marks {
-      spends_a_report(@reports, @repeated, old @marked_until, @marked_until, marked, given)
-    } by {
-      stays_spent(@reports, @repeated, old @marked_until, before, @marked_until, marked, given)
-    }
-
-    marks[sender] = mark
-  }
-
+  findings = @new_findings(credible, now)
+  marks = give_marks(findings, edit @marked_until)
   @judgments_due.retain((_, due) => due > now)
   @replaced.retain((sender, _) => @judgments_due.has(sender))
   marks
 }
 
+// What's found of the senders who are due, leaving out what has earned them its mark already.
+fn Evidence.new_findings(self, credible: Set<Sender>, now: Moment) -> Map<Sender, Finding> {
+  claim every sender, found in result {
+    @is_anothers_time(sender, found.newest)
+      and not @is_spent(sender, found.mark, found.newest)
+      and (found.mark is :upheld or @was_outvoted(sender, credible))
+  }
+
+  claim every sender, due in @judgments_due {
+    if due <= now and @was_outvoted(sender, credible) {
+      result.get(sender)?.mark == :contradicted or @marked_until.has((sender, :contradicted))
+    }
+  }
+
+  var findings = Map<Sender, Finding>()
+  for sender, due in @judgments_due {
+    if due > now { continue }
+    found = @finding_for(sender, credible) else continue
+    if @marked_until.get((sender, found.mark)) is some(used) and found.newest <= used { continue }
+    findings[sender] = found
+  }
+
+  findings
+}
+
+// Each mark spends the reports that called for it.
+fn give_marks(findings: Map<Sender, Finding>, edit marked_until: MarkedUntil) -> Map<Sender, Mark> {
+  claim every sender: Sender { result.get(sender) == findings.get(sender)?.mark }
+  claim every sender, found in findings { marked_until.get((sender, found.mark)) == found.newest }
+  claim every key, until in old marked_until {
+    result.get(key.0) == key.1 or marked_until.get(key) == until
+  }
+
+  var marks = Map<Sender, Mark>()
+  for sender, found in findings {
+    marks[sender] = found.mark
+    marked_until[(sender, found.mark)] = found.newest
+  }
+
+  marks
+}
+
 // A sender answers for each time that they said what they say now, but may correct themselves.
 fn Evidence.finding_for(self, sender: Sender, credible: Set<Sender>) -> Finding? {
-  claim if result is some(found) { is_anothers_time(@reports, @repeated, sender, found.newest) }
-
-  claim if was_outvoted(@reports, @repeated, @replaced, sender, credible) {
-    result?.mark == :contradicted
-  }
+  claim if result is some(found) { @is_anothers_time(sender, found.newest) }
+  claim (result?.mark == :contradicted) == @was_outvoted(sender, credible)
 
   latest = @reports[sender]
   replaced = @replaced.get(sender) else return @compare(latest, sender, credible)
@@ -148,29 +150,23 @@ fn Evidence.finding_for(self, sender: Sender, credible: Set<Sender>) -> Finding?
   @worst_finding(said, sender, credible)
 }
 
-// A mark, and the time of the newest report on the side that calls for it.
-data Finding { mark: Mark, newest: Moment }
-
 fn Evidence.worst_finding(self, said: [Report], sender: Sender, credible: Set<Sender>) -> Finding? {
-  claim if result is some(found) { is_anothers_time(@reports, @repeated, sender, found.newest) }
+  claim if result is some(found) { @is_anothers_time(sender, found.newest) }
 
   // If any of the reports is outvoted, the others don't save the sender.
-  claim if said.any(report => is_outvoted_among(@reports, @repeated, report, sender, credible)) {
-    result?.mark == :contradicted
-  }
+  claim (result?.mark == :contradicted) == said.any(report => @outvotes(report, sender, credible))
 
   findings = said.filter_map(report => @compare(report, sender, credible))
   findings.max_by(finding => (finding.mark is :contradicted, finding.newest))
 }
 
 fn Evidence.compare(self, report: Report, sender: Sender, credible: Set<Sender>) -> Finding? {
-  claim if result is some(found) { is_anothers_time(@reports, @repeated, sender, found.newest) }
-  claim (result?.mark == :contradicted)
-    == is_outvoted_among(@reports, @repeated, report, sender, credible)
+  claim if result is some(found) { @is_anothers_time(sender, found.newest) }
+  claim (result?.mark == :contradicted) == @outvotes(report, sender, credible)
 
   others = @reports.filter_map((witness, latest) => {
     if witness != sender and credible.has(witness) {
-      some(report_near(@repeated, witness, latest, report))
+      some(@report_near(witness, latest, report))
     } else {
       none
     }
@@ -180,13 +176,12 @@ fn Evidence.compare(self, report: Report, sender: Sender, credible: Set<Sender>)
 }
 
 // The one report that speaks for a witness when another sender's is judged.
-fn report_near(repeated: Repeated, witness: Sender, latest: Report, judged: Report) -> Report {
-  claim result.condition == latest.condition and said_at(repeated, witness, latest, result.seen)
-  claim has_say(result.condition, result.seen, judged)
-    == looked_near(repeated, witness, latest, judged)
+fn Evidence.report_near(self, witness: Sender, latest: Report, judged: Report) -> Report {
+  claim result.condition == latest.condition and @said_at(witness, latest, result.seen)
+  claim has_say(result.condition, result.seen, judged) == @looked_near(witness, latest, judged)
 
   if judged.is_judged_by(latest) { return latest }
-  times = repeated.get(witness) else return latest
+  times = @repeated.get(witness) else return latest
   time = times.last_where(seen => judged.is_judged_by(Report { ..latest, seen })) else return latest
   Report { condition: latest.condition, seen: time }
 }

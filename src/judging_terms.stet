@@ -53,9 +53,8 @@ spec fn keeps_senders_say(
   last = before.reports.get(sender) else return true
   if last.condition != report.condition or last.seen > now + 5m { return true }
   every judged: Report {
-    if looked_near(before.repeated, sender, last, judged) {
-      after.reports.get(sender) is some(latest)
-        and looked_near(after.repeated, sender, latest, judged)
+    if before.looked_near(sender, last, judged) {
+      after.reports.get(sender) is some(latest) and after.looked_near(sender, latest, judged)
     }
   }
 }
@@ -96,13 +95,13 @@ spec fn any_has_say(condition: Condition, times: [Moment], report: Report) -> Bo
   times.any(time => has_say(condition, time, report))
 }
 
-spec fn said_at(repeated: Repeated, witness: Sender, latest: Report, seen: Moment) -> Bool {
-  latest.seen == seen or (repeated.get(witness) is some(times) and times.has(seen))
+spec fn Evidence.said_at(self, witness: Sender, latest: Report, seen: Moment) -> Bool {
+  latest.seen == seen or (@repeated.get(witness) is some(times) and times.has(seen))
 }
 
-spec fn looked_near(repeated: Repeated, witness: Sender, latest: Report, judged: Report) -> Bool {
+spec fn Evidence.looked_near(self, witness: Sender, latest: Report, judged: Report) -> Bool {
   has_say(latest.condition, latest.seen, judged)
-    or (repeated.get(witness) is some(times) and any_has_say(latest.condition, times, judged))
+    or (@repeated.get(witness) is some(times) and any_has_say(latest.condition, times, judged))
 }
 
 // Of those who have a say, the ones who disagree lead by two or more.
@@ -112,17 +111,12 @@ spec fn is_outvoted(report: Report, others: [Report]) -> Bool {
     >= near.count(other => other.condition == report.condition) + 2
 }
 
-spec fn is_outvoted_among(
-  reports: Map<Sender, Report>,
-  repeated: Repeated,
-  report: Report,
-  sender: Sender,
-  credible: Set<Sender>,
-) -> Bool {
+// Whether the credible witnesses other than its sender outvote this report.
+spec fn Evidence.outvotes(self, report: Report, sender: Sender, credible: Set<Sender>) -> Bool {
   opaque
-  others = reports.filter_map((witness, latest) => {
+  others = @reports.filter_map((witness, latest) => {
     if witness != sender and credible.has(witness) {
-      some(report_near(repeated, witness, latest, report))
+      some(@report_near(witness, latest, report))
     } else {
       none
     }
@@ -132,71 +126,36 @@ spec fn is_outvoted_among(
 }
 
 // Whether the sender still says something that was outvoted at any of the times that they said it.
-spec fn was_outvoted(
-  reports: Map<Sender, Report>,
-  repeated: Repeated,
-  replaced: Map<Sender, List<Report>>,
-  sender: Sender,
-  credible: Set<Sender>,
-) -> Bool {
+spec fn Evidence.was_outvoted(self, sender: Sender, credible: Set<Sender>) -> Bool {
   opaque
-  latest = reports.get(sender) else return false
-  if is_outvoted_among(reports, repeated, latest, sender, credible) { return true }
-  earlier = replaced.get(sender) else return false
-  earlier.any(said => {
-    said.condition == latest.condition
-      and is_outvoted_among(reports, repeated, said, sender, credible)
-  })
+  latest = @reports.get(sender) else return false
+  if @outvotes(latest, sender, credible) { return true }
+  earlier = @replaced.get(sender) else return false
+  earlier.any(said => said.condition == latest.condition and @outvotes(said, sender, credible))
 }
 
 // ## Spending reports on marks
 
 // Whether a report from that time can no longer earn the sender this mark.
-spec fn is_spent(marked_until: MarkedUntil, sender: Sender, mark: Mark, seen: Moment) -> Bool {
-  marked_until.get((sender, mark)) is some(until) and seen <= until
+spec fn Evidence.is_spent(self, sender: Sender, mark: Mark, seen: Moment) -> Bool {
+  @marked_until.get((sender, mark)) is some(until) and seen <= until
 }
 
 // Whether someone other than the sender made a report at that time.
-spec fn is_anothers_time(
-  reports: Map<Sender, Report>,
-  repeated: Repeated,
-  sender: Sender,
-  seen: Moment,
-) -> Bool {
-  any witness, report in reports {
-    witness != sender and said_at(repeated, witness, report, seen)
-  }
+spec fn Evidence.is_anothers_time(self, sender: Sender, seen: Moment) -> Bool {
+  any witness, report in @reports { witness != sender and @said_at(witness, report, seen) }
 }
 
-spec fn spends_a_report(
-  reports: Map<Sender, Report>,
-  repeated: Repeated,
-  before: MarkedUntil,
-  after: MarkedUntil,
-  sender: Sender,
-  mark: Mark,
-) -> Bool {
+spec fn spends_a_report(before: Evidence, after: Evidence, sender: Sender, mark: Mark) -> Bool {
   any seen: Moment {
-    is_anothers_time(reports, repeated, sender, seen)
-      and not is_spent(before, sender, mark, seen)
-      and is_spent(after, sender, mark, seen)
+    before.is_anothers_time(sender, seen)
+      and not before.is_spent(sender, mark, seen)
+      and after.is_spent(sender, mark, seen)
   }
 }
 
-spec fn keeps_spent(before: MarkedUntil, after: MarkedUntil) -> Bool {
-  every key, until in before { after.get(key) is some(later) and until <= later }
-}
-
-proof fn stays_spent(
-  reports: Map<Sender, Report>,
-  repeated: Repeated,
-  first: MarkedUntil,
-  before: MarkedUntil,
-  after: MarkedUntil,
-  sender: Sender,
-  mark: Mark,
-) {
-  require spends_a_report(reports, repeated, first, before, sender, mark),
-    keeps_spent(before, after)
-  claim spends_a_report(reports, repeated, first, after, sender, mark)
+spec fn keeps_spent(before: Evidence, after: Evidence) -> Bool {
+  every key, until in before.marked_until {
+    after.marked_until.get(key) is some(later) and until <= later
+  }
 }

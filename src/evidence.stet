@@ -40,7 +40,6 @@ fn Report.replaces(self, other: Report, now: Moment) -> Bool {
 }
 
 type MarkedUntil = Map<(Sender, Mark), Moment>
-type Repeated = Map<Sender, List<Moment>>
 
 pub type Evidence {
   // Each sender has one place here, which holds their latest report.
@@ -52,11 +51,11 @@ pub type Evidence {
   // Earlier reports are kept twice, since they serve two ends and last for different times. These
   // are for judging the sender: what they've replaced while waiting for that, so that none escapes.
   // They outlast a change of mind, and go once the sender has been judged.
-  replaced: Map<Sender, List<Report>> = Map(),
+  to_answer_for: Map<Sender, List<Report>> = Map(),
 
   // These are for judging everyone else: the earlier times at which the sender said what they say
   // now. They outlast the sender's own judgment, and go at a change of mind or after 72 hours.
-  repeated: Repeated = Map(),
+  earlier_looks: Map<Sender, List<Moment>> = Map(),
 
   // The time of the newest report that has earned each sender each kind of mark. Another such mark
   // takes a newer one. This outlasts the sender's own report, which could be pushed out and resent.
@@ -66,7 +65,7 @@ pub type Evidence {
   pub is_leftover: Bool = false,
 }
 
-pub Evidence is store.Row
+pub Evidence is store.Row { to_answer_for as "replaced", earlier_looks as "repeated" }
 
 pub fn Evidence.new() -> Evidence { Evidence {} }
 
@@ -137,7 +136,7 @@ fn Evidence.forget_postdated_working(edit self, now: Moment) {
   claim @reports.size <= (old @reports).size and identical(@marked_until, old @marked_until)
   claim every witness: Sender {
     if (old @reports).get(witness) is some(report) and is_postdated_working(report, now) {
-      not @reports.has(witness) and not @repeated.has(witness)
+      not @reports.has(witness) and not @earlier_looks.has(witness)
     } else {
       @keeps_all_of(witness, old self)
     }
@@ -151,7 +150,7 @@ fn Evidence.forget_postdated_working(edit self, now: Moment) {
     invariant @reports.size <= (old @reports).size and identical(@marked_until, old @marked_until)
     invariant every other: Sender {
       if postdated[..at].has(other) {
-        not @reports.has(other) and not @repeated.has(other)
+        not @reports.has(other) and not @earlier_looks.has(other)
       } else {
         @keeps_all_of(other, old self)
       }
@@ -169,8 +168,8 @@ fn Evidence.forget_oldest(edit self) {
 fn Evidence.forget(edit self, witness: Sender) {
   @reports.swap_remove(witness)
   @judgments_due.swap_remove(witness)
-  @replaced.swap_remove(witness)
-  @repeated.swap_remove(witness)
+  @to_answer_for.swap_remove(witness)
+  @earlier_looks.swap_remove(witness)
 }
 
 pub fn Evidence.forget_expired(edit self, now: Moment) {
@@ -188,9 +187,9 @@ pub fn Evidence.forget_expired(edit self, now: Moment) {
 
   @reports.retain((_, report) => report.stands(now))
   @judgments_due.retain((sender, _) => @reports.has(sender))
-  @replaced.retain((sender, _) => @reports.has(sender))
-  @repeated.retain((sender, _) => @reports.has(sender))
-  for _, edit times in @repeated { times.retain(seen => (now - seen).abs() < lifetime) }
+  @to_answer_for.retain((sender, _) => @reports.has(sender))
+  @earlier_looks.retain((sender, _) => @reports.has(sender))
+  for _, edit times in @earlier_looks { times.retain(seen => (now - seen).abs() < lifetime) }
   @marked_until.retain((_, seen) => (now - seen).abs() < lifetime)
 }
 
@@ -208,6 +207,6 @@ spec fn is_postdated_working(report: Report, now: Moment) -> Bool {
 spec fn Evidence.keeps_all_of(self, witness: Sender, before: Evidence) -> Bool {
   @reports.get(witness) == before.reports.get(witness)
     and @judgments_due.get(witness) == before.judgments_due.get(witness)
-    and @replaced.get(witness) == before.replaced.get(witness)
-    and @repeated.get(witness) == before.repeated.get(witness)
+    and @to_answer_for.get(witness) == before.to_answer_for.get(witness)
+    and @earlier_looks.get(witness) == before.earlier_looks.get(witness)
 }

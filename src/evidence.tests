@@ -61,7 +61,7 @@ test "an alarm, even a repeat, forgets just the reports of working over five min
   evidence.tell(1, :broken, 1h)
   expect Set.of(evidence.reports.keys()) == phones([1, 2, 3])
   expect Set.of(evidence.judgments_due.keys()) == phones([1, 2, 3])
-  expect not evidence.replaced.has(phone(4)) and not evidence.repeated.has(phone(4))
+  expect not evidence.to_answer_for.has(phone(4)) and not evidence.earlier_looks.has(phone(4))
 }
 
 test "an alarm that's only forwarded again forgets nothing" {
@@ -134,7 +134,7 @@ test "no repeats before or after a report let it escape being contradicted" (
   for minutes in minutes_after { evidence.say(4, :working, 10m + 1m * minutes) }
   evidence.say(4, :working, 119m)
   expect evidence.judge(phones([1, 2, 3, 4]), noon + 2h).get(phone(4)) == :contradicted
-  expect evidence.replaced.is_empty()
+  expect evidence.to_answer_for.is_empty()
 }
 
 test "a sender who corrects a slip is judged on the correction" {
@@ -148,7 +148,7 @@ test "a sender who corrects a slip is judged on the correction" {
 test "a flood of repeats takes room for each minute, and not for each report" {
   var evidence = Evidence()
   for second in 0..600 { evidence.say(1, :working, 1s * second) }
-  expect evidence.replaced[phone(1)].size == 10
+  expect evidence.to_answer_for[phone(1)].size == 10
 }
 
 test "a sender who is pushed out and comes back isn't upheld again by the same report" {
@@ -239,7 +239,7 @@ test "a witness who repeats every minute for days has about one time kept for ea
     _ = evidence.judge(Set(), noon + 1m * minutes)
   }
 
-  expect evidence.repeated[phone(1)].size <= 72
+  expect evidence.earlier_looks[phone(1)].size <= 72
   evidence.forget_expired(noon + 172h)
-  expect evidence.repeated.is_empty()
+  expect evidence.earlier_looks.is_empty()
 }

@@ -23,15 +23,15 @@ fn Evidence.note_for_judging(
   now: Moment,
 ) {
   if earlier is some(other) and other.condition == report.condition and other.seen < report.seen {
-    keep_time(edit @repeated.get_or_insert(sender, []), other, report.seen)
+    keep_time(edit @earlier_looks.get_or_insert(sender, []), other, report.seen)
   } else {
-    @repeated.swap_remove(sender)
+    @earlier_looks.swap_remove(sender)
   }
 
   if not @judgments_due.has(sender) {
     @judgments_due[sender] = now + judging_window
   } else if earlier is some(other) {
-    keep_for_judgment(edit @replaced.get_or_insert(sender, []), other)
+    keep_for_judgment(edit @to_answer_for.get_or_insert(sender, []), other)
   }
 }
 
@@ -75,7 +75,7 @@ pub fn Evidence.judge(edit self, credible: Set<Sender>, now: Moment) -> Map<Send
   // before.
   claim every sender, mark in result { spends_a_report(old self, self, sender, mark) }
   claim keeps_spent(old self, self)
-  claim identical(@reports, old @reports) and identical(@repeated, old @repeated)
+  claim identical(@reports, old @reports) and identical(@earlier_looks, old @earlier_looks)
 
   // A sender who is due and was outvoted is contradicted, unless they already were on this
   // obstacle.
@@ -93,7 +93,7 @@ pub fn Evidence.judge(edit self, credible: Set<Sender>, now: Moment) -> Map<Send
   findings = @new_findings(credible, now)
   marks = give_marks(findings, edit @marked_until)
   @judgments_due.retain((_, due) => due > now)
-  @replaced.retain((sender, _) => @judgments_due.has(sender))
+  @to_answer_for.retain((sender, _) => @judgments_due.has(sender))
   marks
 }
 
@@ -145,7 +145,7 @@ fn Evidence.finding_for(self, sender: Sender, credible: Set<Sender>) -> Finding?
   claim (result?.mark == :contradicted) == @was_outvoted(sender, credible)
 
   latest = @reports[sender]
-  replaced = @replaced.get(sender) else return @compare(latest, sender, credible)
+  replaced = @to_answer_for.get(sender) else return @compare(latest, sender, credible)
   said = replaced.filter(report => report.condition == latest.condition) + [latest]
   @worst_finding(said, sender, credible)
 }
@@ -181,7 +181,7 @@ fn Evidence.report_near(self, witness: Sender, latest: Report, judged: Report) -
   claim has_say(result.condition, result.seen, judged) == @looked_near(witness, latest, judged)
 
   if judged.is_judged_by(latest) { return latest }
-  times = @repeated.get(witness) else return latest
+  times = @earlier_looks.get(witness) else return latest
   time = times.last_where(seen => judged.is_judged_by(Report { ..latest, seen })) else return latest
   Report { condition: latest.condition, seen: time }
 }

@@ -61,9 +61,9 @@ spec fn keeps_senders_say(
 
 // The only time that's added to anyone's is that of the sender's last report.
 spec fn makes_up_no_look(before: Evidence, after: Evidence, sender: Sender) -> Bool {
-  every witness, times in after.repeated {
+  every witness, times in after.earlier_looks {
     every time in times {
-      (before.repeated.get(witness) is some(known) and known.has(time))
+      (before.earlier_looks.get(witness) is some(known) and known.has(time))
         or (witness == sender and before.reports.get(sender)?.seen == time)
     }
   }
@@ -77,7 +77,8 @@ spec fn Evidence.awaits_judgment(self, sender: Sender, said: Report) -> Bool {
   @judgments_due.has(sender)
     and @reports.get(sender) is some(latest)
     and (stands_for(latest, said)
-      or (@replaced.get(sender) is some(replaced) and replaced.any(kept => stands_for(kept, said))))
+      or (@to_answer_for.get(sender) is some(replaced)
+        and replaced.any(kept => stands_for(kept, said))))
 }
 
 // ## Who has a say
@@ -96,12 +97,12 @@ spec fn any_has_say(condition: Condition, times: [Moment], report: Report) -> Bo
 }
 
 spec fn Evidence.said_at(self, witness: Sender, latest: Report, seen: Moment) -> Bool {
-  latest.seen == seen or (@repeated.get(witness) is some(times) and times.has(seen))
+  latest.seen == seen or (@earlier_looks.get(witness) is some(times) and times.has(seen))
 }
 
 spec fn Evidence.looked_near(self, witness: Sender, latest: Report, judged: Report) -> Bool {
   has_say(latest.condition, latest.seen, judged)
-    or (@repeated.get(witness) is some(times) and any_has_say(latest.condition, times, judged))
+    or (@earlier_looks.get(witness) is some(times) and any_has_say(latest.condition, times, judged))
 }
 
 // Of those who have a say, the ones who disagree lead by two or more.
@@ -130,7 +131,7 @@ spec fn Evidence.was_outvoted(self, sender: Sender, credible: Set<Sender>) -> Bo
   opaque
   latest = @reports.get(sender) else return false
   if @outvotes(latest, sender, credible) { return true }
-  earlier = @replaced.get(sender) else return false
+  earlier = @to_answer_for.get(sender) else return false
   earlier.any(said => said.condition == latest.condition and @outvotes(said, sender, credible))
 }
 

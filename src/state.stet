@@ -40,23 +40,8 @@ pub fn State.testimony_on(self, obstacle: Str) -> Testimony {
 
 fn State.testimony_in(self, heard: Evidence) -> Testimony {
   witnesses =
-    heard.reports.map((sender, report) => { Witness { report, trust: @record_of(sender).trust() } })
-
+    heard.reports.map((sender, report) => Witness { report, trust: @record_of(sender).trust() })
   Testimony { witnesses, is_leftover: heard.is_leftover }
-}
-
-// Whether each obstacle has the same reports in the same order, from senders who have the same
-// records but may have any other numbers.
-pub spec fn State.differs_only_in_senders(self, other: State) -> Bool {
-  every obstacle: Text {
-    ours = @evidence_on(obstacle).reports.entry_list()
-    theirs = other.evidence_on(obstacle).reports.entry_list()
-    @evidence_on(obstacle).is_leftover == other.evidence_on(obstacle).is_leftover
-      and ours.size == theirs.size
-      and every at, entry in ours {
-        entry.value == theirs[at].value and @record_of(entry.key) == other.record_of(theirs[at].key)
-      }
-  }
 }
 
 fn State.verdict_on(self, obstacle: Str, now: Moment) -> Verdict {
@@ -89,42 +74,7 @@ pub fn State.survey(self, map: SiteMap, now: Moment, when: Moment) -> Survey {
   Survey(map, verdicts, map.open_places(when))
 }
 
-// A route from an entrance that has no stairs, and a report of working, under 24 hours old, for
-// each elevator and ramp on it.
-pub spec fn State.confirms_route(self, map: SiteMap, legs: [Leg], place: Int, now: Moment) -> Bool {
-  routes.is_route(map, legs, place)
-    and every leg in legs { @is_known_step_free(map, map.links[leg.link].way, now) }
-}
-
-// An office is found reachable only along such a route.
-pub fn reachable_needs_evidence(
-  state: State,
-  map: SiteMap,
-  place: Size,
-  now: Moment,
-  when: Moment,
-) -> ProofOnly<Bool> {
-  claim result
-
-  survey = state.survey(map, now, when)
-  is_reachable = survey.access(place) is :reachable
-  legs = survey.route_to(place)
-  proof_only(if is_reachable { state.confirms_route(map, legs, place, when) })
-}
-
-spec fn State.is_known_step_free(self, map: SiteMap, way: Way, now: Moment) -> Bool {
-  match way {
-    :corridor => true
-    :stairs => false
-    :obstacle(number) =>
-      number < map.obstacles.size and @has_recent_evidence(map.obstacles[number].name, now)
-  }
-}
-
-spec fn State.has_recent_evidence(self, obstacle: Str, now: Moment) -> Bool {
-  @evidence.get(obstacle) is some(heard)
-    and heard.reports.values().any(report => weighing.shows_working(report, now))
-}
+// ## Reports
 
 pub fn State.hear(edit self, obstacle: Str, sender: Sender, message: Message, now: Moment) {
   // A report by itself changes nobody's trust, and nothing that was lost.
@@ -163,7 +113,7 @@ pub fn State.hear(edit self, obstacle: Str, sender: Sender, message: Message, no
   // No other obstacle's reports change.
   claim @evidence.differs_only_at(old @evidence, obstacle)
 
-  if @settled_until - now > longest_wait_for_clock { @settled_until = now.round_down(1m) }
+  @restart_count_after_fast_clock(now)
   var heard = @evidence_on(obstacle)
   heard.forget_expired(now)
   last = copy heard.reports.get(sender)
@@ -178,31 +128,40 @@ pub fn State.hear(edit self, obstacle: Str, sender: Sender, message: Message, no
 
   heard.hear(sender, report, now)
   prove if message.sent is none and heard.reports.get(sender) is some(kept) { kept == report }
+
+  // A line that's forwarded again, or that wasn't kept, tells us nothing, so it can't start an
+  // outage.
   is_new = last != report and heard.reports.get(sender) == report
-  if is_new and report.condition is :broken {
-    heard.is_leftover = false
-    @evidence.put(obstacle, heard)
-  } else {
-    @save_without_alarm(obstacle, heard, now)
-  }
+  @save(obstacle, heard, has_new_alarm: is_new and report.condition is :broken, now)
 }
 
-// Saves an obstacle's reports when some may have been forgotten, and none of "broken" was added.
-fn State.save_without_alarm(edit self, obstacle: Str, take heard: Evidence, now: Moment) {
-  // That never turns the obstacle broken.
-  claim if @verdict_on(obstacle, now) is :broken { (old self).verdict_on(obstacle, now) is :broken }
+// Saves an obstacle's reports, some of which may just have been forgotten. If that alone would make
+// it broken, the rest are marked as leftovers.
+fn State.save(edit self, obstacle: Str, take heard: Evidence, has_new_alarm: Bool, now: Moment) {
+  // Without a new alarm, the obstacle never turns broken.
+  claim if not has_new_alarm and @verdict_on(obstacle, now) is :broken {
+    (old self).verdict_on(obstacle, now) is :broken
+  }
 
   heard.is_leftover = false
-  looks_broken = weighing.verdict(@testimony_in(heard), now) is :broken
-  heard.is_leftover = looks_broken and @verdict_on(obstacle, now) is not :broken
+  if not has_new_alarm {
+    looks_broken = weighing.verdict(@testimony_in(heard), now) is :broken
+    heard.is_leftover = looks_broken and @verdict_on(obstacle, now) is not :broken
+  }
+
   @evidence.put(obstacle, heard)
 }
 
 // ## The passing of time
 
-// If the clock is set back, nothing is settled until it has caught up. But it may have run fast and
-// been put right, so when a report arrives while it's further behind than this, it's believed.
 const longest_wait_for_clock = 24h * 7
+
+// If the clock is set back, nothing is settled until it has caught up. But it may have run fast and
+// been put right, and the count mustn't then stop for months. So a clock that's over a week behind
+// is believed when a report arrives.
+fn State.restart_count_after_fast_clock(edit self, now: Moment) {
+  if @settled_until - now > longest_wait_for_clock { @settled_until = now.round_down(1m) }
+}
 
 // Settles the whole minutes before `now`, but stops at the end of an hour. Returns whether it has
 // caught up.
@@ -241,7 +200,7 @@ fn State.charge_until(edit self, map: SiteMap, end: Moment) {
   claim before Ledger.charge(_, charged_map, verdicts, from, to) {
     every minute: Moment {
       if from < minute <= to and is_whole_minute(minute) {
-        (old self).has_alarms(charged_map, verdicts, minute)
+        are_chargeable((old self).testimonies(charged_map), verdicts, minute)
       }
     }
   }
@@ -251,7 +210,7 @@ fn State.charge_until(edit self, map: SiteMap, end: Moment) {
     identical(charged_map, map) and stays_as_open(map, from, to)
   }
 
-  testimonies = map.obstacles.map(obstacle => @testimony_on(obstacle.name))
+  testimonies = @testimonies(map)
   while @settled_until < end {
     var until = @settled_until + 1m
     verdicts = verdicts_at(testimonies, until)
@@ -269,8 +228,16 @@ fn State.charge_until(edit self, map: SiteMap, end: Moment) {
   }
 }
 
+// These are in the order of the map's obstacles.
+fn State.testimonies(self, map: SiteMap) -> List<Testimony> {
+  claim result.size == map.obstacles.size
+    and every number, obstacle in map.obstacles { result[number] == @testimony_on(obstacle.name) }
+
+  map.obstacles.map(obstacle => @testimony_on(obstacle.name))
+}
+
 fn verdicts_at(testimonies: [Testimony], now: Moment) -> List<Verdict> {
-  claim have_alarms(testimonies, result, now)
+  claim are_chargeable(testimonies, result, now)
 
   testimonies.map(testimony => weighing.verdict_to_charge(testimony, now))
 }
@@ -293,7 +260,7 @@ fn State.review_reports(edit self, now: Moment) {
     if heard.reports.is_empty() {
       @evidence.remove(obstacle)
     } else {
-      @save_without_alarm(obstacle, heard, now)
+      @save(obstacle, heard, has_new_alarm: false, now)
     }
   }
 
@@ -305,15 +272,54 @@ fn State.review_reports(edit self, now: Moment) {
   }
 }
 
-// ## Terms for the claims about lost time
+// ## Terms for the claims
 
-// Whether each obstacle that's taken as broken has a saved report that says so, made by `now`, and
-// hasn't been repaired.
-spec fn State.has_alarms(self, map: SiteMap, verdicts: [Verdict], now: Moment) -> Bool {
-  every number, obstacle in map.obstacles {
+spec fn State.reports_on(self, obstacle: Str) -> [Report] {
+  if @evidence.get(obstacle) is some(heard) { heard.reports.values() } else { [] }
+}
+
+// Whether each obstacle has the same reports in the same order, from senders who have the same
+// records but may have any other numbers.
+pub spec fn State.differs_only_in_senders(self, other: State) -> Bool {
+  every obstacle: Text {
+    ours = @evidence_on(obstacle).reports.entry_list()
+    theirs = other.evidence_on(obstacle).reports.entry_list()
+    @evidence_on(obstacle).is_leftover == other.evidence_on(obstacle).is_leftover
+      and ours.size == theirs.size
+      and every at, entry in ours {
+        entry.value == theirs[at].value and @record_of(entry.key) == other.record_of(theirs[at].key)
+      }
+  }
+}
+
+// A route from an entrance that has no stairs, and a report of working, under 24 hours old, for
+// each elevator and ramp on it.
+pub spec fn State.confirms_route(self, map: SiteMap, legs: [Leg], place: Int, now: Moment) -> Bool {
+  routes.is_route(map, legs, place)
+    and every leg in legs { @is_known_step_free(map, map.links[leg.link].way, now) }
+}
+
+spec fn State.is_known_step_free(self, map: SiteMap, way: Way, now: Moment) -> Bool {
+  match way {
+    :corridor => true
+    :stairs => false
+    :obstacle(number) =>
+      number < map.obstacles.size and @has_recent_evidence(map.obstacles[number].name, now)
+  }
+}
+
+spec fn State.has_recent_evidence(self, obstacle: Str, now: Moment) -> Bool {
+  @evidence.get(obstacle) is some(heard)
+    and heard.reports.values().any(report => weighing.shows_working(report, now))
+}
+
+// Whether each obstacle that's taken as broken has a report that says so, made by `now`, and hasn't
+// been repaired.
+spec fn are_chargeable(testimonies: [Testimony], verdicts: [Verdict], now: Moment) -> Bool {
+  every number, testimony in testimonies {
     if verdicts.get(number) == :broken {
-      @reports_on(obstacle.name).any(report => weighing.shows_broken_by(report, now))
-        and weighing.is_unrepaired(@testimony_on(obstacle.name).witnesses, now)
+      testimony.witnesses.any(witness => weighing.shows_broken_by(witness.report, now))
+        and weighing.is_unrepaired(testimony.witnesses, now)
     }
   }
 }
@@ -322,19 +328,6 @@ spec fn stays_as_open(map: SiteMap, from: Moment, to: Moment) -> Bool {
   every minute: Moment {
     if from <= minute < to and is_whole_minute(minute) {
       every place in 0..map.places.size { map.is_open(place, minute) == map.is_open(place, from) }
-    }
-  }
-}
-
-spec fn State.reports_on(self, obstacle: Str) -> [Report] {
-  if @evidence.get(obstacle) is some(heard) { heard.reports.values() } else { [] }
-}
-
-spec fn have_alarms(testimonies: [Testimony], verdicts: [Verdict], now: Moment) -> Bool {
-  every number, testimony in testimonies {
-    if verdicts.get(number) == :broken {
-      testimony.witnesses.any(witness => weighing.shows_broken_by(witness.report, now))
-        and weighing.is_unrepaired(testimony.witnesses, now)
     }
   }
 }

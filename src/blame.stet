@@ -79,7 +79,7 @@ fn area_around(map: SiteMap, passages: [Passage], open: [Bool], first: Size) -> 
       match passages[link] {
         :free => if crossed.add(link) { unexplored.extend(map.links[link].places) }
         :counted => _ = area.broken_links.add(link)
-        :closed => {}
+        :impassable => {}
       }
     }
   }

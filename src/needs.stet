@@ -75,7 +75,7 @@ pub spec fn is_in_doubt(testimony: Testimony, now: Moment) -> Bool {
 }
 
 spec fn Sightings.is_needed(self, now: Moment) -> Bool {
-  has_just_looked = @own is some(report) and is_recent(report, now)
+  has_just_looked = @own is some(report) and counts_as_fresh(report, now)
   not has_just_looked and (is_in_doubt(@testimony, now) or trust_in_verdict(@testimony, now) < 40)
 }
 
@@ -84,9 +84,9 @@ spec fn trust_in_verdict(testimony: Testimony, now: Moment) -> Int {
   is_working = weighing.verdict(testimony, now) is :working
   testimony.witnesses.sum(witness => {
     agrees = (witness.report.condition is :working) == is_working
-    if agrees and is_recent(witness.report, now) { witness.trust } else { 0 }
+    if agrees and counts_as_fresh(witness.report, now) { witness.trust } else { 0 }
   })
 }
 
 // This states the times again, so that a slip in the constants can't pass the claims.
-spec fn is_recent(report: Report, now: Moment) -> Bool { -72h < now - report.seen < 12h }
+spec fn counts_as_fresh(report: Report, now: Moment) -> Bool { -72h < now - report.seen < 12h }

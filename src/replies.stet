@@ -57,7 +57,7 @@ pub fn needed(state: State, map: SiteMap, member: Sender?, now: Moment) -> Text 
   claim any listing(heading, lines) returned reply {
     reply == result and heading == "" and every obstacle in map.obstacles {
       if member is none and needs.is_in_doubt(state.testimony_on(obstacle.name), now) {
-        lines.any(line => names(line, obstacle))
+        lines.any(line => starts_with_obstacle(line, obstacle))
       }
     }
   }
@@ -69,7 +69,7 @@ pub fn needed(state: State, map: SiteMap, member: Sender?, now: Moment) -> Text 
 fn describe_needs(all: [Sightings], now: Moment) -> List<Text> {
   claim every sightings in all {
     if sightings.own is none and needs.is_in_doubt(sightings.testimony, now) {
-      result.any(line => names(line, sightings.obstacle))
+      result.any(line => starts_with_obstacle(line, sightings.obstacle))
     }
   }
 
@@ -77,7 +77,7 @@ fn describe_needs(all: [Sightings], now: Moment) -> List<Text> {
 }
 
 fn describe_need(sightings: Sightings, now: Moment) -> Text {
-  claim names(result, sightings.obstacle)
+  claim starts_with_obstacle(result, sightings.obstacle)
 
   seen = sightings.last_seen(now).map(minute => nairobi.local_time(minute).write()) else "none"
   "{describe_testimony(sightings.obstacle, sightings.testimony, now)} seen={seen}"
@@ -125,7 +125,7 @@ pub fn route(state: State, map: SiteMap, place: Size, now: Moment, when: Moment)
     reply == result
       and if heading == " reachable" {
         any legs: List<Leg> {
-          state.confirms_route(map, legs, place, when) and spell(lines, map, legs)
+          state.confirms_route(map, legs, place, when) and give_confirmed_legs(lines, map, legs)
         }
       } else {
         heading == " unconfirmed"
@@ -152,7 +152,7 @@ pub fn route(state: State, map: SiteMap, place: Size, now: Moment, when: Moment)
     legs = survey.route_to(place)
     described = legs.map(leg => describe_leg(map, survey.verdicts, leg))
     prove if access is :reachable { state.confirms_route(map, legs, place, when) }
-    prove if access is :reachable { spell(described, map, legs) }
+    prove if access is :reachable { give_confirmed_legs(described, map, legs) }
     prove name_open_places(described, map, legs, when)
     described
   }
@@ -168,7 +168,10 @@ fn describe_outage(survey: Survey, place: Size) -> List<Text> {
 }
 
 fn describe_leg(map: SiteMap, verdicts: [Verdict], leg: Leg) -> Text {
-  claim if routes.is_confirmed(map.links[leg.link].way, verdicts) { spells(result, map, leg) }
+  claim if routes.is_confirmed(map.links[leg.link].way, verdicts) {
+    gives_confirmed_leg(result, map, leg)
+  }
+
   claim names_ends(result, map, leg)
 
   way: Text = match map.links[leg.link].way {
@@ -210,21 +213,24 @@ fn hours(ms: Int) -> Hours {
 
 spec data Route { legs: List<Leg> }
 
-spec fn has_confirmed_route(state: State, map: SiteMap, place: Int, now: Moment) -> Bool {
-  any found: Route { state.confirms_route(map, found.legs, place, now) }
+spec fn has_confirmed_route(state: State, map: SiteMap, place: Int, when: Moment) -> Bool {
+  any found: Route { state.confirms_route(map, found.legs, place, when) }
 }
 
-spec fn is_true_of_an_office(line: Str, state: State, map: SiteMap, now: Moment) -> Bool {
+spec fn is_true_of_an_office(line: Str, state: State, map: SiteMap, when: Moment) -> Bool {
   any number, place in map.places {
-    describes(line, place, has_confirmed_route(state, map, number, now))
+    is_office_line(line, place, has_confirmed_route(state, map, number, when))
   }
 }
 
 spec fn follows_survey(line: Str, survey: Survey) -> Bool {
-  any number, place in survey.map.places { describes(line, place, survey.is_reachable(number)) }
+  any number, place in survey.map.places {
+    is_office_line(line, place, survey.is_reachable(number))
+  }
 }
 
-spec fn describes(line: Str, place: Place, may_be_reachable: Bool) -> Bool {
+// Whether it's a line that OFFICES may give for this place.
+spec fn is_office_line(line: Str, place: Place, may_be_reachable: Bool) -> Bool {
   place.kind is :office
     and ((may_be_reachable and line == "{place.name} reachable floor={place.floor}")
       or line == "{place.name} unconfirmed floor={place.floor}"
@@ -234,7 +240,7 @@ spec fn describes(line: Str, place: Place, may_be_reachable: Bool) -> Bool {
       or line == "{place.name} stairs_only floor={place.floor}")
 }
 
-spec fn names(line: Str, obstacle: Obstacle) -> Bool {
+spec fn starts_with_obstacle(line: Str, obstacle: Obstacle) -> Bool {
   line.starts_with("{obstacle.kind.name} {obstacle.name} ")
 }
 
@@ -250,11 +256,12 @@ spec fn names_ends(line: Str, map: SiteMap, leg: Leg) -> Bool {
   line.starts_with("{from.name} to {to.name} by ")
 }
 
-spec fn spell(lines: [Text], map: SiteMap, legs: [Leg]) -> Bool {
-  lines.size == legs.size and every at, leg in legs { spells(lines[at], map, leg) }
+spec fn give_confirmed_legs(lines: [Text], map: SiteMap, legs: [Leg]) -> Bool {
+  lines.size == legs.size and every at, leg in legs { gives_confirmed_leg(lines[at], map, leg) }
 }
 
-spec fn spells(line: Str, map: SiteMap, leg: Leg) -> Bool {
+// Whether it's the line for this leg, by a corridor or by an obstacle that's working.
+spec fn gives_confirmed_leg(line: Str, map: SiteMap, leg: Leg) -> Bool {
   from = map.places.get(leg.from) else return false
   to = map.places.get(leg.to) else return false
   link = map.links.get(leg.link) else return false

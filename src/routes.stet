@@ -6,12 +6,13 @@ import ./weighing { Verdict }
 // broken, or the broken ones that would have to be repaired.
 pub type Aim = fewest_doubts | fewest_repairs
 
-pub type Passage = free | counted | closed
+// Whether a search crosses a link at no cost, at a cost of one, or not at all.
+pub type Passage = free | counted | impassable
 
 table passage_through(aim: Aim, verdict: Verdict) -> Passage {
   _               | :working              => :free
   :fewest_doubts  | :disputed or :unknown => :counted
-  :fewest_doubts  | :broken               => :closed
+  :fewest_doubts  | :broken               => :impassable
   :fewest_repairs | :disputed or :unknown => :free
   :fewest_repairs | :broken               => :counted
 }
@@ -23,7 +24,7 @@ pub fn passages(map: SiteMap, verdicts: [Verdict], aim: Aim) -> List<Passage> {
 
   map.links.map(link => match link.way {
     :corridor => :free
-    :stairs => :closed
+    :stairs => :impassable
     :obstacle(obstacle) => passage_through(aim, verdicts[obstacle])
   })
 }
@@ -85,7 +86,7 @@ pub fn search(map: SiteMap, passages: [Passage], open: [Bool]) -> Search {
         match passages[link] {
           :free => crossings.push_back(Crossing { from, link })
           :counted => costlier.push_back(Crossing { from, link })
-          :closed => {}
+          :impassable => {}
         }
       }
     }

@@ -292,25 +292,31 @@ pub spec fn State.differs_only_in_senders(self, other: State) -> Bool {
   }
 }
 
-// A route from an entrance that has no stairs, and a report of working, under 24 hours old, for
-// each elevator and ramp on it.
-pub spec fn State.confirms_route(self, map: SiteMap, legs: [Leg], place: Int, now: Moment) -> Bool {
+// A route from an entrance that has no stairs, and a report of working, under 24 hours old at
+// `when`, for each elevator and ramp on it.
+pub spec fn State.confirms_route(
+  self,
+  map: SiteMap,
+  legs: [Leg],
+  place: Int,
+  when: Moment,
+) -> Bool {
   routes.is_route(map, legs, place)
-    and every leg in legs { @is_known_step_free(map, map.links[leg.link].way, now) }
+    and every leg in legs { @is_known_step_free(map, map.links[leg.link].way, when) }
 }
 
-spec fn State.is_known_step_free(self, map: SiteMap, way: Way, now: Moment) -> Bool {
+spec fn State.is_known_step_free(self, map: SiteMap, way: Way, when: Moment) -> Bool {
   match way {
     :corridor => true
     :stairs => false
     :obstacle(number) =>
-      number < map.obstacles.size and @has_recent_evidence(map.obstacles[number].name, now)
+      number < map.obstacles.size and @has_recent_evidence(map.obstacles[number].name, when)
   }
 }
 
-spec fn State.has_recent_evidence(self, obstacle: Str, now: Moment) -> Bool {
+spec fn State.has_recent_evidence(self, obstacle: Str, when: Moment) -> Bool {
   @evidence.get(obstacle) is some(heard)
-    and heard.reports.values().any(report => weighing.shows_working(report, now))
+    and heard.reports.values().any(report => weighing.shows_working(report, when))
 }
 
 // Whether each obstacle that's taken as broken has a report that says so, made by `now`, and hasn't

@@ -271,8 +271,8 @@ pub fn are_credible(witnesses: [Witness]) -> Bool {
 // ## Terms for the claims
 
 // These state the times again, so that a slip in the constants can't pass the claims.
-pub spec fn shows_working(report: Report, now: Moment) -> Bool {
-  report.condition is :working and -5m <= now - report.seen < 24h
+pub spec fn shows_working(report: Report, when: Moment) -> Bool {
+  report.condition is :working and -5m <= when - report.seen < 24h
 }
 
 pub spec fn shows_broken(report: Report, now: Moment) -> Bool {

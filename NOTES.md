@@ -32,8 +32,8 @@ Rules 1 and 4 to 9 need a right clock, and README.md says what a wrong one can c
 - A report is refused if it's 72 hours old, or dated over five minutes ahead. One that's older than
   the same sender's last is acknowledged and changes nothing. In a tie, "broken" wins.
 - Where rule 6 puts a report ahead of the clock, it's dated a microsecond after the newest.
-- An obstacle keeps its 100 newest witnesses. A sender whose report is pushed out or forgotten is no
-  longer its witness, isn't judged for that report, and may be sent back there by `NEEDED`.
+- A sender whose report is pushed out or forgotten is no longer a witness of that obstacle, isn't
+  judged for that report, and may be sent back there by `NEEDED`.
 - An alarm that changes nothing, such as one that's forwarded again, forgets no report of working. A
   report that its sender had already replaced isn't forgotten by an alarm, and is still judged.
 - A report that's 72 hours or more ahead of the clock doesn't count. It's forgotten when its obstacle
@@ -77,10 +77,9 @@ Rules 1 and 4 to 9 need a right clock, and README.md says what a wrong one can c
 - Lost time is charged, in equal shares, to the obstacles in a smallest set of repairs that would
   reopen the office by a route that's open in that minute. A broken one on a way round that needs more
   repairs isn't charged.
-- Time goes on being lost while the server is down, and is worked out from the map that it restarts
-  with. What was already counted stays as it was, under the names it had, even if the new map says
-  that the office was closed then. `LOST` still lists an office that has left the map, but can't be
-  asked about it by name.
+- After a change of map, what was already counted keeps the names that it had, and stays even if the
+  new map says that the office was closed then. `LOST` still lists an office that has left the map,
+  but can't be asked about it by name.
 - If the clock is set back, nobody is judged until the count goes on. If a report arrives while the
   clock is over a week behind, it's taken to have run fast, and counting starts again from then.
 - A total is in office-hours, so an hour that cuts off three offices is three. Each printed figure is

@@ -35,6 +35,7 @@ pub fn Ledger.charge(edit self, map: SiteMap, verdicts: [Verdict], from: Moment,
   day = time.date(from + nairobi.offset)
   midnight = day.start_of_day() - nairobi.offset
   for outage in blame.outages(map, verdicts, map.open_places(from)) {
+    // Each outage keeps the first two claims true by itself.
     invariant counts_once(old self, self, from, to)
     invariant charges_only_broken(old self, self, map, verdicts)
 

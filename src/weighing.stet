@@ -47,6 +47,8 @@ pub fn verdict(testimony: Testimony, now: Moment) -> Verdict {
   claim if result is :broken { is_unrepaired(witnesses, now) }
 
   standing = testimony.standing(now)
+
+  // The code finds a repair just where the last claim does.
   prove every alarm in standing.witnesses {
     standing.has_repair_after(alarm.report.seen)
       == (trust_in_repair(witnesses, alarm.report.seen, now) >= 40)
